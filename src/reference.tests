@@ -1,0 +1,73 @@
+// Slow, plain answers for the tests to compare with. They use other methods than the program does,
+// and call none of its code.
+import ./space { Cube, Point, Triangle }
+
+// Corners are drawn from few values, so that they often lie exactly on the grid or on each other.
+pub type Small = Int where -4 <= it <= 4
+pub type SmallSide = Int where 1 <= it <= 4
+pub data Corner { x: Small, y: Small, z: Small }
+
+pub fn point(x: Int, y: Int, z: Int) -> Point { Point { x, y, z } }
+
+pub fn triangle_of(a: Corner, b: Corner, c: Corner) -> Triangle {
+  Triangle { a: point(a.x, a.y, a.z), b: point(b.x, b.y, b.z), c: point(c.x, c.y, c.z) }
+}
+
+// Returns the cubes that small corners can reach, and some beyond those.
+pub fn nearby_cubes(side: Int) -> List<Cube> {
+  reach = 4 / side + 2
+  var cubes = List<Cube>()
+  for z in -reach..reach {
+    for y in -reach..reach {
+      for x in -reach..reach { cubes.push(Cube { x, y, z }) }
+    }
+  }
+
+  cubes
+}
+
+// The condition `u * per_u + v * per_v <= limit`.
+data HalfPlane { per_u: Int, per_v: Int, limit: Int }
+
+// The triangle's points are `a + u(b - a) + v(c - a)`. Its edges and the cube's faces put nine
+// conditions on u and v. If any point meets them all, so does one where two of their borders cross.
+pub fn shares_a_point(triangle: Triangle, cube: Cube, side: Int) -> Bool {
+  Triangle { a, b, c } = triangle
+  var conditions: List<HalfPlane> = [
+    HalfPlane { per_u: -1, per_v: 0, limit: 0 },
+    HalfPlane { per_u: 0, per_v: -1, limit: 0 },
+    HalfPlane { per_u: 1, per_v: 1, limit: 1 },
+  ]
+
+  axes: [(Int, Int, Int, Int); 3] = [
+    (a.x, b.x, c.x, cube.x),
+    (a.y, b.y, c.y, cube.y),
+    (a.z, b.z, c.z, cube.z),
+  ]
+  for (start, second, third, index) in axes {
+    low = index * side
+    if max(start, max(second, third)) < low or min(start, min(second, third)) > low + side {
+      return false
+    }
+
+    conditions.push(HalfPlane {
+      per_u: second - start,
+      per_v: third - start,
+      limit: low + side - start,
+    })
+
+    conditions.push(HalfPlane { per_u: start - second, per_v: start - third, limit: start - low })
+  }
+
+  for p in conditions {
+    for q in conditions {
+      divisor = p.per_u * q.per_v - p.per_v * q.per_u
+      if divisor <= 0 { continue }
+      u = p.limit * q.per_v - p.per_v * q.limit
+      v = p.per_u * q.limit - p.limit * q.per_u
+      if conditions.all(r => u * r.per_u + v * r.per_v <= r.limit * divisor) { return true }
+    }
+  }
+
+  false
+}
