@@ -71,3 +71,21 @@ pub fn shares_a_point(triangle: Triangle, cube: Cube, side: Int) -> Bool {
 
   false
 }
+
+pub fn tetrahedron(a: Corner, b: Corner, c: Corner, d: Corner) -> List<Triangle> {
+  [triangle_of(a, b, c), triangle_of(a, b, d), triangle_of(a, c, d), triangle_of(b, c, d)]
+}
+
+// Has its six corners on the axes.
+pub fn octahedron(radius: Int) -> List<Triangle> {
+  var triangles = List<Triangle>()
+  for x in [-radius, radius] {
+    for y in [-radius, radius] {
+      for z in [-radius, radius] {
+        triangles.push(Triangle { a: point(x, 0, 0), b: point(0, y, 0), c: point(0, 0, z) })
+      }
+    }
+  }
+
+  triangles
+}

@@ -1,0 +1,67 @@
+// Where a row of cubes crosses a triangle. Rows run along x, and a row's line is its cubes' lowest
+// edge. That line often meets an edge or a corner of the model, where it's unclear how many
+// crossings to count. So every tie is settled as if the line were nudged a tiny way up in y, and a
+// far tinier way up in z. That is one real line, the same for all triangles, and it meets no edge
+// at all.
+import ./space { Point, Side, Triangle, Weights }
+
+part proofs/crossing
+
+// The nudge is 1 / nudge in y, and the square of that in z. Only the claims use it.
+const nudge = 10 * space.max_coordinate
+
+// Whether this point of the triangle is on the nudged line through y and z.
+pub spec fn is_on_line(weights: Weights, triangle: Triangle, y: Int, z: Int) -> Bool {
+  Triangle { a, b, c } = triangle
+  total = weights.a + weights.b + weights.c
+  weights.a >= 0
+    and weights.b >= 0
+    and weights.c >= 0
+    and total > 0
+    and (weights.a * a.y + weights.b * b.y + weights.c * c.y) * nudge == (y * nudge + 1) * total
+    and (weights.a * a.z + weights.b * b.z + weights.c * c.z) * nudge * nudge
+      == (z * nudge * nudge + 1) * total
+}
+
+// A nudged line never meets a triangle at an edge or a corner, where some weight would be zero.
+pub proof fn line_misses_edges(weights: Weights, triangle: Triangle, y: Int, z: Int) {
+  require is_on_line(weights, triangle, y, z)
+  claim weights.a > 0 and weights.b > 0 and weights.c > 0
+
+  point_on_line_is_enclosed(weights, triangle, y, z)
+}
+
+// Returns 1 if the nudged line passes on one side of the edge, and -1 on the other. Returns 0 only
+// if the edge is parallel to the line.
+fn turn(from: Point, to: Point, y: Int, z: Int) -> Int {
+  claim (result > 0) == (nudged_turn(from, to, y, z) > 0)
+  claim (result < 0) == (nudged_turn(from, to, y, z) < 0)
+
+  edge = from.to(to)
+  area = edge.y * (z - from.z) - edge.z * (y - from.y)
+  Int(if area != 0 { area.sign() } else if edge.z != 0 { -edge.z.sign() } else { edge.y.sign() })
+}
+
+fn is_crossed(triangle: Triangle, y: Int, z: Int) -> Bool {
+  claim result == any weights: Weights { is_on_line(weights, triangle, y, z) }
+
+  proof enclosed_means_crossed(triangle, y, z)
+  Triangle { a, b, c } = triangle
+  turns = [turn(a, b, y, z), turn(b, c, y, z), turn(c, a, y, z)]
+  turns.all(each_turn => each_turn > 0) or turns.all(each_turn => each_turn < 0)
+}
+
+// Returns the x of the cube in which a row crosses the triangle, or none if it doesn't. The
+// triangle touches that cube, so it doesn't matter just where in the cube the nudged line would
+// cross.
+pub fn crossed_cube(triangle: Triangle, row_y: Int, row_z: Int, side: Side) -> Int? {
+  claim (result is not none)
+    == any weights: Weights { is_on_line(weights, triangle, row_y * side, row_z * side) }
+
+  y = row_y * side
+  z = row_z * side
+  if not is_crossed(triangle, y, z) { return none }
+  normal = triangle.normal()
+  scaled_x = normal.dot(triangle.a.vector()) - normal.y * y - normal.z * z
+  Int(scaled_x.floor_div(normal.x * side))
+}

@@ -1,0 +1,96 @@
+// Why the nudged line meets a triangle just if it turns the same way about all three edges. The
+// three turns are the weights of the point where they meet.
+part of crossing
+
+// Twice the signed area of the edge and the nudged line, as seen along x, times the nudge squared.
+spec fn nudged_turn(from: Point, to: Point, y: Int, z: Int) -> Int {
+  area = (to.y - from.y) * (z - from.z) - (to.z - from.z) * (y - from.y)
+  area * nudge * nudge - (to.z - from.z) * nudge + (to.y - from.y)
+}
+
+spec fn turns_about(triangle: Triangle, y: Int, z: Int) -> Weights {
+  Triangle { a, b, c } = triangle
+  Weights { a: nudged_turn(b, c, y, z), b: nudged_turn(c, a, y, z), c: nudged_turn(a, b, y, z) }
+}
+
+spec fn is_enclosed(triangle: Triangle, y: Int, z: Int) -> Bool {
+  Weights { a, b, c } = turns_about(triangle, y, z)
+  (a > 0 and b > 0 and c > 0) or (a < 0 and b < 0 and c < 0)
+}
+
+proof fn only_parallel_edges_tie(from: Point, to: Point, y: Int, z: Int) {
+  claim if nudged_turn(from, to, y, z) == 0 { from.y == to.y and from.z == to.z }
+}
+
+// The turn about an edge is in proportion to the weight of the opposite corner.
+proof fn turn_follows_weight(weights: Weights, triangle: Triangle, y: Int, z: Int) {
+  require is_on_line(weights, triangle, y, z)
+
+  spec turns = turns_about(triangle, y, z)
+  spec total = weights.a + weights.b + weights.c
+  spec area = turns.a + turns.b + turns.c
+  claim turns.a * total == weights.a * area
+  claim turns.b * total == weights.b * area
+  claim turns.c * total == weights.c * area
+}
+
+proof fn same_signs(turn: Int, total: Int, weight: Int, area: Int) {
+  require total > 0, weight >= 0, turn * total == weight * area
+  claim (turn > 0) == (weight > 0 and area > 0)
+  claim (turn < 0) == (weight > 0 and area < 0)
+}
+
+proof fn line_is_off_the_grid(weights: Weights, triangle: Triangle, y: Int, z: Int) {
+  require triangle.a.y == triangle.b.y, triangle.b.y == triangle.c.y
+  claim not is_on_line(weights, triangle, y, z)
+
+  if is_on_line(weights, triangle, y, z) {
+    total = weights.a + weights.b + weights.c
+    space.cancel_factor(triangle.a.y * nudge, y * nudge + 1, total)
+    space.cancel_factor(y * nudge + 1, triangle.a.y * nudge, total)
+  }
+}
+
+proof fn point_on_line_is_enclosed(weights: Weights, triangle: Triangle, y: Int, z: Int) {
+  require is_on_line(weights, triangle, y, z)
+  claim is_enclosed(triangle, y, z)
+  claim weights.a > 0 and weights.b > 0 and weights.c > 0
+
+  Triangle { a, b, c } = triangle
+  turn_follows_weight(weights, triangle, y, z)
+  only_parallel_edges_tie(a, b, y, z)
+  only_parallel_edges_tie(b, c, y, z)
+  only_parallel_edges_tie(c, a, y, z)
+  turns = turns_about(triangle, y, z)
+  total = weights.a + weights.b + weights.c
+  area = turns.a + turns.b + turns.c
+  same_signs(turns.a, total, weights.a, area)
+  same_signs(turns.b, total, weights.b, area)
+  same_signs(turns.c, total, weights.c, area)
+
+  // If an edge is parallel to the line, the triangle is seen edge on, and so has no area.
+  if turns.a == 0 or turns.b == 0 or turns.c == 0 {
+    prove area == 0
+    prove a.y == b.y and b.y == c.y
+    line_is_off_the_grid(weights, triangle, y, z)
+  }
+}
+
+proof fn enclosed_means_crossed(triangle: Triangle, y: Int, z: Int) {
+  claim is_enclosed(triangle, y, z) == any weights: Weights { is_on_line(weights, triangle, y, z) }
+
+  prove every weights: Weights {
+    if is_on_line(weights, triangle, y, z) { is_enclosed(triangle, y, z) }
+  } by {
+    point_on_line_is_enclosed(weights, triangle, y, z)
+  }
+
+  if is_enclosed(triangle, y, z) {
+    turns = turns_about(triangle, y, z)
+    if turns.a > 0 {
+      prove is_on_line(turns, triangle, y, z)
+    } else {
+      prove is_on_line(Weights { a: -turns.a, b: -turns.b, c: -turns.c }, triangle, y, z)
+    }
+  }
+}
