@@ -41,6 +41,64 @@ pub fn Cube.lowest_corner(self, side: Side) -> Vector {
   Vector { x: @x * side, y: @y * side, z: @z * side }
 }
 
+// The eight cubes of half the side that make up this one.
+pub fn Cube.children(self) -> [Cube; 8] {
+  claim every cube: Cube {
+    if parent_of(cube) == self { result.has(cube) }
+  }
+
+  (x, y, z) = (2 * @x, 2 * @y, 2 * @z)
+  [
+    Cube { x, y, z },
+    Cube { x: x + 1, y, z },
+    Cube { x, y: y + 1, z },
+    Cube { x: x + 1, y: y + 1, z },
+    Cube { x, y, z: z + 1 },
+    Cube { x: x + 1, y, z: z + 1 },
+    Cube { x, y: y + 1, z: z + 1 },
+    Cube { x: x + 1, y: y + 1, z: z + 1 },
+  ]
+}
+
+pub spec fn parent_of(cube: Cube) -> Cube {
+  Cube { x: cube.x.floor_div(2), y: cube.y.floor_div(2), z: cube.z.floor_div(2) }
+}
+
+// Returns the first and last cubes of the block that the triangle's bounding box touches.
+pub fn Triangle.bounding_cubes(self, side: Side) -> (Cube, Cube) {
+  claim every cube: Cube {
+    if touches(self, cube, side) {
+      result.0.x <= cube.x <= result.1.x
+        and result.0.y <= cube.y <= result.1.y
+        and result.0.z <= cube.z <= result.1.z
+    }
+  }
+
+  (first_x, last_x) = cells_between(@a.x, @b.x, @c.x, side)
+  (first_y, last_y) = cells_between(@a.y, @b.y, @c.y, side)
+  (first_z, last_z) = cells_between(@a.z, @b.z, @c.z, side)
+  prove every cube: Cube {
+    every weights: Weights {
+      if meets_at(weights, self, cube, side) {
+        first_x <= cube.x <= last_x and first_y <= cube.y <= last_y and first_z <= cube.z <= last_z
+      }
+    }
+  } by {
+    cell_is_between(weights, @a.x, @b.x, @c.x, cube.x, side, first_x, last_x)
+    cell_is_between(weights, @a.y, @b.y, @c.y, cube.y, side, first_y, last_y)
+    cell_is_between(weights, @a.z, @b.z, @c.z, cube.z, side, first_z, last_z)
+  }
+
+  (Cube { x: first_x, y: first_y, z: first_z }, Cube { x: last_x, y: last_y, z: last_z })
+}
+
+fn cells_between(a: Coordinate, b: Coordinate, c: Coordinate, side: Side) -> (Int, Int) {
+  claim result.0 * side < min(a, min(b, c)) <= (result.0 + 1) * side
+  claim result.1 * side <= max(a, max(b, c)) < (result.1 + 1) * side
+
+  (min(a, min(b, c)).ceil_div(side) - 1, max(a, max(b, c)).floor_div(side))
+}
+
 // A point of a triangle, as a weighted average of its corners. A triangle and a cube that meet
 // always share such a point, since their own corners are whole numbers.
 pub spec data Weights { a: Int, b: Int, c: Int }
@@ -79,4 +137,27 @@ pub proof fn average_is_between(weights: Weights, a: Int, b: Int, c: Int, low: I
 pub proof fn cancel_factor(a: Int, b: Int, factor: Int) {
   require factor > 0, a * factor <= b * factor
   claim a <= b
+}
+
+proof fn cell_is_between(
+  weights: Weights,
+  a: Int,
+  b: Int,
+  c: Int,
+  index: Int,
+  side: Int,
+  first: Int,
+  last: Int,
+) {
+  require weights.a >= 0, weights.b >= 0, weights.c >= 0, weights.a + weights.b + weights.c > 0
+  require side > 0, is_in_cell(weights, a, b, c, index, side)
+  require first * side < min(a, min(b, c)), max(a, max(b, c)) < (last + 1) * side
+  claim first <= index <= last
+
+  total = weights.a + weights.b + weights.c
+  low = min(a, min(b, c))
+  high = max(a, max(b, c))
+  average_is_between(weights, a, b, c, low, high)
+  cancel_factor(index * side, high, total)
+  cancel_factor(low, (index + 1) * side, total)
 }
