@@ -1,5 +1,7 @@
 // Slow, plain answers for the tests to compare with. They use other methods than the program does,
 // and call none of its code.
+import arrays
+import ./rows { Kind }
 import ./space { Cube, Point, Triangle }
 
 // Corners are drawn from few values, so that they often lie exactly on the grid or on each other.
@@ -84,6 +86,69 @@ pub fn octahedron(radius: Int) -> List<Triangle> {
       for z in [-radius, radius] {
         triangles.push(Triangle { a: point(x, 0, 0), b: point(0, y, 0), c: point(0, 0, z) })
       }
+    }
+  }
+
+  triangles
+}
+
+// Any set of tetrahedra is a closed model. They may be flat, overlap or share faces.
+pub type Tetrahedra = List<[Corner; 4]> where 1 <= it.size <= 3
+
+pub fn triangles_of(tetrahedra: Tetrahedra) -> List<Triangle> {
+  tetrahedra.flat_map(corners => tetrahedron(corners[0], corners[1], corners[2], corners[3]))
+}
+
+fn determinant(u: [Int; 3], v: [Int; 3], w: [Int; 3]) -> Int {
+  u[0] * (v[1] * w[2] - v[2] * w[1])
+    - u[1] * (v[0] * w[2] - v[2] * w[0])
+    + u[2] * (v[0] * w[1] - v[1] * w[0])
+}
+
+// Whether a ray from the middle of an untouched cube hits the triangle. The ray isn't along a row,
+// and is so skew that it can't meet a small model's edges. Lengths are doubled to keep them whole.
+fn ray_hits(triangle: Triangle, cube: Cube, side: Int) -> Bool {
+  ray = [1, 10_007, 100_140_053]
+  [a, b, c] = arrays.map([triangle.a, triangle.b, triangle.c], corner => [
+    2 * corner.x - (2 * cube.x + 1) * side,
+    2 * corner.y - (2 * cube.y + 1) * side,
+    2 * corner.z - (2 * cube.z + 1) * side,
+  ])
+
+  facing = determinant(a, b, c).sign()
+  [determinant(ray, b, c), determinant(a, ray, c), determinant(a, b, ray)].all(
+    part => part * facing > 0
+  )
+}
+
+pub fn kind(triangles: [Triangle], cube: Cube, side: Int) -> Kind {
+  if triangles.any(triangle => shares_a_point(triangle, cube, side)) { return :surface }
+  hits = triangles.count(triangle => ray_hits(triangle, cube, side))
+  if hits % 2 == 1 { :inside } else { :outside }
+}
+
+// The box from `low` to `high` along all three axes.
+pub fn box(low: Int, high: Int) -> List<Triangle> {
+  var triangles = List<Triangle>()
+  for face in [low, high] {
+    for (u, v) in [(low, high), (high, low)] {
+      triangles.push(Triangle {
+        a: point(face, low, low),
+        b: point(face, high, high),
+        c: point(face, u, v),
+      })
+
+      triangles.push(Triangle {
+        a: point(low, face, low),
+        b: point(high, face, high),
+        c: point(u, face, v),
+      })
+
+      triangles.push(Triangle {
+        a: point(low, low, face),
+        b: point(high, high, face),
+        c: point(u, v, face),
+      })
     }
   }
 
