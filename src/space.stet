@@ -6,6 +6,10 @@ pub const max_coordinate = 1_000_000_000_000
 pub type Coordinate = Int where -max_coordinate <= it <= max_coordinate
 pub data Point { x: Coordinate, y: Coordinate, z: Coordinate }
 
+pub Point is Shown {
+  fn text(self) -> Text { "({@x}, {@y}, {@z})" }
+}
+
 // A triangle's corners may be in a line, or even all the same.
 pub data Triangle { a: Point, b: Point, c: Point }
 

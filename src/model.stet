@@ -1,0 +1,50 @@
+// A model that's known to be closed, which is what gives it an inside.
+import ./space { Point, Triangle }
+
+pub type Model { pub readonly triangles: List<Triangle> }
+
+pub type NotClosed = no_triangles | gap(corner: Point, line_through: Point)
+
+pub NotClosed is Shown {
+  fn text(self) -> Text {
+    match self {
+      :no_triangles => "the model has no triangles"
+      :gap(corner, line_through) =>
+        "the model isn't closed: there's a gap at {corner}, on the line through {line_through}"
+    }
+  }
+}
+
+// One end of an edge, and the line that the edge lies on.
+data EdgeEnd { corner: Point, direction: (Int, Int, Int) }
+
+// Returns the same direction for any two different points of one line, in either order.
+fn line_direction(from: Point, to: Point) -> (Int, Int, Int) {
+  (x, y, z) = (to.x - from.x, to.y - from.y, to.z - from.z)
+  steps = x.gcd(y).gcd(z)
+  divisor = if (x, y, z) < (0, 0, 0) { -steps } else { steps }
+  (x / divisor, y / divisor, z / divisor)
+}
+
+// A model is closed if every stretch of an edge borders an even number of triangles. That number
+// only changes where an edge on the same line ends, so it's enough for those ends to pair up.
+// Matching whole edges instead would refuse a long edge that meets two short ones.
+pub fn Model.new(take triangles: List<Triangle>) -> Model {
+  claim if succeeds { result.triangles == old triangles }
+
+  if triangles.is_empty() { fail NotClosed.no_triangles }
+
+  // Each end that has no partner yet, and the other end of its edge.
+  var unpaired = Map<EdgeEnd, Point>()
+  for triangle in triangles {
+    Triangle { a, b, c } = triangle
+    for (corner, other) in [(a, b), (b, a), (b, c), (c, b), (c, a), (a, c)] {
+      if corner == other { continue }
+      end = EdgeEnd { corner, direction: line_direction(corner, other) }
+      if unpaired.swap_remove(end) is none { unpaired[end] = other }
+    }
+  }
+
+  for end, other in unpaired { fail NotClosed.gap(end.corner, other) }
+  Model { triangles }
+}
