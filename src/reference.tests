@@ -154,3 +154,16 @@ pub fn box(low: Int, high: Int) -> List<Triangle> {
 
   triangles
 }
+
+pub fn obj_text(triangles: [Triangle]) -> Text {
+  var text = ""
+  for triangle in triangles {
+    for corner in [triangle.a, triangle.b, triangle.c] {
+      text.add("v {corner.x} {corner.y} {corner.z}\n")
+    }
+
+    text.add("f -3 -2 -1\n")
+  }
+
+  text
+}

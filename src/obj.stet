@@ -1,0 +1,67 @@
+// Reads the triangles of a Wavefront OBJ file.
+import ./space { Coordinate, Point, Triangle }
+
+pub table Problem | message: Str {
+  bad_corner      | "a corner needs three whole numbers"
+  distant_corner  | "a coordinate is more than 1,000,000,000,000 from zero"
+  not_triangle    | "a face needs exactly three corners"
+  unknown_corner  | "a face names a corner that isn't listed above it"
+  unknown_keyword | "expected an OBJ corner (v) or face (f)"
+}
+
+pub data BadLine { number: Int, problem: Problem }
+
+pub BadLine is Shown {
+  fn text(self) -> Text { "line {@number}: {@problem.message}" }
+}
+
+// These say nothing about the solid's shape. Any other keyword might, so it's refused.
+const ignored_keywords: List<Text> = ["vt", "vn", "g", "o", "s", "l", "p", "mtllib", "usemtl"]
+
+pub type Parser {
+  corners: List<Point> = [],
+  pub readonly triangles: List<Triangle> = [],
+  line_number: Int = 0,
+}
+
+pub fn Parser.new() -> Parser { Parser {} }
+
+pub fn Parser.add_line(edit self, line: [u8]) {
+  @line_number += 1
+  (before_comment, _) = line.cut('#')
+  @add_statement(before_comment.words().list()) catch problem {
+    fail BadLine { number: @line_number, problem }
+  }
+}
+
+fn Parser.add_statement(edit self, words: [[u8]]) {
+  keyword = words.first() else return
+  if keyword == "v" {
+    // Some programs write a weight or a color after the position.
+    [_, x, y, z, ..] = words else fail Problem.bad_corner
+    @corners.push(Point { x: coordinate(x), y: coordinate(y), z: coordinate(z) })
+  } else if keyword == "f" {
+    [_, a, b, c] = words else fail Problem.not_triangle
+    @triangles.push(Triangle { a: @corner(a), b: @corner(b), c: @corner(c) })
+  } else if not ignored_keywords.any(ignored => keyword == ignored.bytes) {
+    fail Problem.unknown_keyword
+  }
+}
+
+// Most programs write 3 as 3.000000, so a fraction of zeros is allowed.
+fn coordinate(word: [u8]) -> Coordinate {
+  (whole, fraction) = word.cut('.')
+  digits = whole.strip_prefix("-") else whole.strip_prefix("+") else whole
+  if digits.is_empty() or not digits.all(byte => byte.is_digit()) { fail Problem.bad_corner }
+  if fraction is some(places) and places.any(byte => byte != '0') { fail Problem.bad_corner }
+  number = whole.to_int() else fail Problem.distant_corner
+  Coordinate.of(number) else fail Problem.distant_corner
+}
+
+// Corners count from 1, or back from -1. A texture and a normal may follow, as in 7/2/5.
+fn Parser.corner(self, word: [u8]) -> Point {
+  (digits, _) = word.cut('/')
+  number = digits.to_int() else fail Problem.unknown_corner
+  index = if number < 0 { @corners.size + number } else { number - 1 }
+  @corners.get(index) else fail Problem.unknown_corner
+}
