@@ -1,7 +1,7 @@
 // Finds the cubes that one triangle touches. A large triangle is first tested against large cubes,
 // and only those that it touches are split. So the work follows its area and not its bounding box.
 import ./overlap { Outline }
-import ./space { Cube, Side, Triangle, Weights, is_in_cell, meets_at, touches }
+import ./space { Block, Cube, Side, Triangle, Weights, is_in_cell, meets_at, touches }
 
 part proofs/patch
 
@@ -45,7 +45,7 @@ fn spread(a: Int, b: Int, c: Int) -> Int { max(a, max(b, c)) - min(a, min(b, c))
 fn scan_box(outline: Outline, side: Side) -> List<Cube> {
   claim covers(result, outline.triangle, side)
 
-  (first, last) = outline.triangle.bounding_cubes(side)
+  Block { first, last } = outline.triangle.block(side)
   var cubes = List<Cube>()
   for z in first.z..last.z + 1 {
     invariant covers_before(cubes, outline.triangle, side, first.x, first.y, z)

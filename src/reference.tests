@@ -99,7 +99,7 @@ pub fn triangles_of(tetrahedra: Tetrahedra) -> List<Triangle> {
   tetrahedra.flat_map(corners => tetrahedron(corners[0], corners[1], corners[2], corners[3]))
 }
 
-fn determinant(u: [Int; 3], v: [Int; 3], w: [Int; 3]) -> Int {
+pub fn determinant(u: [Int; 3], v: [Int; 3], w: [Int; 3]) -> Int {
   u[0] * (v[1] * w[2] - v[2] * w[1])
     - u[1] * (v[0] * w[2] - v[2] * w[0])
     + u[2] * (v[0] * w[1] - v[1] * w[0])

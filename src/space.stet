@@ -20,6 +20,9 @@ pub type Side = Int where 1 <= it <= max_coordinate
 // So the grid is fixed to the origin, and each cube is exactly eight cubes of half its side.
 pub data Cube { x: Int, y: Int, z: Int }
 
+// The cubes from `first` to `last` along each axis, including both.
+pub data Block { first: Cube, last: Cube }
+
 pub data Vector { x: i128, y: i128, z: i128 }
 
 pub fn Point.vector(self) -> Vector { Vector { x: @x, y: @y, z: @z } }
@@ -68,14 +71,23 @@ pub spec fn parent_of(cube: Cube) -> Cube {
   Cube { x: cube.x.floor_div(2), y: cube.y.floor_div(2), z: cube.z.floor_div(2) }
 }
 
-// Returns the first and last cubes of the block that the triangle's bounding box touches.
-pub fn Triangle.bounding_cubes(self, side: Side) -> (Cube, Cube) {
+pub spec fn Block.has(self, cube: Cube) -> Bool {
+  @first.x <= cube.x <= @last.x and @first.y <= cube.y <= @last.y and @first.z <= cube.z <= @last.z
+}
+
+// Returns the smallest block that holds both.
+pub fn Block.joined(self, other: Block) -> Block {
+  Block { first, last } = other
+  Block {
+    first: Cube { x: min(@first.x, first.x), y: min(@first.y, first.y), z: min(@first.z, first.z) },
+    last: Cube { x: max(@last.x, last.x), y: max(@last.y, last.y), z: max(@last.z, last.z) },
+  }
+}
+
+// Returns the cubes that the triangle's bounding box touches.
+pub fn Triangle.block(self, side: Side) -> Block {
   claim every cube: Cube {
-    if touches(self, cube, side) {
-      result.0.x <= cube.x <= result.1.x
-        and result.0.y <= cube.y <= result.1.y
-        and result.0.z <= cube.z <= result.1.z
-    }
+    if touches(self, cube, side) { result.has(cube) }
   }
 
   (first_x, last_x) = cells_between(@a.x, @b.x, @c.x, side)
@@ -93,7 +105,10 @@ pub fn Triangle.bounding_cubes(self, side: Side) -> (Cube, Cube) {
     cell_is_between(weights, @a.z, @b.z, @c.z, cube.z, side, first_z, last_z)
   }
 
-  (Cube { x: first_x, y: first_y, z: first_z }, Cube { x: last_x, y: last_y, z: last_z })
+  Block {
+    first: Cube { x: first_x, y: first_y, z: first_z },
+    last: Cube { x: last_x, y: last_y, z: last_z },
+  }
 }
 
 fn cells_between(a: Coordinate, b: Coordinate, c: Coordinate, side: Side) -> (Int, Int) {

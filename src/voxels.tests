@@ -1,0 +1,59 @@
+import ./reference { Corner, SmallSide, Tetrahedra, point }
+import ./space { Point }
+
+fn tally_of(triangles: [Triangle], side: Side) -> Tally { Voxels(Model(triangles), side).tally }
+
+// Stretches a model, and then moves it by the same distance along each axis.
+fn moved(triangles: [Triangle], factor: Int, shift: Int = 0) -> List<Triangle> {
+  triangles.map(triangle => Triangle {
+    a: moved_point(triangle.a, factor, shift),
+    b: moved_point(triangle.b, factor, shift),
+    c: moved_point(triangle.c, factor, shift),
+  })
+}
+
+fn moved_point(corner: Point, factor: Int, shift: Int) -> Point {
+  point(corner.x * factor + shift, corner.y * factor + shift, corner.z * factor + shift)
+}
+
+test "a face between two cubes makes both of them surface" {
+  voxels = Voxels(Model(reference.box(0, 8)), 2)
+  expect voxels.tally == Tally { side: 2, inside: 8, surface: 208 }
+  expect (voxels.tally.lower_bound(), voxels.tally.upper_bound()) == (64, 1728)
+  expect voxels.block()
+    == Block { first: Cube { x: -1, y: -1, z: -1 }, last: Cube { x: 4, y: 4, z: 4 } }
+}
+
+test "a model within one cube has that cube as its surface" {
+  expect tally_of(reference.box(1, 2), 3) == Tally { side: 3, inside: 0, surface: 1 }
+}
+
+test "the true volume is between the bounds" (corners: [Corner; 4], side: SmallSide) {
+  [a, b, c, d] = corners
+  edges = [b, c, d].map(end => [end.x - a.x, end.y - a.y, end.z - a.z])
+  six_volumes = 5.pow(3) * reference.determinant(edges[0], edges[1], edges[2]).abs()
+  tally = tally_of(moved(reference.tetrahedron(a, b, c, d), 5), side)
+  expect 6 * tally.lower_bound() <= six_volumes <= 6 * tally.upper_bound()
+}
+
+test "half the cube size never gives looser bounds" (tetrahedra: Tetrahedra, side: SmallSide) {
+  triangles = moved(reference.triangles_of(tetrahedra), 3)
+  coarse = tally_of(triangles, 2 * side)
+  fine = tally_of(triangles, side)
+  expect coarse.lower_bound() <= fine.lower_bound() <= fine.upper_bound() <= coarse.upper_bound()
+}
+
+test "the largest numbers give the same cubes as small ones" (
+  tetrahedra: Tetrahedra,
+  side: SmallSide,
+) {
+  triangles = reference.triangles_of(tetrahedra)
+  small = tally_of(triangles, side)
+  factor = space.max_coordinate / 4
+  large = tally_of(moved(triangles, factor), side * factor)
+  expect large == Tally { ..small, side: side * factor }
+  expect large.upper_bound() == small.upper_bound() * factor * factor * factor
+
+  far = (space.max_coordinate - 4) / side * side
+  for shift in [far, -far] { expect tally_of(moved(triangles, 1, shift), side) == small }
+}
