@@ -1,0 +1,77 @@
+// A cube size such as 0.25 isn't a whole number. So the work is done in steps, which divide the
+// model's unit finely enough that it is one, and the results are written back as exact decimals.
+import ./space { Coordinate, Point, Side, Triangle, max_coordinate }
+
+type StepsPerUnit = Int where 1 <= it <= max_coordinate
+
+// A cube size of `side / steps_per_unit`. The divisor's only prime factors are 2 and 5.
+pub type Scale { pub readonly side: Side, steps_per_unit: StepsPerUnit }
+
+pub type TooFine {}
+
+pub TooFine is Shown {
+  fn text(self) -> Text {
+    "the cubes are too small for exact arithmetic on this model: use larger ones, or move the model nearer the origin"
+  }
+}
+
+pub Scale is Shown {
+  fn text(self) -> Text { @length_text(@side) }
+}
+
+pub Scale is FromText {
+  misfit =
+    "must be a number above 0 and up to 1000000000000, such as 10 or 0.25, without too many digits"
+
+  fn read(text: Str) -> Scale? {
+    (whole, fraction) = text.cut('.')
+    places = fraction else ""
+    digits = "{whole}{places}"
+    if not digits.bytes.all(byte => byte.is_digit()) { return none }
+    var side = i128.parse(digits) catch _ { return none }
+
+    // Each decimal place divides by 2 and by 5. Cancel those where possible, to keep steps large.
+    var steps = 1
+    for _ in 0..places.size {
+      for factor in [2, 5] {
+        if side % factor == 0 { side /= factor } else { steps = try steps.checked_mul(factor) }
+      }
+    }
+
+    Scale { side: try Side.of(side), steps_per_unit: try StepsPerUnit.of(steps) }
+  }
+}
+
+// Converts a triangle from the model's units to steps.
+pub fn Scale.in_steps(self, triangle: Triangle) -> Triangle {
+  Triangle { a: @point(triangle.a), b: @point(triangle.b), c: @point(triangle.c) }
+}
+
+fn Scale.point(self, point: Point) -> Point {
+  Point { x: @coordinate(point.x), y: @coordinate(point.y), z: @coordinate(point.z) }
+}
+
+fn Scale.coordinate(self, units: Coordinate) -> Coordinate {
+  Coordinate.of(i128(units) * @steps_per_unit) else fail TooFine {}
+}
+
+// Writes a length that's given in steps, in the model's units.
+pub fn Scale.length_text(self, steps: Int) -> Text { decimal(steps, @steps_per_unit) }
+
+// Writes a volume that's given in cubic steps, in the model's units.
+pub fn Scale.volume_text(self, cubic_steps: i128) -> Text {
+  decimal(cubic_steps, i128(@steps_per_unit) * @steps_per_unit * @steps_per_unit)
+}
+
+// Long division, which ends because the divisor's only prime factors are 2 and 5.
+fn decimal(dividend: i128, divisor: i128) -> Text {
+  sign = if dividend < 0 { "-" } else { "" }
+  var text = "{sign}{dividend.abs() / divisor}", remainder = dividend.abs() % divisor
+  if remainder != 0 { text.push('.') }
+  while remainder != 0 {
+    text.add_int(Int(remainder * 10 / divisor))
+    remainder = remainder * 10 % divisor
+  }
+
+  text
+}
