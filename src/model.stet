@@ -1,4 +1,5 @@
 // A model that's known to be closed, which is what gives it an inside.
+import ./scale { Scale }
 import ./space { Point, Triangle }
 
 pub type Model { pub readonly triangles: List<Triangle> }
@@ -47,4 +48,9 @@ pub fn Model.new(take triangles: List<Triangle>) -> Model {
 
   for end, other in unpaired { fail NotClosed.gap(end.corner, other) }
   Model { triangles }
+}
+
+// Scaling a model leaves it closed.
+pub fn Model.in_steps(self, scale: Scale) -> Model {
+  Model { triangles: @triangles.map(triangle => scale.in_steps(triangle)) }
 }

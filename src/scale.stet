@@ -7,7 +7,7 @@ type StepsPerUnit = Int where 1 <= it <= max_coordinate
 // A cube size of `side / steps_per_unit`. The divisor's only prime factors are 2 and 5.
 pub type Scale { pub readonly side: Side, steps_per_unit: StepsPerUnit }
 
-pub type TooFine {}
+pub data TooFine {}
 
 pub TooFine is Shown {
   fn text(self) -> Text {
