@@ -12,9 +12,14 @@ import ./voxels { Voxels }
 data Options {
   model: cli.FileOrDash,  // an OBJ file with whole-number corners, or - for standard input
   size: Scale,            // the length of a cube's edges, such as 10 or 0.25
+  show: View = :layers,   // what to print
 }
 
-Options is cli.Cli { model as "MODEL", size as "-s --size SIZE" }
+type View =
+  | layers  // a picture of each layer, and then the volume bounds
+  | volume  // only the volume bounds
+
+Options is cli.Cli { model as "MODEL", size as "-s --size SIZE", show as "--show" }
 
 fn read_model(file: cli.FileOrDash) -> Model {
   var parser = obj.Parser()
@@ -25,7 +30,10 @@ fn read_model(file: cli.FileOrDash) -> Model {
 fn convert(options: Options) {
   scale = options.size
   voxels = Voxels(read_model(options.model).in_steps(scale), scale.side)
-  io.with_stdout(add => add(report.volume_table([voxels.tally], scale)))
+  io.with_stdout(add => {
+    if options.show == :layers { report.write_layers(voxels, scale, add) }
+    add(report.volume_table([voxels.tally], scale))
+  })
 }
 
 fn main() -> u8 {

@@ -1,6 +1,7 @@
 // These tests run the real main on a simulated machine.
 import server/scenarios { CommandResult, run_command, write_file }
-import ./reference
+import ./reference { SmallSide, Tetrahedra }
+import ./space { Cube }
 
 fn with_models(scene: fn()) {
   scenarios.run(main, autostart: false, () => {
@@ -19,10 +20,74 @@ fn refused(exit_code: u8, message: Str) -> CommandResult {
 
 test "the volume bounds are printed exactly" with scenarios {
   with_models(() => {
-    expect run_command("box.obj --size 1.5") == printed("""
+    expect run_command("box.obj --size 1.5 --show volume") == printed("""
       size  inside  surface  min volume  max volume
       1.5       64      279         216    1157.625
       """)
+  })
+}
+
+const wedge = """
+  v 1 1 1
+  v 10 1 1
+  v 1 6 1
+  v 1 1 3
+  f 1 3 2
+  f 1 2 4
+  f 1 4 3
+  f 2 3 4
+  """
+
+test "layers go upward, with x to the right and y toward the top" with scenarios {
+  with_models(() => {
+    expect run_command("- --size 2", input: wedge) == printed("""
+      size 2: # surface, o inside, . outside
+      x 0 to 12, from left to right
+      y 0 to 8, from bottom to top
+
+      z 0 to 2
+      #.....
+      ###...
+      #####.
+      ######
+
+      z 2 to 4
+      ......
+      ......
+      ##....
+      ###...
+
+      size  inside  surface  min volume  max volume
+      2          0       20           0         160
+      """)
+  })
+}
+
+// The box fixes the grid's extent, and makes hollows of the tetrahedra.
+test "the layers match the reference, cube for cube" (tetrahedra: Tetrahedra, side: SmallSide)
+    with scenarios {
+  triangles = reference.triangles_of(tetrahedra) + reference.box(-4 * side, 4 * side)
+  var expected = ""
+  for z in -5..5 {
+    expected.add("z {z * side} to {(z + 1) * side}\n")
+    for y in reverse -5..5 {
+      for x in -5..5 {
+        expected.add(match reference.kind(triangles, Cube { x, y, z }, side) {
+          :outside => "."
+          :inside => "o"
+          :surface => "#"
+        })
+      }
+
+      expected.add("\n")
+    }
+
+    expected.add("\n")
+  }
+
+  with_models(() => {
+    outcome = run_command("- --size {side}", input: reference.obj_text(triangles))
+    expect outcome.exit_code == 0 and outcome.stdout.contains("top\n\n{expected}size ")
   })
 }
 

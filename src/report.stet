@@ -1,7 +1,9 @@
 // Turns voxels into the text that the command prints.
+import io
 import unicode
 import ./scale { Scale }
-import ./voxels { Tally }
+import ./space { Block, Cube }
+import ./voxels { Tally, Voxels }
 
 // A table with a line for each cube size.
 pub fn volume_table(tallies: [Tally], scale: Scale) -> Text {
@@ -17,4 +19,26 @@ pub fn volume_table(tallies: [Tally], scale: Scale) -> Text {
   }
 
   unicode.format_table(lines, [:left, :right, :right, :right, :right])
+}
+
+// Draws each layer as it's seen from above, starting with the lowest. A blank line follows each.
+pub fn write_layers(voxels: Voxels, scale: Scale, add: fn([u8]) fails io.Error) {
+  Block { first, last } = voxels.block()
+  side = voxels.tally.side
+  add("size {scale.length_text(side)}: # surface, o inside, . outside\n")
+  add("x {span_text(first.x, last.x, side, scale)}, from left to right\n")
+  add("y {span_text(first.y, last.y, side, scale)}, from bottom to top\n\n")
+  for z in first.z..=last.z {
+    add("z {span_text(z, z, side, scale)}\n")
+    for y in reverse first.y..last.y + 1 {
+      add(voxels.rows.draw(Cube { x: first.x, y, z }, last.x))
+      add("\n")
+    }
+
+    add("\n")
+  }
+}
+
+fn span_text(first: Int, last: Int, side: Int, scale: Scale) -> Text {
+  "{scale.length_text(first * side)} to {scale.length_text((last + 1) * side)}"
 }

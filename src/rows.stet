@@ -4,7 +4,11 @@ import ./crossing
 import ./patch { Patch }
 import ./space { Cube }
 
-pub type Kind = outside | inside | surface
+pub table Kind | symbol: u8 {
+  outside      | '.'
+  inside       | 'o'
+  surface      | '#'
+}
 
 // The cubes of a row from `start` up to, but not including, `end`.
 pub data Run { start: Int, end: Int }
@@ -94,4 +98,22 @@ pub fn Rows.kind(self, cube: Cube) -> Kind {
 
   row = @touched.get((cube.y, cube.z)) else return :outside
   row.kind(cube.x)
+}
+
+// Returns the symbols of the cubes in one row, from `first` to the one whose x is `last_x`. That
+// has to include all of the row's surface cubes.
+pub fn Rows.draw(self, first: Cube, last_x: Int) -> List<u8> {
+  claim result.size == last_x - first.x + 1
+  claim every at in 0..result.size {
+    if @is_surface(Cube { ..first, x: first.x + at }) { result[at] == '#' }
+  }
+
+  var symbols = List.filled(last_x - first.x + 1, Kind.outside.symbol)
+  row = @touched.get((first.y, first.z)) else return symbols
+  for run in row.inside_runs() {
+    symbols[run.start - first.x..run.end - first.x].fill(Kind.inside.symbol)
+  }
+
+  for x in row.surface { symbols[x - first.x] = Kind.surface.symbol }
+  symbols
 }
