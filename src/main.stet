@@ -6,12 +6,13 @@ import ./model { Model }
 import ./obj
 import ./report
 import ./scale { Scale }
-import ./voxels { Voxels }
+import ./voxels { Tally, Voxels }
 
 // Converts a closed triangle model into inside, outside and surface cubes, and bounds its volume.
 data Options {
   model: cli.FileOrDash,  // an OBJ file with whole-number corners, or - for standard input
   size: Scale,            // the length of a cube's edges, such as 10 or 0.25
+  refine: Size = 0,       // split the surface cubes in eight, this many times
   show: View = :layers,   // what to print
 }
 
@@ -19,7 +20,9 @@ type View =
   | layers  // a picture of each layer, and then the volume bounds
   | volume  // only the volume bounds
 
-Options is cli.Cli { model as "MODEL", size as "-s --size SIZE", show as "--show" }
+Options is cli.Cli {
+  model as "MODEL", size as "-s --size SIZE", refine as "-r --refine", show as "--show"
+}
 
 fn read_model(file: cli.FileOrDash) -> Model {
   var parser = obj.Parser()
@@ -28,11 +31,17 @@ fn read_model(file: cli.FileOrDash) -> Model {
 }
 
 fn convert(options: Options) {
-  scale = options.size
-  voxels = Voxels(read_model(options.model).in_steps(scale), scale.side)
+  scale = options.size.with_room_to_halve(options.refine)
+  var voxels = Voxels(read_model(options.model).in_steps(scale), scale.side)
+  var tallies: List<Tally> = [voxels.tally]
+  for _ in 0..options.refine {
+    voxels = voxels.refined().0
+    tallies.push(voxels.tally)
+  }
+
   io.with_stdout(add => {
     if options.show == :layers { report.write_layers(voxels, scale, add) }
-    add(report.volume_table([voxels.tally], scale))
+    add(report.volume_table(tallies, scale))
   })
 }
 

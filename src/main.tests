@@ -27,6 +27,17 @@ test "the volume bounds are printed exactly" with scenarios {
   })
 }
 
+test "each refinement adds a line of bounds, even past whole-number sizes" with scenarios {
+  with_models(() => {
+    expect run_command("box.obj --size 2 --refine 2 --show volume") == printed("""
+      size  inside  surface  min volume  max volume
+      2          8      208          64        1728
+      1        216      784         216        1000
+      0.5     2744     3088         343         729
+      """)
+  })
+}
+
 const wedge = """
   v 1 1 1
   v 10 1 1
@@ -60,6 +71,15 @@ test "layers go upward, with x to the right and y toward the top" with scenarios
       size  inside  surface  min volume  max volume
       2          0       20           0         160
       """)
+  })
+}
+
+test "refined layers are those of the smallest cubes" with scenarios {
+  with_models(() => {
+    refined = run_command("- --size 3 --refine 2", input: wedge).stdout
+    direct = run_command("- --size 0.75", input: wedge).stdout
+    expect refined.starts_with("size 0.75: ")
+    expect refined.cut_text("\nsize  ").0 == direct.cut_text("\nsize  ").0
   })
 }
 
@@ -107,6 +127,7 @@ test "a bad command line or a missing file is refused with exit code 2" with sce
   with_models(() => {
     expect run_command("none.obj --size 1") == refused(2, "\"none.obj\": no such file or folder")
     expect run_command("huge.obj --size 400000000000.5") == refused(2, "{scale.TooFine {}}")
+    expect run_command("box.obj --size 1 --refine 1000000") == refused(2, "{scale.TooFine {}}")
     for arguments in ["box.obj", "box.obj --size 0", "box.obj --size big"] {
       outcome = run_command(arguments)
       expect outcome.exit_code == 2 and outcome.stdout == "" and outcome.stderr.contains("--size")

@@ -28,6 +28,14 @@ pub fn Patch.new(triangle: Triangle, side: Side) -> Patch {
   Patch { triangle, side, cubes: touched_cubes(Outline(triangle), side) }
 }
 
+pub fn Patch.halved(self) -> Patch {
+  require @side % 2 == 0
+  claim result.triangle == @triangle and 2 * result.side == @side
+
+  side = @side / 2
+  Patch { triangle: @triangle, side, cubes: split(Outline(@triangle), @cubes, side) }
+}
+
 fn touched_cubes(outline: Outline, side: Side) -> List<Cube> {
   claim covers(result, outline.triangle, side)
 

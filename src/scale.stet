@@ -42,6 +42,22 @@ pub Scale is FromText {
   }
 }
 
+// Returns the same cube size, in steps that are fine enough to halve it this many times.
+pub fn Scale.with_room_to_halve(self, halvings: Size) -> Scale {
+  var scale = self, smallest_side: Int = @side
+  for _ in 0..halvings {
+    if smallest_side % 2 == 0 {
+      smallest_side /= 2
+    } else {
+      side = Side.of(2 * scale.side) else fail TooFine {}
+      steps_per_unit = StepsPerUnit.of(2 * scale.steps_per_unit) else fail TooFine {}
+      scale = Scale { side, steps_per_unit }
+    }
+  }
+
+  scale
+}
+
 // Converts a triangle from the model's units to steps.
 pub fn Scale.in_steps(self, triangle: Triangle) -> Triangle {
   Triangle { a: @point(triangle.a), b: @point(triangle.b), c: @point(triangle.c) }

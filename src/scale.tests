@@ -36,3 +36,11 @@ test "a corner that's too many steps from zero is refused" {
     c: point(0, 0, -half - 1),
   }) fails TooFine {}
 }
+
+test "steps are made only as fine as halving needs" {
+  expect scale_of("12").with_room_to_halve(2) == Scale { side: 12, steps_per_unit: 1 }
+  expect scale_of("12").with_room_to_halve(4) == Scale { side: 48, steps_per_unit: 4 }
+  expect scale_of("0.3").with_room_to_halve(1) == Scale { side: 6, steps_per_unit: 20 }
+  expect scale_of("1").with_room_to_halve(40) fails TooFine {}
+  expect scale_of("999999999999").with_room_to_halve(1) fails TooFine {}
+}

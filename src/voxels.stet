@@ -14,19 +14,19 @@ pub fn Tally.upper_bound(self) -> i128 { (@inside + @surface) * cube_volume(@sid
 fn cube_volume(side: Side) -> i128 { i128(side) * side * side }
 
 pub type Voxels { pub readonly tally: Tally, pub readonly rows: Rows, patches: List<Patch> }
+  claim every patch in @patches { patch.side == @tally.side }
 
-// Every cube that any of the triangles touches is a surface cube.
-pub spec fn Voxels.marks_surface(self, triangles: [Triangle]) -> Bool {
-  every triangle in triangles {
+  // Every cube that the surface touches is marked as surface.
+  claim every patch in @patches {
     every cube: Cube {
-      if touches(triangle, cube, @tally.side) { @rows.is_surface(cube) }
+      if touches(patch.triangle, cube, @tally.side) { @rows.is_surface(cube) }
     }
   }
-}
+
+pub spec fn Voxels.triangles(self) -> [Triangle] { @patches.map(patch => patch.triangle) }
 
 pub fn Voxels.new(model: Model, side: Side) -> Voxels {
-  claim result.tally.side == side
-  claim result.marks_surface(model.triangles)
+  claim result.tally.side == side and result.triangles() == model.triangles
 
   patches = model.triangles.map(triangle => Patch(triangle, side))
   rows = Rows(patches)
@@ -37,6 +37,49 @@ pub fn Voxels.new(model: Model, side: Side) -> Voxels {
   }
 
   Voxels { tally, rows, patches }
+}
+
+// Halves the cube size by splitting just the surface cubes. Also returns those of their parts that
+// turn out to be inside.
+pub fn Voxels.refined(self) -> (Voxels, List<Cube>) {
+  require @tally.side % 2 == 0
+  claim 2 * result.0.tally.side == @tally.side and result.0.triangles() == @triangles()
+
+  // Halving the cube size never loosens the volume bounds.
+  claim result.0.tally.lower_bound() >= @tally.lower_bound()
+  claim result.0.tally.upper_bound() <= @tally.upper_bound()
+
+  patches = @patches.map(patch => patch.halved())
+  rows = Rows(patches)
+  (inside, outside_count) = settle_parts(@rows, rows)
+  tally = Tally {
+    side: @tally.side / 2,
+    inside: 8 * @tally.inside + inside.size,
+    surface: 8 * @tally.surface - inside.size - outside_count,
+  }
+
+  (Voxels { tally, rows, patches }, inside)
+}
+
+// Looks at the eight parts of each coarse surface cube. Returns those that are inside, and how many
+// are outside.
+fn settle_parts(coarse: Rows, fine: Rows) -> (List<Cube>, Int) {
+  claim result.1 >= 0
+
+  var inside = List<Cube>(), outside_count = 0
+  for (y, z), row in coarse.touched {
+    for x in row.surface {
+      for part in Cube { x, y, z }.children() {
+        match fine.kind(part) {
+          :inside => inside.push(part)
+          :outside => outside_count += 1
+          :surface => {}
+        }
+      }
+    }
+  }
+
+  (inside, outside_count)
 }
 
 // The smallest block that holds all the surface cubes. Everything beyond it is outside.

@@ -57,3 +57,18 @@ test "the largest numbers give the same cubes as small ones" (
   far = (space.max_coordinate - 4) / side * side
   for shift in [far, -far] { expect tally_of(moved(triangles, 1, shift), side) == small }
 }
+
+test "refining gives what starting with the smaller cubes does" (
+  tetrahedra: Tetrahedra,
+  side: SmallSide,
+) {
+  model = Model(moved(reference.triangles_of(tetrahedra), 3))
+  var voxels = Voxels(model, 4 * side)
+  for smaller in [2 * side, side] {
+    voxels = voxels.refined().0
+    direct = Voxels(model, smaller)
+    expect voxels.tally == direct.tally
+    expect voxels.rows == direct.rows
+    expect voxels.block() == direct.block()
+  }
+}
