@@ -2,6 +2,7 @@
 import cli
 import io
 import system
+import ./cube_list
 import ./model { Model }
 import ./obj
 import ./report
@@ -19,6 +20,7 @@ data Options {
 type View =
   | layers  // a picture of each layer, and then the volume bounds
   | volume  // only the volume bounds
+  | cubes   // a CSV list of the inside and surface cubes
 
 Options is cli.Cli {
   model as "MODEL", size as "-s --size SIZE", refine as "-r --refine", show as "--show"
@@ -30,24 +32,34 @@ fn read_model(file: cli.FileOrDash) -> Model {
   Model(parser.triangles)
 }
 
-fn convert(options: Options) {
-  scale = options.size.with_room_to_halve(options.refine)
-  var voxels = Voxels(read_model(options.model).in_steps(scale), scale.side)
+// Returns the finest voxels, and the tally at each size on the way to them.
+fn refine(take voxels: Voxels, refinements: Size) -> (Voxels, List<Tally>) {
   var tallies: List<Tally> = [voxels.tally]
-  for _ in 0..options.refine {
+  for _ in 0..refinements {
     voxels = voxels.refined().0
     tallies.push(voxels.tally)
   }
 
-  io.with_stdout(add => {
-    if options.show == :layers { report.write_layers(voxels, scale, add) }
-    add(report.volume_table(tallies, scale))
-  })
+  (voxels, tallies)
+}
+
+fn convert(options: Options, add: fn([u8]) fails io.Error) {
+  scale = options.size.with_room_to_halve(options.refine)
+  voxels = Voxels(read_model(options.model).in_steps(scale), scale.side)
+  match options.show {
+    :layers => {
+      (finest, tallies) = refine(voxels, options.refine)
+      report.write_layers(finest, scale, add)
+      add(report.volume_table(tallies, scale))
+    }
+    :volume => add(report.volume_table(refine(voxels, options.refine).1, scale))
+    :cubes => cube_list.write(voxels, options.refine, scale, add)
+  }
 }
 
 fn main() -> u8 {
   options = cli.read<Options>("voxels") catch e { return cli.report(e) }
-  convert(options) catch e {
+  io.with_stdout(add => convert(options, add)) catch e {
     return match e {
       obj.BadLine(line) => refuse(1, "{line}")
       model.NotClosed(reason) => refuse(1, "{reason}")

@@ -111,6 +111,14 @@ test "the layers match the reference, cube for cube" (tetrahedra: Tetrahedra, si
   })
 }
 
+test "the list of cubes gives each one's lowest corner" with scenarios {
+  with_models(() => {
+    input = reference.obj_text(reference.box(-2, -1))
+    expect run_command("- --size 2.5 --show cubes", input: input)
+      == printed("x,y,z,size,kind\n-2.5,-2.5,-2.5,2.5,surface")
+  })
+}
+
 test "a bad model is refused with exit code 1" with scenarios {
   with_models(() => {
     expect run_command("open.obj --size 0.5") == refused(

@@ -100,6 +100,9 @@ pub fn Rows.kind(self, cube: Cube) -> Kind {
   row.kind(cube.x)
 }
 
+// Returns the y and z of each row that the surface touches, ordered by z and then y.
+pub fn Rows.places(self) -> List<(Int, Int)> { @touched.keys().sorted_by(((y, z)) => (z, y)) }
+
 // Returns the symbols of the cubes in one row, from `first` to the one whose x is `last_x`. That
 // has to include all of the row's surface cubes.
 pub fn Rows.draw(self, first: Cube, last_x: Int) -> List<u8> {
