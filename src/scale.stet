@@ -11,7 +11,7 @@ pub data TooFine {}
 
 pub TooFine is Shown {
   fn text(self) -> Text {
-    "the cubes are too small for exact arithmetic on this model: use larger ones, or move the model nearer the origin"
+    "the cube size is too fine for exact arithmetic on this model: round it, or refine less"
   }
 }
 
