@@ -72,3 +72,16 @@ test "refining gives what starting with the smaller cubes does" (
     expect voxels.block() == direct.block()
   }
 }
+
+test "a face that's split along a neighbor's edge gives the same cubes" (
+  corners: [Corner; 4],
+  side: SmallSide,
+) {
+  [p, q, r, s] = corners
+  whole = moved(reference.tetrahedron(p, q, r, s), 2)
+  Triangle { a, b, c } = whole[0]
+  middle = point((a.x + b.x) / 2, (a.y + b.y) / 2, (a.z + b.z) / 2)
+  var split = copy whole[1..]
+  split.extend([Triangle { a, b: middle, c }, Triangle { a: middle, b, c }])
+  expect Voxels(Model(split), side).rows == Voxels(Model(whole), side).rows
+}
