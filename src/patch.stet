@@ -59,8 +59,6 @@ fn scan_box(outline: Outline, side: Side) -> List<Cube> {
     invariant covers_before(cubes, outline.triangle, side, first.x, first.y, z)
 
     for y in first.y..last.y + 1 {
-      invariant covers_before(cubes, outline.triangle, side, first.x, y, z)
-
       for x in first.x..last.x + 1 {
         invariant covers_before(cubes, outline.triangle, side, x, y, z)
 
@@ -84,7 +82,6 @@ fn split(outline: Outline, parents: [Cube], side: Side) -> List<Cube> {
 
     children = parent.children()
     for done, cube in children {
-      invariant covers_children(cubes, outline.triangle, side, parents[..at])
       invariant every i in 0..done {
         if touches(outline.triangle, children[i], side) { cubes.has(children[i]) }
       }

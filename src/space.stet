@@ -176,6 +176,8 @@ proof fn cell_is_between(
   total = weights.a + weights.b + weights.c
   low = min(a, min(b, c))
   high = max(a, max(b, c))
+
+  // The point that's in the cell is also between the corners.
   average_is_between(weights, a, b, c, low, high)
   cancel_factor(index * side, high, total)
   cancel_factor(low, (index + 1) * side, total)

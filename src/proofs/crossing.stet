@@ -43,12 +43,6 @@ proof fn same_signs(turn: Int, total: Int, weight: Int, area: Int) {
 proof fn line_is_off_the_grid(weights: Weights, triangle: Triangle, y: Int, z: Int) {
   require triangle.a.y == triangle.b.y, triangle.b.y == triangle.c.y
   claim not is_on_line(weights, triangle, y, z)
-
-  if is_on_line(weights, triangle, y, z) {
-    total = weights.a + weights.b + weights.c
-    space.cancel_factor(triangle.a.y * nudge, y * nudge + 1, total)
-    space.cancel_factor(y * nudge + 1, triangle.a.y * nudge, total)
-  }
 }
 
 proof fn point_on_line_is_enclosed(weights: Weights, triangle: Triangle, y: Int, z: Int) {
@@ -58,9 +52,6 @@ proof fn point_on_line_is_enclosed(weights: Weights, triangle: Triangle, y: Int,
 
   Triangle { a, b, c } = triangle
   turn_follows_weight(weights, triangle, y, z)
-  only_parallel_edges_tie(a, b, y, z)
-  only_parallel_edges_tie(b, c, y, z)
-  only_parallel_edges_tie(c, a, y, z)
   turns = turns_about(triangle, y, z)
   total = weights.a + weights.b + weights.c
   area = turns.a + turns.b + turns.c
@@ -70,6 +61,10 @@ proof fn point_on_line_is_enclosed(weights: Weights, triangle: Triangle, y: Int,
 
   // If an edge is parallel to the line, the triangle is seen edge on, and so has no area.
   if turns.a == 0 or turns.b == 0 or turns.c == 0 {
+    // The nudge is too small for any other edge to have a turn of zero.
+    only_parallel_edges_tie(a, b, y, z)
+    only_parallel_edges_tie(b, c, y, z)
+    only_parallel_edges_tie(c, a, y, z)
     prove area == 0
     prove a.y == b.y and b.y == c.y
     line_is_off_the_grid(weights, triangle, y, z)

@@ -42,14 +42,6 @@ spec fn is_apart(shadow: Shadow, cube: Cube, side: Int) -> Bool {
 proof fn cell_casts_shadow(factor: Int, index: Int, side: Int, sum: Int, total: Int) {
   require index * side * total <= sum <= (index + 1) * side * total
   claim least(factor, index, side) * total <= factor * sum <= most(factor, index, side) * total
-
-  if factor >= 0 {
-    mul_monotonic(index * side * total, sum, factor)
-    mul_monotonic(sum, (index + 1) * side * total, factor)
-  } else {
-    mul_monotonic(index * side * total, sum, -factor)
-    mul_monotonic(sum, (index + 1) * side * total, -factor)
-  }
 }
 
 proof fn shared_point_joins_shadows(
@@ -81,6 +73,8 @@ proof fn shared_point_joins_shadows(
   at_b = along(direction, b.x, b.y, b.z)
   at_c = along(direction, c.x, c.y, c.z)
   prove shared == weights.a * at_a + weights.b * at_b + weights.c * at_c
+
+  // The shared point is in the triangle's shadow as well as the cube's.
   space.average_is_between(weights, at_a, at_b, at_c, shadow.low, shadow.high)
   space.cancel_factor(cube_low(direction, cube, side), shadow.high, total)
   space.cancel_factor(shadow.low, cube_high(direction, cube, side), total)
