@@ -1,6 +1,5 @@
 // Slow, plain answers for the tests to compare with. They use other methods than the program does,
 // and call none of its code.
-import arrays
 import ./rows { Kind }
 import ./space { Cube, Point, Triangle }
 
@@ -105,16 +104,22 @@ pub fn determinant(u: [Int; 3], v: [Int; 3], w: [Int; 3]) -> Int {
     + u[2] * (v[0] * w[1] - v[1] * w[0])
 }
 
-// Whether a ray from the middle of an untouched cube hits the triangle. The ray isn't along a row,
-// and is so skew that it can't meet a small model's edges. Lengths are doubled to keep them whole.
-fn ray_hits(triangle: Triangle, cube: Cube, side: Int) -> Bool {
-  ray = [1, 10_007, 100_140_053]
-  [a, b, c] = arrays.map([triangle.a, triangle.b, triangle.c], corner => [
+// The way from a cube's middle to a corner, doubled to keep it whole.
+fn from_middle(corner: Point, cube: Cube, side: Int) -> [Int; 3] {
+  [
     2 * corner.x - (2 * cube.x + 1) * side,
     2 * corner.y - (2 * cube.y + 1) * side,
     2 * corner.z - (2 * cube.z + 1) * side,
-  ])
+  ]
+}
 
+// Whether a ray from the middle of an untouched cube hits the triangle. The ray isn't along a row,
+// and is so skew that it can't meet a small model's edges.
+fn ray_hits(triangle: Triangle, cube: Cube, side: Int) -> Bool {
+  ray = [1, 10_007, 100_140_053]
+  a = from_middle(triangle.a, cube, side)
+  b = from_middle(triangle.b, cube, side)
+  c = from_middle(triangle.c, cube, side)
   facing = determinant(a, b, c).sign()
   [determinant(ray, b, c), determinant(a, ray, c), determinant(a, b, ray)].all(
     part => part * facing > 0
