@@ -11,3 +11,15 @@
 4. The model's true volume is between the bounds.
 5. Refining the surface cubes gives the same answer as starting with the smaller cubes.
 6. A model that has a hole, or numbers too large to handle exactly, is refused. I never get a wrong answer for it.
+
+## Other rules
+- A model is closed if every stretch of every edge borders an even number of triangles. So a long edge may meet two short ones, and solids may share an edge or a face. A shared face is still surface.
+- Corners are matched by position, not by their number in the file, and it doesn't matter which way a triangle faces.
+- A triangle with no area is accepted, and the cubes that it touches are surface.
+- A model with no triangles is refused.
+- A coordinate may be written as `3.000`, but `3.5` and `3e0` are refused.
+- A face has exactly three corners, all listed above it.
+- OBJ's textures, normals, colors, groups, materials, lines and points are ignored. Any other statement is refused.
+- The layers cover the smallest block that holds all the surface cubes.
+- The table counts in cubes of each line's size, so an inside cube counts as eight on the next line.
+- The list of cubes has the inside ones first, largest first, and then the surface. Each group is ordered by z, then y, then x.
