@@ -25,7 +25,15 @@ pub spec fn covers(cubes: [Cube], triangle: Triangle, side: Int) -> Bool {
 pub fn Patch.new(triangle: Triangle, side: Side) -> Patch {
   claim result.triangle == triangle and result.side == side
 
-  Patch { triangle, side, cubes: touched_cubes(Outline(triangle), side) }
+  Patch.of_outline(Outline(triangle), side)
+}
+
+// Keeping this apart from `new` keeps the outline's arithmetic out of the proof, which is much
+// faster.
+fn Patch.of_outline(outline: Outline, side: Side) -> Patch {
+  claim result.triangle == outline.triangle and result.side == side
+
+  Patch { triangle: outline.triangle, side, cubes: touched_cubes(outline, side) }
 }
 
 pub fn Patch.halved(self) -> Patch {
