@@ -1,3 +1,4 @@
+import ./near_miss
 import ./reference { Corner, SmallSide }
 
 fn crossed_cubes(triangles: [Triangle], y: Int, z: Int, side: Side) -> List<Int> {
@@ -37,4 +38,24 @@ test "a crossing is in a cube that the triangle touches" (
       expect reference.shares_a_point(triangle, space.Cube { x, y, z }, side)
     }
   }
+}
+
+fn expect_exact(near_misses: [near_miss.NearMiss]) {
+  for near in near_misses {
+    near_miss.NearMiss { triangle, cube, side } = near
+    crossed = crossed_cube(triangle, cube.y, cube.z, side)
+    expect (crossed is not none)
+      == reference.nudged_line_hits(triangle, cube.y * side, cube.z * side)
+    if crossed is some(x) {
+      expect reference.cuts_lowest_edge(triangle, space.Cube { ..cube, x }, side)
+    }
+  }
+}
+
+test "one step decides whether a row crosses a huge triangle, and in which cube" (seed: u64) {
+  expect_exact(near_miss.at_all_sizes(seed))
+}
+
+test "the closest miss of a row's line is still a miss" {
+  expect_exact(near_miss.closest(each(1, 999_983, space.max_coordinate)))
 }

@@ -1,3 +1,4 @@
+import ./near_miss
 import ./reference { Corner, SmallSide, point }
 
 test "the overlap test agrees with a search for a shared point" (
@@ -26,4 +27,22 @@ test "a triangle with no area touches only the cubes along it" {
   outline = Outline(Triangle { a: point(0, 5, 1), b: point(5, 0, 1), c: point(2, 3, 1) })
   expect outline.overlaps(Cube { x: 1, y: 0, z: 0 }, 2)
   expect not outline.overlaps(Cube { x: 0, y: 0, z: 0 }, 2)
+}
+
+fn expect_exact(near_misses: [near_miss.NearMiss]) {
+  for near in near_misses {
+    outline = Outline(near.triangle)
+    for cube in reference.cubes_around(near.cube, 1) {
+      expect outline.overlaps(cube, near.side)
+        == reference.shares_a_point(near.triangle, cube, near.side)
+    }
+  }
+}
+
+test "one step decides whether a huge triangle touches a cube" (seed: u64) {
+  expect_exact(near_miss.at_all_sizes(seed))
+}
+
+test "the closest miss of a cube is still a miss" {
+  expect_exact(near_miss.closest(each(1, 999_983, space.max_coordinate)))
 }

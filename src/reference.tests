@@ -1,5 +1,6 @@
 // Slow, plain answers for the tests to compare with. They use other methods than the program does,
 // and call none of its code.
+import big { Integer }
 import ./rows { Kind }
 import ./space { Cube, Point, Triangle }
 
@@ -16,11 +17,17 @@ pub fn triangle_of(a: Corner, b: Corner, c: Corner) -> Triangle {
 
 // Returns the cubes that small corners can reach, and some beyond those.
 pub fn nearby_cubes(side: Int) -> List<Cube> {
-  reach = 4 / side + 2
+  cubes_around(Cube { x: 0, y: 0, z: 0 }, 4 / side + 2)
+}
+
+// Returns the cubes that are up to `reach` deep on each side of this one's lowest corner.
+pub fn cubes_around(cube: Cube, reach: Int) -> List<Cube> {
   var cubes = List<Cube>()
   for z in -reach..reach {
     for y in -reach..reach {
-      for x in -reach..reach { cubes.push(Cube { x, y, z }) }
+      for x in -reach..reach {
+        cubes.push(Cube { x: cube.x + x, y: cube.y + y, z: cube.z + z })
+      }
     }
   }
 
@@ -28,7 +35,7 @@ pub fn nearby_cubes(side: Int) -> List<Cube> {
 }
 
 // The condition `u * per_u + v * per_v <= limit`.
-data HalfPlane { per_u: Int, per_v: Int, limit: Int }
+data HalfPlane { per_u: i128, per_v: i128, limit: i128 }
 
 // The triangle's points are `a + u(b - a) + v(c - a)`. Its edges and the cube's faces put nine
 // conditions on u and v. If any point meets them all, so does one where two of their borders cross.
@@ -98,7 +105,7 @@ pub fn triangles_of(tetrahedra: Tetrahedra) -> List<Triangle> {
   tetrahedra.flat_map(corners => tetrahedron(corners[0], corners[1], corners[2], corners[3]))
 }
 
-pub fn determinant(u: [Int; 3], v: [Int; 3], w: [Int; 3]) -> Int {
+pub fn determinant(u: [Int; 3], v: [Int; 3], w: [Int; 3]) -> i128 {
   u[0] * (v[1] * w[2] - v[2] * w[1])
     - u[1] * (v[0] * w[2] - v[2] * w[0])
     + u[2] * (v[0] * w[1] - v[1] * w[0])
@@ -130,6 +137,58 @@ pub fn kind(triangles: [Triangle], cube: Cube, side: Int) -> Kind {
   if triangles.any(triangle => shares_a_point(triangle, cube, side)) { return :surface }
   hits = triangles.count(triangle => ray_hits(triangle, cube, side))
   if hits % 2 == 1 { :inside } else { :outside }
+}
+
+// Six times the signed volume between a triangle and a point.
+fn volume_to(triangle: Triangle, x: Int, y: Int, z: Int) -> i128 {
+  Triangle { a, b, c } = triangle
+  determinant(
+    [b.x - a.x, b.y - a.y, b.z - a.z],
+    [c.x - a.x, c.y - a.y, c.z - a.z],
+    [x - a.x, y - a.y, z - a.z],
+  )
+}
+
+// Counts no crossings, and works at any size. An untouched cube is inside a tetrahedron if it's on
+// the same side of each face as the fourth corner.
+pub fn kind_in_tetrahedron(corners: [Point; 4], cube: Cube, side: Int) -> Kind {
+  var is_inside = true
+  for at, tip in corners {
+    face = face_opposite(corners, at)
+    if shares_a_point(face, cube, side) { return :surface }
+    to_cube = volume_to(face, cube.x * side, cube.y * side, cube.z * side)
+    if to_cube.sign() * volume_to(face, tip.x, tip.y, tip.z).sign() <= 0 { is_inside = false }
+  }
+
+  if is_inside { :inside } else { :outside }
+}
+
+pub fn face_opposite(corners: [Point; 4], at: Size) -> Triangle {
+  Triangle { a: corners[(at + 1) % 4], b: corners[(at + 2) % 4], c: corners[(at + 3) % 4] }
+}
+
+// Whether a line along x passes through the triangle, once it's really moved, by 10⁻¹⁵ in y and
+// 10⁻³⁰ in z. It does if the three areas around it add up to no more than the triangle's.
+pub fn nudged_line_hits(triangle: Triangle, y: Int, z: Int) -> Bool {
+  (one, zoom) = (Integer.from_int(1), Integer.from_int(10.pow(15)))
+  corners = [triangle.a, triangle.b, triangle.c]
+  ys = corners.map(corner => Integer.from_int(corner.y - y).mul(zoom).sub(one))
+  zs = corners.map(corner => Integer.from_int(corner.z - z).mul(zoom).mul(zoom).sub(one))
+  var whole = Integer.from_int(0), parts = Integer.from_int(0)
+  for at in 0..3 {
+    area = ys[at].mul(zs[(at + 1) % 3]).sub(zs[at].mul(ys[(at + 1) % 3]))
+    whole = whole.add(area)
+    parts = parts.add(area.abs())
+  }
+
+  not whole.is_zero() and parts == whole.abs()
+}
+
+// Whether the triangle's plane cuts the cube's lowest edge along x, short of that edge's far end.
+pub fn cuts_lowest_edge(triangle: Triangle, cube: Cube, side: Int) -> Bool {
+  near = volume_to(triangle, cube.x * side, cube.y * side, cube.z * side)
+  far = volume_to(triangle, (cube.x + 1) * side, cube.y * side, cube.z * side)
+  far != 0 and near.sign() != far.sign()
 }
 
 // The box from `low` to `high` along all three axes.

@@ -1,3 +1,4 @@
+import ./near_miss
 import ./reference { Corner, SmallSide, Tetrahedra, point }
 import ./space { Point }
 
@@ -84,4 +85,18 @@ test "a face that's split along a neighbor's edge gives the same cubes" (
   var split = copy whole[1..]
   split.extend([Triangle { a, b: middle, c }, Triangle { a: middle, b, c }])
   expect Voxels(Model(split), side).rows == Voxels(Model(whole), side).rows
+}
+
+test "a huge solid that's within a step of the grid has the right cubes" (seed: u64, tip: Point) {
+  near_misses = near_miss.drawn(seed, space.max_coordinate / 5, space.max_coordinate / 2)
+  near_miss.NearMiss { triangle, side, .. } = near_misses[Int(seed % 27)]
+  corners = [triangle.a, triangle.b, triangle.c, tip]
+  model = Model(List.filled_by(4, at => reference.face_opposite(corners, at)))
+  cubes = reference.cubes_around(Cube { x: 0, y: 0, z: 0 }, space.max_coordinate / side + 1)
+  kinds = cubes.map(cube => reference.kind_in_tetrahedron(corners, cube, side))
+  for voxels in [Voxels(model, side), Voxels(model, 2 * side).refined().0] {
+    expect cubes.map(cube => voxels.rows.kind(cube)) == kinds
+    expect voxels.tally.inside == kinds.count(kind => kind == :inside)
+    expect voxels.tally.surface == kinds.count(kind => kind == :surface)
+  }
 }
