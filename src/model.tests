@@ -1,4 +1,4 @@
-import ./reference { Tetrahedra, point }
+import ./reference { Corner, Tetrahedra, point }
 
 test "tetrahedra are closed, even flat ones" (tetrahedra: Tetrahedra) {
   triangles = reference.triangles_of(tetrahedra)
@@ -32,3 +32,102 @@ test "a long edge may meet two short ones, but only exactly" {
 }
 
 expect Model([]) fails :no_triangles
+
+// A change to one triangle. Splitting and turning leave a model closed, and the rest may open it.
+type Change = remove | double | turn | split(sixths: Sixths) | move(to: Corner) | bend(by: Corner)
+type Sixths = Int where 0 <= it <= 6
+type Changes = List<(u8, Change)> where it.size <= 4
+
+fn stretched(triangles: [Triangle], x: Int, y: Int, z: Int) -> List<Triangle> {
+  triangles.map(triangle => {
+    corners = [triangle.a, triangle.b, triangle.c].map(at => point(at.x * x, at.y * y, at.z * z))
+    Triangle { a: corners[0], b: corners[1], c: corners[2] }
+  })
+}
+
+fn apply(edit triangles: List<Triangle>, at: Size, change: Change) {
+  Triangle { a, b, c } = triangles[at]
+  match change {
+    :remove => _ = triangles.remove(at)
+    :double => triangles.push(Triangle { a: b, b: a, c })
+    :turn => triangles[at] = Triangle { a: b, b: c, c: a }
+    :split(sixths) => {
+      middle = point(
+        a.x + (b.x - a.x) * sixths / 6,
+        a.y + (b.y - a.y) * sixths / 6,
+        a.z + (b.z - a.z) * sixths / 6,
+      )
+      triangles[at].b = middle
+      triangles.push(Triangle { a: middle, b, c })
+    }
+    :move(to) => triangles[at].a = point(6 * to.x, 6 * to.y, 6 * to.z)
+    :bend(by) => triangles[at].a = point(a.x + by.x.sign(), a.y + by.y.sign(), a.z + by.z.sign())
+  }
+}
+
+fn are_in_line(a: Point, b: Point, c: Point) -> Bool {
+  Triangle { a, b, c }.normal() == space.Vector { x: 0, y: 0, z: 0 }
+}
+
+// Also expects a refusal to name a corner and a line where there really is a gap.
+fn expect_refused_if_open(triangles: [Triangle]) {
+  open = reference.open_stretches(triangles)
+  _ = Model(triangles) catch :gap(corner, line_through) {
+    expect open.any(((from, to)) => from == corner and are_in_line(from, to, line_through))
+    expect corner != line_through
+    return
+  }
+
+  expect open.is_empty()
+}
+
+test "a changed model is refused just if some stretch of an edge is open" (
+  tetrahedra: Tetrahedra,
+  changes: Changes,
+) {
+  var triangles = stretched(reference.triangles_of(tetrahedra) + reference.box(0, 1), 6, 6, 6)
+  for (at, change) in changes {
+    apply(edit triangles, Int(at) % triangles.size, change)
+    expect_refused_if_open(triangles)
+
+    // Stretching it to near the limit opens no gap, and closes none.
+    huge = stretched(triangles, 35_000_000_001, -34_999_999_999, 35_000_000_003)
+    if reference.open_stretches(triangles).is_empty() {
+      expect Model(huge) succeeds
+    } else {
+      expect Model(huge) fails :gap(_, _)
+    }
+  }
+}
+
+test "every set of triangles on five points, three of them in line, is judged rightly" {
+  points = [point(-2, 0, 4), point(0, 0, 0), point(1, 0, -2), point(0, 3, 0), point(1, 1, 1)]
+  var all = List<Triangle>()
+  for k, c in points {
+    for j, b in points[..k] {
+      for a in points[..j] { all.push(Triangle { a, b, c }) }
+    }
+  }
+
+  for chosen in 1..(1 << all.size) {
+    var triangles = List<Triangle>()
+    for at, triangle in all {
+      if (chosen >> at) % 2 == 1 { triangles.push(triangle) }
+    }
+
+    expect_refused_if_open(triangles)
+  }
+}
+
+test "the thinnest gap along the longest edge is refused" {
+  n = space.max_coordinate - 1
+  (a, b, middle) = (point(-n, 1 - n, 0), point(n + 1, n, 0), point(0, 0, 0))
+  c = point(0, 0, n)
+  triangles: List<Triangle> = [
+    Triangle { a, b, c },
+    Triangle { a, b: middle, c },
+    Triangle { a: middle, b, c },
+  ]
+  expect Model(triangles) fails :gap(_, _)
+  expect Model(triangles + [Triangle { a, b, c: middle }]) succeeds
+}

@@ -191,6 +191,39 @@ pub fn cuts_lowest_edge(triangle: Triangle, cube: Cube, side: Int) -> Bool {
   far != 0 and near.sign() != far.sign()
 }
 
+// The whole-number points of an edge, in order.
+fn points_along(from: Point, to: Point) -> List<Point> {
+  (x, y, z) = (to.x - from.x, to.y - from.y, to.z - from.z)
+  parts = max(x.abs(), max(y.abs(), z.abs()))
+  var points: List<Point> = [from]
+  for part in 1..=parts {
+    if [x, y, z].all(length => length * part % parts == 0) {
+      points.push(
+        point(from.x + x * part / parts, from.y + y * part / parts, from.z + z * part / parts)
+      )
+    }
+  }
+
+  points
+}
+
+// Cuts each edge at all its whole-number points, and returns the stretches that border an odd
+// number of triangles, in both directions. A closed model has none.
+pub fn open_stretches(triangles: [Triangle]) -> List<(Point, Point)> {
+  var borders = Map<(Point, Point), Int>()
+  for triangle in triangles {
+    Triangle { a, b, c } = triangle
+    for points in [points_along(a, b), points_along(b, c), points_along(c, a)] {
+      for at in 1..points.size {
+        borders.increment((points[at - 1], points[at]))
+        borders.increment((points[at], points[at - 1]))
+      }
+    }
+  }
+
+  borders.keys().filter(stretch => borders[stretch] % 2 == 1)
+}
+
 // The box from `low` to `high` along all three axes.
 pub fn box(low: Int, high: Int) -> List<Triangle> {
   var triangles = List<Triangle>()
