@@ -3,7 +3,7 @@
 // crossings to count. So every tie is settled as if the line were nudged a tiny way up in y, and a
 // far tinier way up in z. That is one real line, the same for all triangles, and it meets no edge
 // at all.
-import ./space { Point, Side, Triangle, Weights }
+import ./space { Cube, Point, Side, Triangle, Weights, meets_at, touches }
 
 part proofs/crossing
 
@@ -51,17 +51,41 @@ fn is_crossed(triangle: Triangle, y: Int, z: Int) -> Bool {
   turns.all(each_turn => each_turn > 0) or turns.all(each_turn => each_turn < 0)
 }
 
+// Whether this point of the triangle is on the cube's lowest edge along x, short of its far end.
+pub spec fn is_on_lowest_edge(weights: Weights, triangle: Triangle, cube: Cube, side: Int) -> Bool {
+  Triangle { a, b, c } = triangle
+  total = weights.total()
+  weights.is_point()
+    and cube.x * side * total <= weights.mix(a.x, b.x, c.x) < (cube.x + 1) * side * total
+    and weights.mix(a.y, b.y, c.y) == cube.y * side * total
+    and weights.mix(a.z, b.z, c.z) == cube.z * side * total
+}
+
 // Returns the x of the cube in which a row crosses the triangle, or none if it doesn't. The
 // triangle touches that cube, so it doesn't matter just where in the cube the nudged line would
 // cross.
 pub fn crossed_cube(triangle: Triangle, row_y: Int, row_z: Int, side: Side) -> Int? {
   claim (result is not none)
     == any weights: Weights { is_on_line(weights, triangle, row_y * side, row_z * side) }
+  claim if result is some(x) {
+    cube = Cube { x, y: row_y, z: row_z }
+    touches(triangle, cube, side)
+      and any weights: Weights { is_on_lowest_edge(weights, triangle, cube, side) }
+  }
 
   y = row_y * side
   z = row_z * side
   if not is_crossed(triangle, y, z) { return none }
   normal = triangle.normal()
   scaled_x = normal.dot(triangle.a.vector()) - normal.y * y - normal.z * z
-  Int(scaled_x.floor_div(normal.x * side))
+  x = Int(scaled_x.floor_div(normal.x * side))
+  proof {
+    enclosed_means_crossed(triangle, y, z)
+    areas = areas_about(triangle, y, z)
+    prove normal.x == areas.total()
+    prove scaled_x == areas.mix(triangle.a.x, triangle.b.x, triangle.c.x)
+    crossing_is_in_cube(triangle, Cube { x, y: row_y, z: row_z }, side)
+  }
+
+  x
 }

@@ -122,6 +122,12 @@ fn cells_between(a: Coordinate, b: Coordinate, c: Coordinate, side: Side) -> (In
 // always share such a point, since their own corners are whole numbers.
 pub spec data Weights { a: Int, b: Int, c: Int }
 
+pub spec fn Weights.total(self) -> Int { @a + @b + @c }
+pub spec fn Weights.is_point(self) -> Bool { @a >= 0 and @b >= 0 and @c >= 0 and @total() > 0 }
+
+// The weighted average of the three numbers, times the total.
+pub spec fn Weights.mix(self, a: Int, b: Int, c: Int) -> Int { @a * a + @b * b + @c * c }
+
 // Whether the weighted average of a, b and c is in the grid's cell at `index`, or on its border.
 pub spec fn is_in_cell(weights: Weights, a: Int, b: Int, c: Int, index: Int, side: Int) -> Bool {
   total = weights.a + weights.b + weights.c

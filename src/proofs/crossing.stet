@@ -89,3 +89,58 @@ proof fn enclosed_means_crossed(triangle: Triangle, y: Int, z: Int) {
     }
   }
 }
+
+// The same as `nudged_turn`, for the line before it's nudged.
+spec fn area_about(from: Point, to: Point, y: Int, z: Int) -> Int {
+  (to.y - from.y) * (z - from.z) - (to.z - from.z) * (y - from.y)
+}
+
+spec fn areas_about(triangle: Triangle, y: Int, z: Int) -> Weights {
+  Triangle { a, b, c } = triangle
+  Weights { a: area_about(b, c, y, z), b: area_about(c, a, y, z), c: area_about(a, b, y, z) }
+}
+
+proof fn nudge_only_settles_ties(from: Point, to: Point, y: Int, z: Int) {
+  claim if nudged_turn(from, to, y, z) > 0 { area_about(from, to, y, z) >= 0 }
+  claim if nudged_turn(from, to, y, z) < 0 { area_about(from, to, y, z) <= 0 }
+}
+
+proof fn quotient_is_floor(dividend: Int, total: Int, side: Int, x: Int) {
+  require total != 0, side > 0, x == dividend.floor_div(total * side)
+  claim if total > 0 { x * side * total <= dividend < (x + 1) * side * total }
+  claim if total < 0 { x * side * total >= dividend > (x + 1) * side * total }
+}
+
+// Where the nudged line meets a triangle, so does the line itself, at the point whose weights are
+// its three areas.
+proof fn crossing_is_in_cube(triangle: Triangle, cube: Cube, side: Int) {
+  spec y = cube.y * side
+  spec z = cube.z * side
+  spec areas = areas_about(triangle, y, z)
+  spec scaled_x = areas.mix(triangle.a.x, triangle.b.x, triangle.c.x)
+
+  require side > 0, is_enclosed(triangle, y, z), areas.total() != 0
+  require cube.x == scaled_x.floor_div(areas.total() * side)
+
+  claim any weights: Weights { is_on_lowest_edge(weights, triangle, cube, side) }
+  claim touches(triangle, cube, side)
+
+  Triangle { a, b, c } = triangle
+  nudge_only_settles_ties(a, b, y, z)
+  nudge_only_settles_ties(b, c, y, z)
+  nudge_only_settles_ties(c, a, y, z)
+  quotient_is_floor(scaled_x, areas.total(), side, cube.x)
+  if areas.total() > 0 {
+    prove is_on_lowest_edge(areas, triangle, cube, side)
+    edge_is_in_cube(areas, triangle, cube, side)
+  } else {
+    weights = Weights { a: -areas.a, b: -areas.b, c: -areas.c }
+    prove is_on_lowest_edge(weights, triangle, cube, side)
+    edge_is_in_cube(weights, triangle, cube, side)
+  }
+}
+
+proof fn edge_is_in_cube(weights: Weights, triangle: Triangle, cube: Cube, side: Int) {
+  require side > 0, is_on_lowest_edge(weights, triangle, cube, side)
+  claim meets_at(weights, triangle, cube, side)
+}
