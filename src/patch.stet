@@ -1,7 +1,9 @@
 // Finds the cubes that one triangle touches. A large triangle is first tested against large cubes,
 // and only those that it touches are split. So the work follows its area and not its bounding box.
 import ./overlap { Outline }
-import ./space { Block, Cube, Side, Triangle, Weights, is_in_cell, meets_at, touches }
+import ./space {
+  Block, Cube, Side, Triangle, Weights, has_no_repeats, is_in_cell, meets_at, touches,
+}
 
 part proofs/patch
 
@@ -14,7 +16,7 @@ pub type Patch {
   pub readonly side: Side,
   pub readonly cubes: List<Cube>,
 }
-  claim covers(@cubes, @triangle, @side)
+  claim covers(@cubes, @triangle, @side), has_no_repeats(@cubes)
 
 pub spec fn covers(cubes: [Cube], triangle: Triangle, side: Int) -> Bool {
   every cube: Cube {
@@ -45,7 +47,7 @@ pub fn Patch.halved(self) -> Patch {
 }
 
 fn touched_cubes(outline: Outline, side: Side) -> List<Cube> {
-  claim covers(result, outline.triangle, side)
+  claim covers(result, outline.triangle, side), has_no_repeats(result)
 
   if width(outline.triangle) <= max_scanned_width * side { return scan_box(outline, side) }
   split(outline, touched_cubes(outline, 2 * side), side)
@@ -59,16 +61,20 @@ fn width(triangle: Triangle) -> Int {
 fn spread(a: Int, b: Int, c: Int) -> Int { max(a, max(b, c)) - min(a, min(b, c)) }
 
 fn scan_box(outline: Outline, side: Side) -> List<Cube> {
-  claim covers(result, outline.triangle, side)
+  claim covers(result, outline.triangle, side), has_no_repeats(result)
 
   Block { first, last } = outline.triangle.block(side)
   var cubes = List<Cube>()
   for z in first.z..last.z + 1 {
     invariant covers_before(cubes, outline.triangle, side, first.x, first.y, z)
+    invariant has_no_repeats(cubes), all_before(cubes, first.x, first.y, z)
 
     for y in first.y..last.y + 1 {
+      invariant has_no_repeats(cubes), all_before(cubes, first.x, y, z)
+
       for x in first.x..last.x + 1 {
         invariant covers_before(cubes, outline.triangle, side, x, y, z)
+        invariant has_no_repeats(cubes), all_before(cubes, x, y, z)
 
         cube = Cube { x, y, z }
         if outline.overlaps(cube, side) { cubes.push(cube) }
@@ -81,17 +87,24 @@ fn scan_box(outline: Outline, side: Side) -> List<Cube> {
 
 // Returns the touched cubes of this side, given those of twice the side.
 fn split(outline: Outline, parents: [Cube], side: Side) -> List<Cube> {
-  proved require covers(parents, outline.triangle, 2 * side)
-  claim covers(result, outline.triangle, side)
+  proved require covers(parents, outline.triangle, 2 * side), has_no_repeats(parents)
+  claim covers(result, outline.triangle, side), has_no_repeats(result)
 
   var cubes = List<Cube>()
   for at, parent in parents {
     invariant covers_children(cubes, outline.triangle, side, parents[..at])
+    invariant has_no_repeats(cubes),
+      every found in cubes { parents[..at].has(space.parent_of(found)) }
 
     children = parent.children()
     for done, cube in children {
       invariant every i in 0..done {
         if touches(outline.triangle, children[i], side) { cubes.has(children[i]) }
+      }
+
+      invariant has_no_repeats(cubes)
+      invariant every found in cubes {
+        parents[..at].has(space.parent_of(found)) or children[..done].has(found)
       }
 
       if outline.overlaps(cube, side) { cubes.push(cube) }

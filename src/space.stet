@@ -54,6 +54,8 @@ pub fn Cube.children(self) -> [Cube; 8] {
     if parent_of(cube) == self { result.has(cube) }
   }
 
+  claim has_no_repeats(result), every cube in result { parent_of(cube) == self }
+
   (x, y, z) = (2 * @x, 2 * @y, 2 * @z)
   [
     Cube { x, y, z },
@@ -66,6 +68,8 @@ pub fn Cube.children(self) -> [Cube; 8] {
     Cube { x: x + 1, y: y + 1, z: z + 1 },
   ]
 }
+
+pub spec fn has_no_repeats(cubes: [Cube]) -> Bool { cubes.all_distinct(cube => cube) }
 
 pub spec fn parent_of(cube: Cube) -> Cube {
   Cube { x: cube.x.floor_div(2), y: cube.y.floor_div(2), z: cube.z.floor_div(2) }

@@ -15,6 +15,10 @@ spec fn covers_before(
   }
 }
 
+spec fn all_before(cubes: [Cube], x: Int, y: Int, z: Int) -> Bool {
+  every cube in cubes { (cube.z, cube.y, cube.x) < (z, y, x) }
+}
+
 spec fn covers_children(cubes: [Cube], triangle: Triangle, side: Int, parents: [Cube]) -> Bool {
   every cube: Cube {
     if touches(triangle, cube, side) and parents.has(space.parent_of(cube)) { cubes.has(cube) }
