@@ -1,9 +1,21 @@
 // Geometry that only proofs use. A triangle has every point between any two of its points, so if it
 // has points on both sides of a plane, it has one on that plane.
-import ./space { Weights }
+import ./space { Point, Triangle, Weights }
 
 // How far a triangle's three corners are above some plane, in any unit.
 pub spec data Heights { a: Int, b: Int, c: Int }
+
+pub spec fn xs(triangle: Triangle) -> Heights {
+  Heights { a: triangle.a.x, b: triangle.b.x, c: triangle.c.x }
+}
+
+pub spec fn ys(triangle: Triangle) -> Heights {
+  Heights { a: triangle.a.y, b: triangle.b.y, c: triangle.c.y }
+}
+
+pub spec fn zs(triangle: Triangle) -> Heights {
+  Heights { a: triangle.a.z, b: triangle.b.z, c: triangle.c.z }
+}
 
 // Has the sign of that point's height.
 pub spec fn Heights.at(self, point: Weights) -> Int { point.mix(@a, @b, @c) }
@@ -44,6 +56,10 @@ spec fn blend(start: Weights, of_start: Int, end: Weights, of_end: Int) -> Weigh
 
 // A vector whose numbers have no limit.
 pub spec data SpecVector { x: Int, y: Int, z: Int }
+
+pub spec fn SpecVector.of_point(point: Point) -> SpecVector {
+  SpecVector { x: point.x, y: point.y, z: point.z }
+}
 
 pub spec fn SpecVector.to(self, end: SpecVector) -> SpecVector {
   SpecVector { x: end.x - @x, y: end.y - @y, z: end.z - @z }

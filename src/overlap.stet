@@ -1,9 +1,11 @@
 // The exact test of whether a triangle touches a cube. By the separating axis theorem, they're
 // apart just if their shadows are apart along one of 13 directions: the cube's three edges, the
 // triangle's normal, and the nine directions at right angles to an edge of each.
+import ./convex { Heights, SpecVector }
+import ./octant
 import ./space { Cube, Side, Triangle, Vector, Weights, meets_at, touches }
 
-part proofs/overlap
+part proofs/overlap, proofs/shared_point
 
 // The range that a triangle covers along a direction.
 type Shadow { direction: Vector, low: i128, high: i128 }
@@ -11,8 +13,15 @@ type Shadow { direction: Vector, low: i128, high: i128 }
 // A triangle's shadows, which are worked out once and then tested against many cubes.
 pub type Outline { pub readonly triangle: Triangle, shadows: List<Shadow> }
   claim every shadow in @shadows { holds_corners(shadow, @triangle) }
+  claim every direction in needed_directions(@triangle) {
+    any shadow in @shadows { is_cast_along(shadow, direction, @triangle) }
+  }
 
 fn directions(triangle: Triangle) -> List<Vector> {
+  claim every needed in needed_directions(triangle) {
+    any found in result { exact(found) == needed }
+  }
+
   cube_edges = [
     Vector { x: 1, y: 0, z: 0 },
     Vector { x: 0, y: 1, z: 0 },
@@ -30,7 +39,7 @@ fn directions(triangle: Triangle) -> List<Vector> {
 }
 
 fn Shadow.new(triangle: Triangle, direction: Vector) -> Shadow {
-  claim holds_corners(result, triangle)
+  claim holds_corners(result, triangle), is_cast_along(result, exact(direction), triangle)
 
   a = direction.dot(triangle.a.vector())
   b = direction.dot(triangle.b.vector())
@@ -55,7 +64,7 @@ pub fn Outline.new(triangle: Triangle) -> Outline {
 }
 
 pub fn Outline.overlaps(self, cube: Cube, side: Side) -> Bool {
-  claim if touches(@triangle, cube, side) { result }
+  claim result == touches(@triangle, cube, side)
 
   for shadow in @shadows {
     if shadow.misses(cube, side) {
@@ -64,5 +73,6 @@ pub fn Outline.overlaps(self, cube: Cube, side: Side) -> Bool {
     }
   }
 
+  proof meeting_shadows_mean_touching(@shadows, @triangle, cube, side)
   true
 }

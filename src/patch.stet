@@ -16,12 +16,10 @@ pub type Patch {
   pub readonly side: Side,
   pub readonly cubes: List<Cube>,
 }
-  claim covers(@cubes, @triangle, @side), has_no_repeats(@cubes)
+  claim lists_touched(@cubes, @triangle, @side)
 
-pub spec fn covers(cubes: [Cube], triangle: Triangle, side: Int) -> Bool {
-  every cube: Cube {
-    if touches(triangle, cube, side) { cubes.has(cube) }
-  }
+pub spec fn lists_touched(cubes: [Cube], triangle: Triangle, side: Int) -> Bool {
+  has_no_repeats(cubes) and every cube: Cube { cubes.has(cube) == touches(triangle, cube, side) }
 }
 
 pub fn Patch.new(triangle: Triangle, side: Side) -> Patch {
@@ -47,7 +45,7 @@ pub fn Patch.halved(self) -> Patch {
 }
 
 fn touched_cubes(outline: Outline, side: Side) -> List<Cube> {
-  claim covers(result, outline.triangle, side), has_no_repeats(result)
+  claim lists_touched(result, outline.triangle, side)
 
   if width(outline.triangle) <= max_scanned_width * side { return scan_box(outline, side) }
   split(outline, touched_cubes(outline, 2 * side), side)
@@ -61,20 +59,23 @@ fn width(triangle: Triangle) -> Int {
 fn spread(a: Int, b: Int, c: Int) -> Int { max(a, max(b, c)) - min(a, min(b, c)) }
 
 fn scan_box(outline: Outline, side: Side) -> List<Cube> {
-  claim covers(result, outline.triangle, side), has_no_repeats(result)
+  claim lists_touched(result, outline.triangle, side)
 
   Block { first, last } = outline.triangle.block(side)
   var cubes = List<Cube>()
   for z in first.z..last.z + 1 {
     invariant covers_before(cubes, outline.triangle, side, first.x, first.y, z)
-    invariant has_no_repeats(cubes), all_before(cubes, first.x, first.y, z)
+    invariant has_no_extras(cubes, outline.triangle, side)
+    invariant all_before(cubes, first.x, first.y, z)
 
     for y in first.y..last.y + 1 {
-      invariant has_no_repeats(cubes), all_before(cubes, first.x, y, z)
+      invariant has_no_extras(cubes, outline.triangle, side)
+      invariant all_before(cubes, first.x, y, z)
 
       for x in first.x..last.x + 1 {
         invariant covers_before(cubes, outline.triangle, side, x, y, z)
-        invariant has_no_repeats(cubes), all_before(cubes, x, y, z)
+        invariant has_no_extras(cubes, outline.triangle, side)
+        invariant all_before(cubes, x, y, z)
 
         cube = Cube { x, y, z }
         if outline.overlaps(cube, side) { cubes.push(cube) }
@@ -87,13 +88,13 @@ fn scan_box(outline: Outline, side: Side) -> List<Cube> {
 
 // Returns the touched cubes of this side, given those of twice the side.
 fn split(outline: Outline, parents: [Cube], side: Side) -> List<Cube> {
-  proved require covers(parents, outline.triangle, 2 * side), has_no_repeats(parents)
-  claim covers(result, outline.triangle, side), has_no_repeats(result)
+  proved require lists_touched(parents, outline.triangle, 2 * side)
+  claim lists_touched(result, outline.triangle, side)
 
   var cubes = List<Cube>()
   for at, parent in parents {
     invariant covers_children(cubes, outline.triangle, side, parents[..at])
-    invariant has_no_repeats(cubes),
+    invariant has_no_extras(cubes, outline.triangle, side),
       every found in cubes { parents[..at].has(space.parent_of(found)) }
 
     children = parent.children()
@@ -102,7 +103,7 @@ fn split(outline: Outline, parents: [Cube], side: Side) -> List<Cube> {
         if touches(outline.triangle, children[i], side) { cubes.has(children[i]) }
       }
 
-      invariant has_no_repeats(cubes)
+      invariant has_no_extras(cubes, outline.triangle, side)
       invariant every found in cubes {
         parents[..at].has(space.parent_of(found)) or children[..done].has(found)
       }

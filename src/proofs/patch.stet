@@ -15,6 +15,10 @@ spec fn covers_before(
   }
 }
 
+spec fn has_no_extras(cubes: [Cube], triangle: Triangle, side: Int) -> Bool {
+  has_no_repeats(cubes) and every cube in cubes { touches(triangle, cube, side) }
+}
+
 spec fn all_before(cubes: [Cube], x: Int, y: Int, z: Int) -> Bool {
   every cube in cubes { (cube.z, cube.y, cube.x) < (z, y, x) }
 }
