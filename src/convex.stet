@@ -1,6 +1,6 @@
 // Geometry that only proofs use. A triangle has every point between any two of its points, so if it
 // has points on both sides of a plane, it has one on that plane.
-import ./space { Point, Triangle, Weights }
+import ./space { Cube, Point, Triangle, Weights, meets_at, touches }
 
 // How far a triangle's three corners are above some plane, in any unit.
 pub spec data Heights { a: Int, b: Int, c: Int }
@@ -52,6 +52,72 @@ spec fn blend(start: Weights, of_start: Int, end: Weights, of_end: Int) -> Weigh
     b: of_start * start.b + of_end * end.b,
     c: of_start * start.c + of_end * end.c,
   }
+}
+
+pub spec fn Heights.above(self, level: Int) -> Heights {
+  Heights { a: @a - level, b: @b - level, c: @c - level }
+}
+
+pub spec fn Heights.below(self, level: Int) -> Heights {
+  Heights { a: level - @a, b: level - @b, c: level - @c }
+}
+
+// Whether the point's height is from `low` to `high`.
+pub spec fn Heights.is_within(self, point: Weights, low: Int, high: Int) -> Bool {
+  @below(low).at(point) <= 0 and @above(high).at(point) <= 0
+}
+
+// Whether this point of the triangle is in any cube of that cube's row.
+pub spec fn is_in_row(point: Weights, triangle: Triangle, cube: Cube, side: Int) -> Bool {
+  point.is_point()
+    and ys(triangle).is_within(point, cube.y * side, (cube.y + 1) * side)
+    and zs(triangle).is_within(point, cube.z * side, (cube.z + 1) * side)
+}
+
+// A triangle can't get past a cube, along its row, without touching it.
+pub proof fn passing_touches(
+  start: Weights,
+  end: Weights,
+  triangle: Triangle,
+  cube: Cube,
+  side: Int,
+) {
+  spec face = xs(triangle).above(cube.x * side)
+
+  require side > 0, is_in_row(start, triangle, cube, side), is_in_row(end, triangle, cube, side)
+  require face.at(start) <= 0 <= face.at(end)
+
+  claim touches(triangle, cube, side)
+
+  point = meeting(start, end, face)
+  stays_within(point, start, end, ys(triangle), cube.y * side, (cube.y + 1) * side)
+  stays_within(point, start, end, zs(triangle), cube.z * side, (cube.z + 1) * side)
+  point_in_cube_touches(point, triangle, cube, side)
+}
+
+pub proof fn stays_within(
+  point: Weights,
+  start: Weights,
+  end: Weights,
+  corners: Heights,
+  low: Int,
+  high: Int,
+) {
+  require is_between(point, start, end),
+    corners.is_within(start, low, high),
+    corners.is_within(end, low, high)
+  claim corners.is_within(point, low, high)
+
+  prove corners.below(low).at(point) <= 0
+  prove corners.above(high).at(point) <= 0
+}
+
+pub proof fn point_in_cube_touches(point: Weights, triangle: Triangle, cube: Cube, side: Int) {
+  require is_in_row(point, triangle, cube, side)
+  require xs(triangle).is_within(point, cube.x * side, (cube.x + 1) * side)
+  claim touches(triangle, cube, side)
+
+  prove meets_at(point, triangle, cube, side)
 }
 
 // A vector whose numbers have no limit.

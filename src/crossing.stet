@@ -3,6 +3,7 @@
 // crossings to count. So every tie is settled as if the line were nudged a tiny way up in y, and a
 // far tinier way up in z. That is one real line, the same for all triangles, and it meets no edge
 // at all.
+import ./convex
 import ./space { Cube, Point, Side, Triangle, Weights, meets_at, touches }
 
 part proofs/crossing
@@ -53,12 +54,78 @@ fn is_crossed(triangle: Triangle, y: Int, z: Int) -> Bool {
 
 // Whether this point of the triangle is on the cube's lowest edge along x, short of its far end.
 pub spec fn is_on_lowest_edge(weights: Weights, triangle: Triangle, cube: Cube, side: Int) -> Bool {
+  is_on_stretch(weights, triangle, cube.y * side, cube.z * side, side, cube.x)
+}
+
+// The same, for the line through y and z, and the cell at `index` along it.
+spec fn is_on_stretch(
+  weights: Weights,
+  triangle: Triangle,
+  y: Int,
+  z: Int,
+  side: Int,
+  index: Int,
+) -> Bool {
   Triangle { a, b, c } = triangle
   total = weights.total()
   weights.is_point()
-    and cube.x * side * total <= weights.mix(a.x, b.x, c.x) < (cube.x + 1) * side * total
-    and weights.mix(a.y, b.y, c.y) == cube.y * side * total
-    and weights.mix(a.z, b.z, c.z) == cube.z * side * total
+    and index * side * total <= weights.mix(a.x, b.x, c.x) < (index + 1) * side * total
+    and weights.mix(a.y, b.y, c.y) == y * total
+    and weights.mix(a.z, b.z, c.z) == z * total
+}
+
+// Whether the nudged line through y and z meets the triangle before it gets to x.
+pub spec fn crosses_before(triangle: Triangle, x: Int, y: Int, z: Int) -> Bool {
+  opaque
+  any weights: Weights {
+    is_on_line(weights, triangle, y, z) and convex.xs(triangle).above(x).at(weights) < 0
+  }
+}
+
+// What `crossed_cube` works out. The next two lemmas say what that means.
+pub spec fn crossing_x(triangle: Triangle, row_y: Int, row_z: Int, side: Side) -> Int? {
+  opaque
+  crossing_at(triangle, row_y * side, row_z * side, side)
+}
+
+// A crossing is put in the cube whose lowest edge the triangle cuts.
+pub proof fn crossed_cube_is_touched(triangle: Triangle, in_row: Cube, side: Side) {
+  claim if crossing_x(triangle, in_row.y, in_row.z, side) is some(x) {
+    x.abs() <= space.max_coordinate + 1
+      and touches(triangle, Cube { ..in_row, x }, side)
+      and any weights: Weights {
+        is_on_lowest_edge(weights, triangle, Cube { ..in_row, x }, side)
+      }
+  }
+
+  if crossing_x(triangle, in_row.y, in_row.z, side) is some(x) {
+    unfold crossing_x(triangle, in_row.y, in_row.z, side)
+    weights = unnudged_crossing(triangle, in_row.y * side, in_row.z * side, side, x)
+    space.cell_is_in_range(weights, triangle.a.x, triangle.b.x, triangle.c.x, x, side)
+    edge_is_in_cube(weights, triangle, Cube { ..in_row, x }, side)
+  }
+}
+
+// So for an untouched cube, it's in an earlier cube just if the nudged line crosses earlier.
+pub proof fn crossing_is_on_its_true_side(triangle: Triangle, cube: Cube, side: Side) {
+  require not touches(triangle, cube, side)
+  claim crosses_before(triangle, cube.x * side, cube.y * side, cube.z * side)
+    == (crossing_x(triangle, cube.y, cube.z, side) is some(x) and x < cube.x)
+
+  (y, z) = (cube.y * side, cube.z * side)
+  unfold crossing_x(triangle, cube.y, cube.z, side)
+  unfold crosses_before(triangle, cube.x * side, y, z)
+  enclosed_means_crossed(triangle, y, z)
+  if crossing_x(triangle, cube.y, cube.z, side) is some(x) {
+    unnudged = unnudged_crossing(triangle, y, z, side, x)
+    prove every weights: Weights {
+      if is_on_line(weights, triangle, y, z) {
+        (convex.xs(triangle).above(cube.x * side).at(weights) < 0) == (x < cube.x)
+      }
+    } by {
+      nudge_passes_no_cube(weights, unnudged, triangle, cube, side, x)
+    }
+  }
 }
 
 // Returns the x of the cube in which a row crosses the triangle, or none if it doesn't. The
@@ -67,25 +134,15 @@ pub spec fn is_on_lowest_edge(weights: Weights, triangle: Triangle, cube: Cube, 
 pub fn crossed_cube(triangle: Triangle, row_y: Int, row_z: Int, side: Side) -> Int? {
   claim (result is not none)
     == any weights: Weights { is_on_line(weights, triangle, row_y * side, row_z * side) }
-  claim if result is some(x) {
-    cube = Cube { x, y: row_y, z: row_z }
-    touches(triangle, cube, side)
-      and any weights: Weights { is_on_lowest_edge(weights, triangle, cube, side) }
-  }
+  claim result == crossing_x(triangle, row_y, row_z, side)
 
   y = row_y * side
   z = row_z * side
+  proof enclosed_means_crossed(triangle, y, z)
   if not is_crossed(triangle, y, z) { return none }
   normal = triangle.normal()
   scaled_x = normal.dot(triangle.a.vector()) - normal.y * y - normal.z * z
-  x = Int(scaled_x.floor_div(normal.x * side))
-  proof {
-    enclosed_means_crossed(triangle, y, z)
-    areas = areas_about(triangle, y, z)
-    prove normal.x == areas.total()
-    prove scaled_x == areas.mix(triangle.a.x, triangle.b.x, triangle.c.x)
-    crossing_is_in_cube(triangle, Cube { x, y: row_y, z: row_z }, side)
-  }
-
-  x
+  prove normal.x == areas_about(triangle, y, z).total()
+  prove scaled_x == convex.xs(triangle).at(areas_about(triangle, y, z))
+  Int(scaled_x.floor_div(normal.x * side))
 }

@@ -192,3 +192,18 @@ proof fn cell_is_between(
   cancel_factor(index * side, high, total)
   cancel_factor(low, (index + 1) * side, total)
 }
+
+// No triangle reaches a cell that's much further out than the largest coordinate.
+pub proof fn cell_is_in_range(
+  weights: Weights,
+  a: Coordinate,
+  b: Coordinate,
+  c: Coordinate,
+  index: Int,
+  side: Int,
+) {
+  require weights.is_point(), side > 0, is_in_cell(weights, a, b, c, index, side)
+  claim index.abs() <= max_coordinate + 1
+
+  cell_is_between(weights, a, b, c, index, side, -max_coordinate - 1, max_coordinate)
+}

@@ -100,6 +100,14 @@ spec fn areas_about(triangle: Triangle, y: Int, z: Int) -> Weights {
   Weights { a: area_about(b, c, y, z), b: area_about(c, a, y, z), c: area_about(a, b, y, z) }
 }
 
+spec fn crossing_at(triangle: Triangle, y: Int, z: Int, side: Int) -> Int? {
+  require side > 0
+
+  if not is_enclosed(triangle, y, z) { return none }
+  areas = areas_about(triangle, y, z)
+  convex.xs(triangle).at(areas).floor_div(areas.total() * side)
+}
+
 proof fn nudge_only_settles_ties(from: Point, to: Point, y: Int, z: Int) {
   claim if nudged_turn(from, to, y, z) > 0 { area_about(from, to, y, z) >= 0 }
   claim if nudged_turn(from, to, y, z) < 0 { area_about(from, to, y, z) <= 0 }
@@ -113,30 +121,52 @@ proof fn quotient_is_floor(dividend: Int, total: Int, side: Int, x: Int) {
 
 // Where the nudged line meets a triangle, so does the line itself, at the point whose weights are
 // its three areas.
-proof fn crossing_is_in_cube(triangle: Triangle, cube: Cube, side: Int) {
-  spec y = cube.y * side
-  spec z = cube.z * side
-  spec areas = areas_about(triangle, y, z)
-  spec scaled_x = areas.mix(triangle.a.x, triangle.b.x, triangle.c.x)
+spec fn unnudged_crossing(triangle: Triangle, y: Int, z: Int, side: Int, x: Int) -> Weights {
+  opaque
 
-  require side > 0, is_enclosed(triangle, y, z), areas.total() != 0
-  require cube.x == scaled_x.floor_div(areas.total() * side)
+  require side > 0, crossing_at(triangle, y, z, side) == x
+  claim is_on_stretch(result, triangle, y, z, side, x)
 
-  claim any weights: Weights { is_on_lowest_edge(weights, triangle, cube, side) }
-  claim touches(triangle, cube, side)
+  areas = areas_about(triangle, y, z)
+  proof {
+    nudge_only_settles_ties(triangle.a, triangle.b, y, z)
+    nudge_only_settles_ties(triangle.b, triangle.c, y, z)
+    nudge_only_settles_ties(triangle.c, triangle.a, y, z)
+    quotient_is_floor(convex.xs(triangle).at(areas), areas.total(), side, x)
+  }
 
-  Triangle { a, b, c } = triangle
-  nudge_only_settles_ties(a, b, y, z)
-  nudge_only_settles_ties(b, c, y, z)
-  nudge_only_settles_ties(c, a, y, z)
-  quotient_is_floor(scaled_x, areas.total(), side, cube.x)
-  if areas.total() > 0 {
-    prove is_on_lowest_edge(areas, triangle, cube, side)
-    edge_is_in_cube(areas, triangle, cube, side)
-  } else {
-    weights = Weights { a: -areas.a, b: -areas.b, c: -areas.c }
-    prove is_on_lowest_edge(weights, triangle, cube, side)
-    edge_is_in_cube(weights, triangle, cube, side)
+  if areas.total() > 0 { areas } else { Weights { a: -areas.a, b: -areas.b, c: -areas.c } }
+}
+
+proof fn line_is_in_row(weights: Weights, triangle: Triangle, cube: Cube, side: Int) {
+  require side > 0, is_on_line(weights, triangle, cube.y * side, cube.z * side)
+  claim convex.is_in_row(weights, triangle, cube, side)
+}
+
+proof fn nudge_passes_no_cube(
+  nudged: Weights,
+  unnudged: Weights,
+  triangle: Triangle,
+  cube: Cube,
+  side: Int,
+  x: Int,
+) {
+  require side > 0, not touches(triangle, cube, side)
+  require is_on_line(nudged, triangle, cube.y * side, cube.z * side)
+  require is_on_stretch(unnudged, triangle, cube.y * side, cube.z * side, side, x)
+
+  spec face = convex.xs(triangle).above(cube.x * side)
+  claim (face.at(nudged) < 0) == (x < cube.x)
+
+  line_is_in_row(nudged, triangle, cube, side)
+  prove convex.is_in_row(unnudged, triangle, cube, side)
+  prove (face.at(unnudged) < 0) == (x < cube.x)
+  if face.at(nudged) < 0 <= face.at(unnudged) {
+    convex.passing_touches(nudged, unnudged, triangle, cube, side)
+  }
+
+  if face.at(unnudged) < 0 <= face.at(nudged) {
+    convex.passing_touches(unnudged, nudged, triangle, cube, side)
   }
 }
 
