@@ -117,7 +117,15 @@ pub proof fn point_in_cube_touches(point: Weights, triangle: Triangle, cube: Cub
   require xs(triangle).is_within(point, cube.x * side, (cube.x + 1) * side)
   claim touches(triangle, cube, side)
 
+  within_is_in_cell(point, xs(triangle), cube.x, side)
+  within_is_in_cell(point, ys(triangle), cube.y, side)
+  within_is_in_cell(point, zs(triangle), cube.z, side)
   prove meets_at(point, triangle, cube, side)
+}
+
+proof fn within_is_in_cell(point: Weights, corners: Heights, index: Int, side: Int) {
+  require corners.is_within(point, index * side, (index + 1) * side)
+  claim space.is_in_cell(point, corners.a, corners.b, corners.c, index, side)
 }
 
 // A vector whose numbers have no limit.

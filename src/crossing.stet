@@ -82,6 +82,11 @@ pub spec fn crosses_before(triangle: Triangle, x: Int, y: Int, z: Int) -> Bool {
   }
 }
 
+// Whether the cube's row crosses the triangle before it gets to that cube.
+pub spec fn is_before(triangle: Triangle, cube: Cube, side: Int) -> Bool {
+  crosses_before(triangle, cube.x * side, cube.y * side, cube.z * side)
+}
+
 // What `crossed_cube` works out. The next two lemmas say what that means.
 pub spec fn crossing_x(triangle: Triangle, row_y: Int, row_z: Int, side: Side) -> Int? {
   opaque
@@ -109,7 +114,7 @@ pub proof fn crossed_cube_is_touched(triangle: Triangle, in_row: Cube, side: Sid
 // So for an untouched cube, it's in an earlier cube just if the nudged line crosses earlier.
 pub proof fn crossing_is_on_its_true_side(triangle: Triangle, cube: Cube, side: Side) {
   require not touches(triangle, cube, side)
-  claim crosses_before(triangle, cube.x * side, cube.y * side, cube.z * side)
+  claim is_before(triangle, cube, side)
     == (crossing_x(triangle, cube.y, cube.z, side) is some(x) and x < cube.x)
 
   (y, z) = (cube.y * side, cube.z * side)

@@ -4,6 +4,8 @@ import ./crossing
 import ./patch { Patch }
 import ./space { Cube }
 
+part proofs/rows
+
 pub table Kind | symbol: u8 {
   outside      | '.'
   inside       | 'o'
@@ -19,11 +21,23 @@ pub type Row { pub readonly surface: List<Int> = [], crossings: List<Int> = [] }
 // Rows are found by their y and z. A row that the surface doesn't touch is all outside, and isn't
 // here.
 pub type Rows { pub readonly touched: Map<(Int, Int), Row> }
-  claim every _, row in @touched { row.surface.is_sorted() }
+  claim every _, row in @touched { row.is_in_order() }
+
+spec fn Row.is_in_order(self) -> Bool {
+  @surface.strictly_sorted((a, b) => a < b) and @crossings.is_sorted()
+}
+
+spec fn Row.crossings_before(self, x: Int) -> Int { @crossings.count(other => other < x) }
+
+// An untouched cube is inside just when the crossings before it are odd.
+pub spec fn kind_by(is_touched: Bool, crossings_before: Int) -> Kind {
+  if is_touched { :surface } else if crossings_before % 2 == 1 { :inside } else { :outside }
+}
 
 fn Row.put_in_order(edit self) {
-  claim @surface.is_sorted()
-  claim every x in old @surface { @surface.has(x) }
+  claim @is_in_order()
+  claim every x: Int { @surface.has(x) == (old @surface).has(x) }
+  claim every x: Int { @crossings_before(x) == (old self).crossings_before(x) }
 
   @surface.sort()
   @surface.dedup()
@@ -31,7 +45,8 @@ fn Row.put_in_order(edit self) {
 }
 
 fn Row.kind(self, x: Int) -> Kind {
-  claim if @surface.is_sorted() { (result == :surface) == @surface.has(x) }
+  proved require @is_in_order()
+  claim result == kind_by(@surface.has(x), @crossings_before(x))
 
   if @surface.get(@surface.partition_point(other => other < x)) == x { return :surface }
   crossings_before = @crossings.partition_point(other => other < x)
@@ -40,6 +55,8 @@ fn Row.kind(self, x: Int) -> Kind {
 
 // Crossings are only in surface cubes, so each gap between those is all inside or all outside.
 pub fn Row.inside_runs(self) -> List<Run> {
+  proved require @is_in_order()
+
   var runs = List<Run>()
   for at in 1..@surface.size {
     gap = Run { start: @surface[at - 1] + 1, end: @surface[at] }
@@ -53,32 +70,79 @@ spec fn is_marked(touched: Map<(Int, Int), Row>, cube: Cube) -> Bool {
   touched.get((cube.y, cube.z)) is some(row) and row.surface.has(cube.x)
 }
 
+spec fn count_before(touched: Map<(Int, Int), Row>, cube: Cube) -> Int {
+  if touched.get((cube.y, cube.z)) is some(row) { row.crossings_before(cube.x) } else { 0 }
+}
+
 fn mark(edit touched: Map<(Int, Int), Row>, patch: Patch) {
-  claim every cube in patch.cubes { is_marked(touched, cube) }
   claim every cube: Cube {
-    if is_marked(old touched, cube) { is_marked(touched, cube) }
+    is_marked(touched, cube) == (is_marked(old touched, cube) or patch.cubes.has(cube))
   }
 
-  for cube in patch.cubes {
-    edit row = touched.get_or_insert((cube.y, cube.z), Row {})
-    row.surface.push(cube.x)
-    if crossing.crossed_cube(patch.triangle, cube.y, cube.z, patch.side) == cube.x {
-      row.crossings.push(cube.x)
+  claim every cube: Cube {
+    if not patch.cubes.has(cube) {
+      count_before(touched, cube)
+        == count_before(old touched, cube)
+          + Int(crossing.is_before(patch.triangle, cube, patch.side))
     }
+  }
+
+  for at, cube in patch.cubes {
+    invariant every other: Cube {
+      is_marked(touched, other) == (is_marked(old touched, other) or patch.cubes[..at].has(other))
+    }
+
+    invariant every other: Cube {
+      count_before(touched, other)
+        == count_before(old touched, other) + Int(crosses_among(patch.cubes[..at], patch, other))
+    }
+
+    mark_cube(edit touched, patch, cube)
+  }
+
+  prove every cube: Cube {
+    if not patch.cubes.has(cube) {
+      crosses_among(patch.cubes, patch, cube)
+        == crossing.is_before(patch.triangle, cube, patch.side)
+    }
+  } by {
+    patch_has_its_crossings(patch, cube)
+  }
+}
+
+fn mark_cube(edit touched: Map<(Int, Int), Row>, patch: Patch, cube: Cube) {
+  claim every other: Cube {
+    is_marked(touched, other) == (is_marked(old touched, other) or other == cube)
+  }
+
+  claim every other: Cube {
+    count_before(touched, other)
+      == count_before(old touched, other) + Int(crosses_in(cube, patch, other))
+  }
+
+  edit row = touched.get_or_insert((cube.y, cube.z), Row {})
+  row.surface.push(cube.x)
+  if crossing.crossed_cube(patch.triangle, cube.y, cube.z, patch.side) == cube.x {
+    row.crossings.push(cube.x)
+  }
+}
+
+pub spec fn Rows.is_made_of(self, patches: [Patch]) -> Bool {
+  every cube: Cube {
+    @kind_of(cube) == kind_by(
+      patches.any(patch => patch.cubes.has(cube)),
+      patches.count(patch => crossing.is_before(patch.triangle, cube, patch.side)),
+    )
   }
 }
 
 // The patches have to be those of a closed model, all with the same side.
 pub fn Rows.new(patches: [Patch]) -> Rows {
-  claim every patch in patches {
-    every cube in patch.cubes { result.is_surface(cube) }
-  }
+  claim result.is_made_of(patches)
 
   var touched = Map<(Int, Int), Row>()
   for at, patch in patches {
-    invariant every i in 0..at {
-      every cube in patches[i].cubes { is_marked(touched, cube) }
-    }
+    invariant every cube: Cube { has_marks_of(touched, patches[..at], cube) }
 
     mark(edit touched, patch)
   }
@@ -91,10 +155,12 @@ pub fn Rows.new(patches: [Patch]) -> Rows {
   Rows { touched }
 }
 
-pub spec fn Rows.is_surface(self, cube: Cube) -> Bool { is_marked(@touched, cube) }
+pub spec fn Rows.kind_of(self, cube: Cube) -> Kind {
+  kind_by(is_marked(@touched, cube), count_before(@touched, cube))
+}
 
 pub fn Rows.kind(self, cube: Cube) -> Kind {
-  claim (result == :surface) == @is_surface(cube)
+  claim result == @kind_of(cube)
 
   row = @touched.get((cube.y, cube.z)) else return :outside
   row.kind(cube.x)
@@ -108,7 +174,7 @@ pub fn Rows.places(self) -> List<(Int, Int)> { @touched.keys().sorted_by(((y, z)
 pub fn Rows.draw(self, first: Cube, last_x: Int) -> List<u8> {
   claim result.size == last_x - first.x + 1
   claim every at in 0..result.size {
-    if @is_surface(Cube { ..first, x: first.x + at }) { result[at] == '#' }
+    if @kind_of(Cube { ..first, x: first.x + at }) == :surface { result[at] == '#' }
   }
 
   var symbols = List.filled(last_x - first.x + 1, Kind.outside.symbol)

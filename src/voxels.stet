@@ -1,8 +1,12 @@
 // A model as cubes of one size, and the bounds that they put on its volume.
+import ./crossing
 import ./model { Model }
 import ./patch { Patch }
 import ./rows { Rows }
-import ./space { Block, Cube, Side, Triangle, touches }
+import ./solid { true_kind }
+import ./space { Block, Cube, Side, Triangle }
+
+part proofs/voxels
 
 // How many cubes of one size are inside and on the surface.
 pub data Tally { side: Side, inside: Int, surface: Int }
@@ -16,20 +20,22 @@ fn cube_volume(side: Side) -> i128 { i128(side) * side * side }
 pub type Voxels { pub readonly tally: Tally, pub readonly rows: Rows, patches: List<Patch> }
   claim every patch in @patches { patch.side == @tally.side }
 
-  // Every cube that the surface touches is marked as surface.
-  claim every patch in @patches {
-    every cube: Cube {
-      if touches(patch.triangle, cube, @tally.side) { @rows.is_surface(cube) }
-    }
+  // A cube is surface just if the surface touches it. Any other is inside just if its row crosses
+  // the surface an odd number of times before it.
+  claim every cube: Cube {
+    @rows.kind_of(cube) == true_kind(triangles_of(@patches), cube, @tally.side)
   }
 
-pub spec fn Voxels.triangles(self) -> [Triangle] { @patches.map(patch => patch.triangle) }
+spec fn triangles_of(patches: [Patch]) -> [Triangle] { patches.map(patch => patch.triangle) }
+
+pub spec fn Voxels.triangles(self) -> [Triangle] { triangles_of(@patches) }
 
 pub fn Voxels.new(model: Model, side: Side) -> Voxels {
   claim result.tally.side == side and result.triangles() == model.triangles
 
   patches = model.triangles.map(triangle => Patch(triangle, side))
   rows = Rows(patches)
+  proof patches_give_true_kinds(rows, patches, side)
   var tally = Tally { side, inside: 0, surface: 0 }
   for _, row in rows.touched {
     tally.surface += row.surface.size
@@ -51,6 +57,7 @@ pub fn Voxels.refined(self) -> (Voxels, List<Cube>) {
 
   patches = @patches.map(patch => patch.halved())
   rows = Rows(patches)
+  proof patches_give_true_kinds(rows, patches, @tally.side / 2)
   (inside, outside_count) = settle_parts(@rows, rows)
   tally = Tally {
     side: @tally.side / 2,
