@@ -1,6 +1,10 @@
 // A model that's known to be closed, which is what gives it an inside.
+import ./closed { are_parallel }
+import ./convex { SpecVector }
 import ./scale { Scale }
 import ./space { Point, Triangle }
+
+part proofs/direction
 
 pub type Model { pub readonly triangles: List<Triangle> }
 
@@ -21,9 +25,20 @@ data EdgeEnd { corner: Point, direction: (Int, Int, Int) }
 
 // Returns the same direction for any two different points of one line, in either order.
 fn line_direction(from: Point, to: Point) -> (Int, Int, Int) {
+  require from != to
+  claim never panics
+  claim is_reduced(exact(result))
+  claim are_parallel(SpecVector.of_point(from).to(SpecVector.of_point(to)), exact(result))
+
   (x, y, z) = (to.x - from.x, to.y - from.y, to.z - from.z)
   steps = x.gcd(y).gcd(z)
   divisor = if (x, y, z) < (0, 0, 0) { -steps } else { steps }
+  proof {
+    euclid_finds_gcd(x, y)
+    euclid_finds_gcd(x.gcd(y), z)
+    dividing_reduces(SpecVector { x, y, z }, divisor)
+  }
+
   (x / divisor, y / divisor, z / divisor)
 }
 
