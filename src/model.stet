@@ -1,12 +1,13 @@
 // A model that's known to be closed, which is what gives it an inside.
-import ./closed { are_parallel }
+import ./closed { Edge, Joint, are_parallel, is_closed }
 import ./convex { SpecVector }
 import ./scale { Scale }
 import ./space { Point, Triangle }
 
-part proofs/direction
+part proofs/direction, proofs/model
 
 pub type Model { pub readonly triangles: List<Triangle> }
+  claim is_closed(@triangles)
 
 pub type NotClosed = no_triangles | gap(corner: Point, line_through: Point)
 
@@ -46,26 +47,43 @@ fn line_direction(from: Point, to: Point) -> (Int, Int, Int) {
 // only changes where an edge on the same line ends, so it's enough for those ends to pair up.
 // Matching whole edges instead would refuse a long edge that meets two short ones.
 pub fn Model.new(take triangles: List<Triangle>) -> Model {
+  // A model is accepted just if it's closed.
+  claim succeeds == (triangles.size > 0 and is_closed(triangles))
   claim if succeeds { result.triangles == old triangles }
 
   if triangles.is_empty() { fail NotClosed.no_triangles }
 
   // Each end that has no partner yet, and the other end of its edge.
   var unpaired = Map<EdgeEnd, Point>()
-  for triangle in triangles {
+  for at, triangle in triangles {
+    invariant has_odd_ends(unpaired, triangles[..at], [])
+
     Triangle { a, b, c } = triangle
-    for (corner, other) in [(a, b), (b, a), (b, c), (c, b), (c, a), (a, c)] {
+    for done, (corner, other) in [(a, b), (b, a), (b, c), (c, b), (c, a), (a, c)] {
+      invariant has_odd_ends(unpaired, triangles[..at], closed.edges_of(triangle)[..done])
+
+      prove closed.edges_of(triangle)[done] == Edge { from: corner, to: other }
       if corner == other { continue }
       end = EdgeEnd { corner, direction: line_direction(corner, other) }
+      proof edge_has_one_end(Edge { from: corner, to: other }, end)
       if unpaired.swap_remove(end) is none { unpaired[end] = other }
     }
   }
 
   for end, other in unpaired { fail NotClosed.gap(end.corner, other) }
+  proof closed_if_none_are_left(unpaired, triangles)
   Model { triangles }
 }
 
 // Scaling a model leaves it closed.
 pub fn Model.in_steps(self, scale: Scale) -> Model {
-  Model { triangles: @triangles.map(triangle => scale.in_steps(triangle)) }
+  claim if succeeds {
+    result.triangles.size == @triangles.size and every at, triangle in @triangles {
+      result.triangles[at].is_scaled(triangle, scale.steps_per_unit)
+    }
+  }
+
+  triangles = @triangles.map(triangle => scale.in_steps(triangle))
+  proof closed.scaling_leaves_closed(@triangles, triangles, scale.steps_per_unit)
+  Model { triangles }
 }

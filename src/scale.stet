@@ -5,7 +5,7 @@ import ./space { Coordinate, Point, Side, Triangle, max_coordinate }
 type StepsPerUnit = Int where 1 <= it <= max_coordinate
 
 // A cube size of `side / steps_per_unit`. The divisor's only prime factors are 2 and 5.
-pub type Scale { pub readonly side: Side, steps_per_unit: StepsPerUnit }
+pub type Scale { pub readonly side: Side, pub readonly steps_per_unit: StepsPerUnit }
 
 pub data TooFine {}
 
@@ -60,6 +60,8 @@ pub fn Scale.with_room_to_halve(self, halvings: Size) -> Scale {
 
 // Converts a triangle from the model's units to steps.
 pub fn Scale.in_steps(self, triangle: Triangle) -> Triangle {
+  claim if succeeds { result.is_scaled(triangle, @steps_per_unit) }
+
   Triangle { a: @point(triangle.a), b: @point(triangle.b), c: @point(triangle.c) }
 }
 

@@ -13,6 +13,16 @@ pub Point is Shown {
 // A triangle's corners may be in a line, or even all the same.
 pub data Triangle { a: Point, b: Point, c: Point }
 
+pub spec fn Point.is_scaled(self, original: Point, factor: Int) -> Bool {
+  @x == original.x * factor and @y == original.y * factor and @z == original.z * factor
+}
+
+pub spec fn Triangle.is_scaled(self, original: Triangle, factor: Int) -> Bool {
+  @a.is_scaled(original.a, factor)
+    and @b.is_scaled(original.b, factor)
+    and @c.is_scaled(original.c, factor)
+}
+
 // The length of a cube's edges.
 pub type Side = Int where 1 <= it <= max_coordinate
 

@@ -109,7 +109,7 @@ proof fn only_units_divide_one(u: SpecVector, v: SpecVector, multiple: Int, for_
 }
 
 // A line has only one reduced direction.
-pub proof fn reduced_is_unique(u: SpecVector, v: SpecVector) {
+proof fn reduced_is_unique(u: SpecVector, v: SpecVector) {
   require is_reduced(u), is_reduced(v), are_parallel(u, v)
   claim u == v
 
