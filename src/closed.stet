@@ -2,6 +2,8 @@
 import ./convex { SpecVector }
 import ./space { Point, Triangle }
 
+part proofs/closed
+
 pub spec data Edge { from: Point, to: Point }
 
 // A corner, and a line through it.
@@ -59,14 +61,6 @@ pub proof fn parallel_to_both(u: SpecVector, v: SpecVector, other: SpecVector) {
   if are_parallel(other, v) { parallel_is_transitive(other, v, u) }
 }
 
-proof fn parallel_is_transitive(u: SpecVector, v: SpecVector, w: SpecVector) {
-  require are_parallel(u, v), are_parallel(v, w)
-  claim are_parallel(u, w)
-
-  zero = SpecVector { x: 0, y: 0, z: 0 }
-  prove u.cross(w).times(v.x) == zero, u.cross(w).times(v.y) == zero, u.cross(w).times(v.z) == zero
-}
-
 pub spec fn edge_at(triangles: [Triangle], joint: Joint) -> Edge {
   opaque
 
@@ -88,53 +82,6 @@ pub proof fn same_ends_at(triangles: [Triangle], edge: Edge, joint: Joint) {
   }
 }
 
-proof fn scaled_edge_starts_at(edge: Edge, scaled: Edge, factor: Int, joint: Joint) {
-  require factor > 0, scaled.from.is_scaled(edge.from, factor), scaled.to.is_scaled(edge.to, factor)
-  claim scaled.starts_at(joint)
-    == (is_multiple(joint, factor) and edge.starts_at(shrunk(joint, factor)))
-
-  prove scaled.joint().line == edge.joint().line.times(factor)
-
-  scaled_is_parallel(edge.joint().line, joint.line, factor)
-}
-
-proof fn scaled_is_parallel(u: SpecVector, v: SpecVector, factor: Int) {
-  require factor > 0
-  claim are_parallel(u.times(factor), v) == are_parallel(u, v)
-
-  prove u.times(factor).cross(v) == u.cross(v).times(factor)
-}
-
-spec fn shrunk(joint: Joint, factor: Int) -> Joint {
-  require factor > 0
-
-  SpecVector { x, y, z } = joint.corner
-  Joint { ..joint, corner: SpecVector { x: x / factor, y: y / factor, z: z / factor } }
-}
-
-spec fn is_multiple(joint: Joint, factor: Int) -> Bool {
-  require factor > 0
-
-  shrunk(joint, factor).corner.times(factor) == joint.corner
-}
-
-proof fn scaled_triangle_ends_at(triangle: Triangle, scaled: Triangle, factor: Int, joint: Joint) {
-  require factor > 0, scaled.is_scaled(triangle, factor)
-  claim count_at(edges_of(scaled), joint)
-    == if is_multiple(joint, factor) {
-      count_at(edges_of(triangle), shrunk(joint, factor))
-    } else {
-      0
-    }
-
-  prove every at in 0..6 {
-    edges_of(scaled)[at].starts_at(joint)
-      == (is_multiple(joint, factor) and edges_of(triangle)[at].starts_at(shrunk(joint, factor)))
-  } by {
-    scaled_edge_starts_at(edges_of(triangle)[at], edges_of(scaled)[at], factor, joint)
-  }
-}
-
 pub proof fn scaling_leaves_closed(triangles: [Triangle], scaled: [Triangle], factor: Int) {
   require factor > 0, is_closed(triangles), scaled.size == triangles.size
   require every at, triangle in triangles { scaled[at].is_scaled(triangle, factor) }
@@ -152,4 +99,31 @@ pub proof fn scaling_leaves_closed(triangles: [Triangle], scaled: [Triangle], fa
     prove ends_at(scaled, joint)
       == if is_multiple(joint, factor) { ends_at(triangles, small) } else { 0 }
   }
+}
+
+// Choose edges' ends by any test that only looks at the corner and the line. A closed model has an
+// even number of them.
+pub proof fn chosen_ends_pair_up(triangles: [Triangle], is_chosen: fn(Edge) -> Bool) {
+  require is_closed(triangles), goes_by_joint(is_chosen)
+  claim triangles.sum(triangle => edges_of(triangle).count(is_chosen)) % 2 == 0
+
+  edges = triangles.flat_map(triangle => edges_of(triangle))
+  prove every joint: Joint { count_at(edges, joint) % 2 == 0 } by {
+    count_by_triangles(triangles, edge => edge.starts_at(joint))
+    prove ends_at(triangles, joint) % 2 == 0
+  }
+
+  count_by_triangles(triangles, is_chosen)
+  pair_off(edges, is_chosen)
+}
+
+spec fn goes_by_joint(is_chosen: fn(Edge) -> Bool) -> Bool {
+  (every edge: Edge {
+    if is_chosen(edge) { edge.from != edge.to }
+  })
+    and every edge: Edge {
+      every partner: Edge {
+        if partner.starts_at(edge.joint()) { is_chosen(partner) == is_chosen(edge) }
+      }
+    }
 }

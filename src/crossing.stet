@@ -9,7 +9,7 @@ import ./space { Cube, Point, Side, Triangle, Weights, meets_at, touches }
 part proofs/crossing
 
 // The nudge is 1 / nudge in y, and the square of that in z. Only the claims use it.
-const nudge = 10 * space.max_coordinate
+pub const nudge = 10 * space.max_coordinate
 
 // Whether this point of the triangle is on the nudged line through y and z.
 pub spec fn is_on_line(weights: Weights, triangle: Triangle, y: Int, z: Int) -> Bool {
@@ -22,6 +22,10 @@ pub spec fn is_on_line(weights: Weights, triangle: Triangle, y: Int, z: Int) -> 
     and (weights.a * a.y + weights.b * b.y + weights.c * c.y) * nudge == (y * nudge + 1) * total
     and (weights.a * a.z + weights.b * b.z + weights.c * c.z) * nudge * nudge
       == (z * nudge * nudge + 1) * total
+}
+
+pub spec fn meets_line(triangle: Triangle, y: Int, z: Int) -> Bool {
+  any weights: Weights { is_on_line(weights, triangle, y, z) }
 }
 
 // A nudged line never meets a triangle at an edge or a corner, where some weight would be zero.
@@ -44,7 +48,7 @@ fn turn(from: Point, to: Point, y: Int, z: Int) -> Int {
 }
 
 fn is_crossed(triangle: Triangle, y: Int, z: Int) -> Bool {
-  claim result == any weights: Weights { is_on_line(weights, triangle, y, z) }
+  claim result == meets_line(triangle, y, z)
 
   proof enclosed_means_crossed(triangle, y, z)
   Triangle { a, b, c } = triangle
@@ -137,8 +141,7 @@ pub proof fn crossing_is_on_its_true_side(triangle: Triangle, cube: Cube, side: 
 // triangle touches that cube, so it doesn't matter just where in the cube the nudged line would
 // cross.
 pub fn crossed_cube(triangle: Triangle, row_y: Int, row_z: Int, side: Side) -> Int? {
-  claim (result is not none)
-    == any weights: Weights { is_on_line(weights, triangle, row_y * side, row_z * side) }
+  claim (result is not none) == meets_line(triangle, row_y * side, row_z * side)
   claim result == crossing_x(triangle, row_y, row_z, side)
 
   y = row_y * side

@@ -1,8 +1,14 @@
 // What a cube's kind truly is, from the triangles alone. The claims compare the program's answers
 // with this.
-import ./crossing
+import ./closed { Edge, is_closed }
+import ./convex { Heights, SpecVector }
+import ./crossing { nudge }
+import ./patch
 import ./rows { Kind }
-import ./space { Cube, Triangle, touches }
+import ./space { Cube, Triangle, Weights, parent_of, touches }
+import ./strip
+
+part proofs/solid
 
 pub spec fn is_touched(triangles: [Triangle], cube: Cube, side: Int) -> Bool {
   any triangle in triangles { touches(triangle, cube, side) }
@@ -13,4 +19,58 @@ pub spec fn true_kind(triangles: [Triangle], cube: Cube, side: Int) -> Kind {
   if is_touched(triangles, cube, side) { return :surface }
   crossings = triangles.count(triangle => crossing.is_before(triangle, cube, side))
   if crossings % 2 == 1 { :inside } else { :outside }
+}
+
+// Whether the second cube is one further along x, y or z, so that they share a face.
+pub spec fn is_next(cube: Cube, next: Cube) -> Bool {
+  (x, y, z) = (next.x - cube.x, next.y - cube.y, next.z - cube.z)
+  (x, y, z) == (1, 0, 0) or (x, y, z) == (0, 1, 0) or (x, y, z) == (0, 0, 1)
+}
+
+// Inside and outside never meet without a surface cube between them. A row that flipped by mistake
+// would break this, since it would differ from the row beside it.
+pub proof fn inside_never_meets_outside(triangles: [Triangle], cube: Cube, next: Cube, side: Int) {
+  require side > 0, is_closed(triangles), is_next(cube, next)
+  require true_kind(triangles, cube, side) != :surface, true_kind(triangles, next, side) != :surface
+  claim true_kind(triangles, cube, side) == true_kind(triangles, next, side)
+
+  untouched_cubes_are_alike(triangles, cube, next, side, lowest_corner(next, side))
+}
+
+// All eight parts of an inside cube are inside, and those of an outside cube are outside.
+pub proof fn parts_keep_their_kind(triangles: [Triangle], part: Cube, side: Int) {
+  spec whole = true_kind(triangles, parent_of(part), 2 * side)
+
+  require side > 0, is_closed(triangles)
+
+  claim whole == :surface or true_kind(triangles, part, side) == whole
+
+  parent = parent_of(part)
+  if is_touched(triangles, parent, 2 * side) { return }
+  prove every triangle in triangles { not touches(triangle, part, side) } by {
+    patch.parent_is_touched(triangle, part, side)
+  }
+
+  untouched_cubes_are_alike(triangles, parent, parent, 2 * side, lowest_corner(part, side))
+}
+
+// Every row leaves a closed model as often as it enters.
+pub proof fn rows_end_outside(triangles: [Triangle], y: Int, z: Int) {
+  require is_closed(triangles)
+  claim triangles.count(triangle => crossing.meets_line(triangle, y, z)) % 2 == 0
+
+  // Past all the coordinates in x, the row is free to move past them all in y, where it meets
+  // nothing.
+  far = space.max_coordinate + 1
+  (start, end) = (SpecVector { x: far, y, z }, SpecVector { x: far, y: max(y, far), z })
+  room = Room { low: start, high: SpecVector { x: far, y: end.y + 1, z: z + 1 } }
+  prove every triangle in triangles {
+    room.is_clear_of(triangle)
+      and not is_crossed(triangle, end)
+      and is_crossed(triangle, start) == crossing.meets_line(triangle, y, z)
+  } by {
+    far_space_is_empty(triangle, room, end)
+  }
+
+  clear_room_is_all_alike(triangles, room, end)
 }

@@ -34,7 +34,7 @@ proof fn parent_cell_holds(weights: Weights, a: Int, b: Int, c: Int, index: Int,
   claim is_in_cell(weights, a, b, c, index.floor_div(2), 2 * side)
 }
 
-proof fn parent_is_touched(triangle: Triangle, cube: Cube, side: Int) {
+pub proof fn parent_is_touched(triangle: Triangle, cube: Cube, side: Int) {
   require side > 0, touches(triangle, cube, side)
   claim touches(triangle, space.parent_of(cube), 2 * side)
 
