@@ -15,17 +15,33 @@ pub table Kind | symbol: u8 {
 // The cubes of a row from `start` up to, but not including, `end`.
 pub data Run { start: Int, end: Int }
 
+pub spec fn runs_have(runs: [Run], x: Int) -> Bool {
+  any run in runs { run.start <= x < run.end }
+}
+
+// The runs are in order, none is empty, and no two overlap.
+pub spec fn are_apart(runs: [Run]) -> Bool {
+  every at, run in runs {
+    run.start < run.end and every earlier in 0..at { runs[earlier].end <= run.start }
+  }
+}
+
 // Both lists hold the x of cubes, in order. A cube is in `crossings` once for each crossing in it.
 pub type Row { pub readonly surface: List<Int> = [], crossings: List<Int> = [] }
+  claim every x in @crossings { @surface.has(x) }
 
 // Rows are found by their y and z. A row that the surface doesn't touch is all outside, and isn't
 // here.
 pub type Rows { pub readonly touched: Map<(Int, Int), Row> }
-  claim every _, row in @touched { row.is_in_order() }
+  claim every _, row in @touched { row.is_finished() }
 
 spec fn Row.is_in_order(self) -> Bool {
   @surface.strictly_sorted((a, b) => a < b) and @crossings.is_sorted()
 }
+
+pub spec fn Row.is_finished(self) -> Bool { @is_in_order() and @crossings.size % 2 == 0 }
+
+pub spec fn Row.kind_of(self, x: Int) -> Kind { kind_by(@surface.has(x), @crossings_before(x)) }
 
 spec fn Row.crossings_before(self, x: Int) -> Int { @crossings.count(other => other < x) }
 
@@ -35,7 +51,7 @@ pub spec fn kind_by(is_touched: Bool, crossings_before: Int) -> Kind {
 }
 
 fn Row.put_in_order(edit self) {
-  claim @is_in_order()
+  claim @is_in_order(), @crossings.size == old @crossings.size
   claim every x: Int { @surface.has(x) == (old @surface).has(x) }
   claim every x: Int { @crossings_before(x) == (old self).crossings_before(x) }
 
@@ -46,7 +62,7 @@ fn Row.put_in_order(edit self) {
 
 fn Row.kind(self, x: Int) -> Kind {
   proved require @is_in_order()
-  claim result == kind_by(@surface.has(x), @crossings_before(x))
+  claim result == @kind_of(x)
 
   if @surface.get(@surface.partition_point(other => other < x)) == x { return :surface }
   crossings_before = @crossings.partition_point(other => other < x)
@@ -55,11 +71,20 @@ fn Row.kind(self, x: Int) -> Kind {
 
 // Crossings are only in surface cubes, so each gap between those is all inside or all outside.
 pub fn Row.inside_runs(self) -> List<Run> {
-  proved require @is_in_order()
+  proved require @is_finished()
+  claim are_apart(result), every x: Int { runs_have(result, x) == (@kind_of(x) == :inside) }
 
   var runs = List<Run>()
+  proof ends_are_outside(self)
   for at in 1..@surface.size {
+    invariant are_apart(runs),
+      every run in runs { @surface.size > 0 and run.end <= @surface[at - 1] }
+    invariant every x: Int {
+      runs_have(runs, x) == (@kind_of(x) == :inside and x < @surface[at - 1])
+    }
+
     gap = Run { start: @surface[at - 1] + 1, end: @surface[at] }
+    proof gap_is_all_alike(self, at)
     if gap.start < gap.end and @kind(gap.start) == :inside { runs.push(gap) }
   }
 
@@ -173,16 +198,31 @@ pub fn Rows.places(self) -> List<(Int, Int)> { @touched.keys().sorted_by(((y, z)
 // has to include all of the row's surface cubes.
 pub fn Rows.draw(self, first: Cube, last_x: Int) -> List<u8> {
   claim result.size == last_x - first.x + 1
-  claim every at in 0..result.size {
-    if @kind_of(Cube { ..first, x: first.x + at }) == :surface { result[at] == '#' }
+  claim every at, symbol in result {
+    symbol == match @kind_of(Cube { ..first, x: first.x + at }) {
+      :outside => '.'
+      :inside => 'o'
+      :surface => '#'
+    }
   }
 
   var symbols = List.filled(last_x - first.x + 1, Kind.outside.symbol)
   row = @touched.get((first.y, first.z)) else return symbols
-  for run in row.inside_runs() {
+  runs = row.inside_runs()
+  for done, run in runs {
+    invariant every at, symbol in symbols { symbol == run_symbol(runs[..done], first.x + at) }
+
     symbols[run.start - first.x..run.end - first.x].fill(Kind.inside.symbol)
   }
 
-  for x in row.surface { symbols[x - first.x] = Kind.surface.symbol }
+  for done, x in row.surface {
+    invariant every at, symbol in symbols {
+      symbol
+        == if row.surface[..done].has(first.x + at) { '#' } else { run_symbol(runs, first.x + at) }
+    }
+
+    symbols[x - first.x] = Kind.surface.symbol
+  }
+
   symbols
 }
