@@ -2,7 +2,7 @@
 // crossings are stored, so memory follows the model's area and not its volume.
 import ./crossing
 import ./patch { Patch }
-import ./space { Cube }
+import ./space { Cube, has_no_repeats }
 
 part proofs/rows
 
@@ -18,6 +18,8 @@ pub data Run { start: Int, end: Int }
 pub spec fn runs_have(runs: [Run], x: Int) -> Bool {
   any run in runs { run.start <= x < run.end }
 }
+
+pub spec fn unrolled(runs: [Run]) -> [Int] { runs.flat_map(run => range_list(run.start, run.end)) }
 
 // The runs are in order, none is empty, and no two overlap.
 pub spec fn are_apart(runs: [Run]) -> Bool {
@@ -42,6 +44,17 @@ spec fn Row.is_in_order(self) -> Bool {
 pub spec fn Row.is_finished(self) -> Bool { @is_in_order() and @crossings.size % 2 == 0 }
 
 pub spec fn Row.kind_of(self, x: Int) -> Kind { kind_by(@surface.has(x), @crossings_before(x)) }
+
+// The x of every cube of this kind in the row, in order.
+pub spec fn Row.xs(self, kind: Kind) -> [Int] {
+  opaque
+
+  claim result.strictly_sorted((a, b) => a < b)
+  claim every x in result { Int.min_value() <= x <= Int.max_value() }
+  claim every x: Int { result.has(x) == (@kind_of(x) == kind) }
+
+  ints_where(Int.min_value(), Int.max_value() + 1, x => @kind_of(x) == kind)
+}
 
 spec fn Row.crossings_before(self, x: Int) -> Int { @crossings.count(other => other < x) }
 
@@ -73,6 +86,8 @@ fn Row.kind(self, x: Int) -> Kind {
 pub fn Row.inside_runs(self) -> List<Run> {
   proved require @is_finished()
   claim are_apart(result), every x: Int { runs_have(result, x) == (@kind_of(x) == :inside) }
+  claim unrolled(result) == @xs(:inside)
+  claim result.sum(run => run.end - run.start) == @xs(:inside).size
 
   var runs = List<Run>()
   proof ends_are_outside(self)
@@ -88,6 +103,7 @@ pub fn Row.inside_runs(self) -> List<Run> {
     if gap.start < gap.end and @kind(gap.start) == :inside { runs.push(gap) }
   }
 
+  proof runs_list_inside(self, runs)
   runs
 }
 
@@ -182,6 +198,43 @@ pub fn Rows.new(patches: [Patch]) -> Rows {
 
 pub spec fn Rows.kind_of(self, cube: Cube) -> Kind {
   kind_by(is_marked(@touched, cube), count_before(@touched, cube))
+}
+
+pub spec fn Row.cubes(self, in_row: Cube, kind: Kind) -> [Cube] {
+  opaque
+
+  claim has_no_repeats(result), result.size == @xs(kind).size
+  claim every at, cube in result {
+    cube.x == @xs(kind)[at] and cube.y == in_row.y and cube.z == in_row.z
+  }
+
+  claim every cube: Cube {
+    result.has(cube) == (cube.y == in_row.y and cube.z == in_row.z and @kind_of(cube.x) == kind)
+  }
+
+  @xs(kind).map(x => moved_to(in_row, x))
+}
+
+// The cubes of this kind in the first `count` rows of the map.
+pub spec fn Rows.first_cubes(self, count: Int, kind: Kind) -> [Cube] {
+  require 0 <= count <= @touched.size
+
+  if count == 0 { return [] }
+  entry = @touched.entry_list()[count - 1]
+  @first_cubes(count - 1, kind)
+    + entry.value.cubes(Cube { x: 0, y: entry.key.0, z: entry.key.1 }, kind)
+}
+
+// Every cube of this kind, once.
+pub spec fn Rows.cubes(self, kind: Kind) -> [Cube] {
+  opaque
+
+  require kind != :outside
+  claim has_no_repeats(result), every cube: Cube { result.has(cube) == (@kind_of(cube) == kind) }
+
+  proof rows_share_no_cubes(self, @touched.size, kind)
+
+  @first_cubes(@touched.size, kind)
 }
 
 pub fn Rows.kind(self, cube: Cube) -> Kind {

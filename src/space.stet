@@ -217,3 +217,21 @@ pub proof fn cell_is_in_range(
 
   cell_is_between(weights, a, b, c, index, side, -max_coordinate - 1, max_coordinate)
 }
+
+pub spec fn Cube.is_in_range(self) -> Bool {
+  max(@x.abs(), max(@y.abs(), @z.abs())) <= max_coordinate + 1
+}
+
+pub proof fn touched_cube_is_in_range(triangle: Triangle, cube: Cube, side: Int) {
+  require side > 0, touches(triangle, cube, side)
+  claim cube.is_in_range()
+
+  Triangle { a, b, c } = triangle
+  prove every weights: Weights {
+    if meets_at(weights, triangle, cube, side) { cube.is_in_range() }
+  } by {
+    cell_is_in_range(weights, a.x, b.x, c.x, cube.x, side)
+    cell_is_in_range(weights, a.y, b.y, c.y, cube.y, side)
+    cell_is_in_range(weights, a.z, b.z, c.z, cube.z, side)
+  }
+}

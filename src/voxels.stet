@@ -1,10 +1,11 @@
 // A model as cubes of one size, and the bounds that they put on its volume.
+import ./closed { is_closed }
 import ./crossing
 import ./model { Model }
 import ./patch { Patch }
-import ./rows { Rows }
+import ./rows { Kind, Rows, surface_is_listed }
 import ./solid { true_kind }
-import ./space { Block, Cube, Side, Triangle }
+import ./space { Block, Cube, Side, Triangle, has_no_repeats, parent_of }
 
 part proofs/voxels
 
@@ -19,12 +20,16 @@ fn cube_volume(side: Side) -> i128 { i128(side) * side * side }
 
 pub type Voxels { pub readonly tally: Tally, pub readonly rows: Rows, patches: List<Patch> }
   claim every patch in @patches { patch.side == @tally.side }
+  claim is_closed(triangles_of(@patches))
 
   // A cube is surface just if the surface touches it. Any other is inside just if its row crosses
   // the surface an odd number of times before it.
   claim every cube: Cube {
     @rows.kind_of(cube) == true_kind(triangles_of(@patches), cube, @tally.side)
   }
+
+  // The tally is the number of cubes of each kind.
+  claim @tally.inside == @rows.cubes(:inside).size, @tally.surface == @rows.cubes(:surface).size
 
 spec fn triangles_of(patches: [Patch]) -> [Triangle] { patches.map(patch => patch.triangle) }
 
@@ -36,13 +41,28 @@ pub fn Voxels.new(model: Model, side: Side) -> Voxels {
   patches = model.triangles.map(triangle => Patch(triangle, side))
   rows = Rows(patches)
   proof patches_give_true_kinds(rows, patches, side)
+  Voxels { tally: Tally(rows, side), rows, patches }
+}
+
+fn Tally.new(rows: Rows, side: Side) -> Tally {
+  claim result.side == side
+  claim result.inside == rows.cubes(:inside).size, result.surface == rows.cubes(:surface).size
+
   var tally = Tally { side, inside: 0, surface: 0 }
+  spec var done = 0
   for _, row in rows.touched {
+    invariant 0 <= done <= rows.touched.size,
+      _rest.entry_list() == rows.touched.entry_list()[done..]
+    invariant tally.inside == rows.first_cubes(done, :inside).size
+    invariant tally.surface == rows.first_cubes(done, :surface).size
+
+    proof surface_is_listed(row)
     tally.surface += row.surface.size
     tally.inside += row.inside_runs().sum(run => run.end - run.start)
+    spec done += 1
   }
 
-  Voxels { tally, rows, patches }
+  tally
 }
 
 // Halves the cube size by splitting just the surface cubes. Also returns those of their parts that
@@ -55,10 +75,19 @@ pub fn Voxels.refined(self) -> (Voxels, List<Cube>) {
   claim result.0.tally.lower_bound() >= @tally.lower_bound()
   claim result.0.tally.upper_bound() <= @tally.upper_bound()
 
+  // Each part of a surface cube that's inside is returned once, and is added to the tally.
+  claim has_no_repeats(result.1), result.0.tally.inside == 8 * @tally.inside + result.1.size
+  claim every cube: Cube {
+    result.1.has(cube)
+      == (@rows.kind_of(parent_of(cube)) == :surface and result.0.rows.kind_of(cube) == :inside)
+  }
+
   patches = @patches.map(patch => patch.halved())
   rows = Rows(patches)
   proof patches_give_true_kinds(rows, patches, @tally.side / 2)
+  proof solid_is_in_range(self, :surface)
   (inside, outside_count) = settle_parts(@rows, rows)
+  proof parts_make_up_the_count(self, rows, @tally.side / 2)
   tally = Tally {
     side: @tally.side / 2,
     inside: 8 * @tally.inside + inside.size,
@@ -71,12 +100,39 @@ pub fn Voxels.refined(self) -> (Voxels, List<Cube>) {
 // Looks at the eight parts of each coarse surface cube. Returns those that are inside, and how many
 // are outside.
 fn settle_parts(coarse: Rows, fine: Rows) -> (List<Cube>, Int) {
-  claim result.1 >= 0
+  proved require every cube in coarse.cubes(:surface) { cube.is_in_range() }
+  claim result.0 == settled(coarse.cubes(:surface), fine, :inside)
+  claim result.1 == settled(coarse.cubes(:surface), fine, :outside).size
 
   var inside = List<Cube>(), outside_count = 0
+  spec var rows_done = 0
   for (y, z), row in coarse.touched {
-    for x in row.surface {
-      for part in Cube { x, y, z }.children() {
+    invariant 0 <= rows_done <= coarse.touched.size,
+      _rest.entry_list() == coarse.touched.entry_list()[rows_done..]
+    invariant are_settled(
+      parts_of(coarse.first_cubes(rows_done, :surface)),
+      fine,
+      inside,
+      outside_count,
+    )
+
+    spec earlier = coarse.first_cubes(rows_done, :surface)
+    spec in_row = row.cubes(Cube { x: 0, y, z }, :surface)
+    proof surface_is_listed(row)
+    for at, x in row.surface {
+      invariant are_settled(parts_of(earlier + in_row[..at]), fine, inside, outside_count)
+
+      prove coarse.cubes(:surface).has(Cube { x, y, z }), in_row[at] == Cube { x, y, z }
+      proof one_more_cube(earlier, in_row, at)
+      parts = Cube { x, y, z }.children()
+      for done, part in parts {
+        invariant are_settled(
+          parts_of(earlier + in_row[..at]) + parts[..done],
+          fine,
+          inside,
+          outside_count,
+        )
+
         match fine.kind(part) {
           :inside => inside.push(part)
           :outside => outside_count += 1
@@ -84,6 +140,8 @@ fn settle_parts(coarse: Rows, fine: Rows) -> (List<Cube>, Int) {
         }
       }
     }
+
+    spec rows_done += 1
   }
 
   (inside, outside_count)
