@@ -13,8 +13,17 @@ part proofs/voxels
 pub data Tally { side: Side, inside: Int, surface: Int }
 
 // All of an inside cube is in the model, and any part of a surface cube may be.
-pub fn Tally.lower_bound(self) -> i128 { @inside * cube_volume(@side) }
-pub fn Tally.upper_bound(self) -> i128 { (@inside + @surface) * cube_volume(@side) }
+pub fn Tally.lower_bound(self) -> i128 {
+  claim result == @inside * @side * @side * @side
+
+  @inside * cube_volume(@side)
+}
+
+pub fn Tally.upper_bound(self) -> i128 {
+  claim result == (@inside + @surface) * @side * @side * @side
+
+  (@inside + @surface) * cube_volume(@side)
+}
 
 fn cube_volume(side: Side) -> i128 { i128(side) * side * side }
 
@@ -95,6 +104,27 @@ pub fn Voxels.refined(self) -> (Voxels, List<Cube>) {
   }
 
   (Voxels { tally, rows, patches }, inside)
+}
+
+// Refining gives the same answer as starting with the smaller cubes.
+pub proof fn same_size_gives_same_answer(one: Voxels, other: Voxels) {
+  require one.triangles() == other.triangles(), one.tally.side == other.tally.side
+  claim one.tally == other.tally
+  claim every cube: Cube { one.rows.kind_of(cube) == other.rows.kind_of(cube) }
+
+  same_cubes_same_count(one.rows.cubes(:inside), other.rows.cubes(:inside))
+  same_cubes_same_count(one.rows.cubes(:surface), other.rows.cubes(:surface))
+}
+
+// Halving the cube size never loosens the volume bounds, even in a fresh run.
+pub proof fn halving_never_loosens(coarse: Voxels, fine: Voxels) {
+  require coarse.triangles() == fine.triangles(), coarse.tally.side == 2 * fine.tally.side
+  claim coarse.tally.lower_bound()
+    <= fine.tally.lower_bound()
+    <= fine.tally.upper_bound()
+    <= coarse.tally.upper_bound()
+
+  parts_make_up_the_count(coarse, fine.rows, fine.tally.side)
 }
 
 // Looks at the eight parts of each coarse surface cube. Returns those that are inside, and how many
