@@ -3,31 +3,122 @@
 import io
 import ./rows { Kind }
 import ./scale { Scale }
+import ./solid { true_kind }
 import ./space { Cube, Side }
 import ./voxels { Voxels }
 
 // Lists the inside cubes, largest first, and then the surface cubes that remain after refining.
 pub fn write(take voxels: Voxels, refinements: Size, scale: Scale, add: fn([u8]) fails io.Error) {
+  // Each line gives its cube's true kind.
+  claim before line(cube, side, kind, _) { kind == true_kind(voxels.triangles(), cube, side) }
+  claim if succeeds {
+    write_all(kind: :inside).calls.size == 1
+      and refine_and_write.calls.size == refinements
+      and write_all(kind: :surface).calls.size == 1
+  }
+
   add("x,y,z,size,kind\n")
-  for (y, z) in voxels.rows.places() {
-    for run in voxels.rows.touched[(y, z)].inside_runs() {
+  write_all(voxels, :inside, scale, add)
+  for _ in 0..refinements {
+    invariant voxels.triangles() == (old voxels).triangles()
+
+    voxels = refine_and_write(voxels, scale, add)
+  }
+
+  write_all(voxels, :surface, scale, add)
+}
+
+fn write_all(voxels: Voxels, kind: Kind, scale: Scale, add: fn([u8]) fails io.Error) {
+  require kind != :outside
+
+  // Each cube of this kind has a line, and there are only as many lines as the tally says. So none
+  // is listed twice.
+  claim if succeeds {
+    every cube in voxels.rows.cubes(kind) { line(cube, voxels.tally.side, kind) called }
+  }
+
+  claim if succeeds {
+    line.calls.size == if kind == :inside { voxels.tally.inside } else { voxels.tally.surface }
+  }
+
+  places = voxels.rows.places()
+  for at, (y, z) in places {
+    invariant line.calls.size == voxels.rows.count_in(places[..at], kind)
+    invariant every done in 0..at { is_row_listed(voxels, places[done].0, places[done].1, kind) }
+
+    write_row(voxels, y, z, kind, scale, add)
+  }
+}
+
+fn write_row(
+  voxels: Voxels,
+  y: Int,
+  z: Int,
+  kind: Kind,
+  scale: Scale,
+  add: fn([u8]) fails io.Error,
+) {
+  require kind != :outside
+  claim if succeeds { is_row_listed(voxels, y, z, kind) }
+  claim if succeeds { line.calls.size == voxels.rows.count_in([(y, z)], kind) }
+
+  side = voxels.tally.side
+  row = voxels.rows.touched[(y, z)]
+  if kind == :surface {
+    proof rows.surface_is_listed(row)
+    for at, x in row.surface {
+      invariant every done in 0..at { line(Cube { x: row.surface[done], y, z }, side, kind) called }
+
+      add(line(Cube { x, y, z }, side, kind, scale))
+    }
+  } else {
+    runs = row.inside_runs()
+    for at, run in runs {
+      invariant every done: Int {
+        if rows.runs_have(runs[..at], done) { line(Cube { x: done, y, z }, side, kind) called }
+      }
+
       for x in run.start..run.end {
-        add(line(Cube { x, y, z }, voxels.tally.side, :inside, scale))
+        invariant every done in run.start..x { line(Cube { x: done, y, z }, side, kind) called }
+
+        add(line(Cube { x, y, z }, side, kind, scale))
       }
     }
   }
 
-  for _ in 0..refinements {
-    (finer, inside) = voxels.refined()
-    voxels = finer
-    for cube in inside.sorted_by(cube => (cube.z, cube.y, cube.x)) {
-      add(line(cube, voxels.tally.side, :inside, scale))
+  prove every x: Int {
+    if row.kind_of(x) == kind { line(Cube { x, y, z }, side, kind) called }
+  }
+}
+
+fn refine_and_write(voxels: Voxels, scale: Scale, add: fn([u8]) fails io.Error) -> Voxels {
+  claim if succeeds { result.triangles() == voxels.triangles() }
+
+  // Each part of a surface cube that's inside has a line, and those are all that the tally gains.
+  claim if succeeds {
+    line.calls.size == result.tally.inside - 8 * voxels.tally.inside
+  }
+
+  claim if succeeds {
+    every cube in result.rows.cubes(:inside) {
+      if voxels.rows.kind_of(space.parent_of(cube)) == :surface {
+        line(cube, result.tally.side, :inside) called
+      }
     }
   }
 
-  for (y, z) in voxels.rows.places() {
-    for x in voxels.rows.touched[(y, z)].surface {
-      add(line(Cube { x, y, z }, voxels.tally.side, :surface, scale))
+  (finer, inside) = voxels.refined()
+  for cube in inside.sorted_by(cube => (cube.z, cube.y, cube.x)) {
+    add(line(cube, finer.tally.side, :inside, scale))
+  }
+
+  finer
+}
+
+spec fn is_row_listed(voxels: Voxels, y: Int, z: Int, kind: Kind) -> Bool {
+  every cube: Cube {
+    if cube.y == y and cube.z == z and voxels.rows.kind_of(cube) == kind {
+      line(cube, voxels.tally.side, kind) called
     }
   }
 }

@@ -1,6 +1,7 @@
 // Turns voxels into the text that the command prints.
 import io
 import unicode
+import ./rows
 import ./scale { Scale }
 import ./space { Block, Cube }
 import ./voxels { Tally, Voxels }
@@ -23,19 +24,40 @@ pub fn volume_table(tallies: [Tally], scale: Scale) -> Text {
 
 // Draws each layer as it's seen from above, starting with the lowest. A blank line follows each.
 pub fn write_layers(voxels: Voxels, scale: Scale, add: fn([u8]) fails io.Error) {
+  // Every cube that's counted in the tally is in a row that's drawn.
+  claim if succeeds {
+    every cube: Cube { voxels.rows.kind_of(cube) == :outside or is_drawn(cube) }
+  }
+
   Block { first, last } = voxels.block()
   side = voxels.tally.side
   add("size {scale.length_text(side)}: # surface, o inside, . outside\n")
   add("x {span_text(first.x, last.x, side, scale)}, from left to right\n")
   add("y {span_text(first.y, last.y, side, scale)}, from bottom to top\n\n")
-  for z in first.z..=last.z {
+  for z in first.z..last.z + 1 {
+    invariant are_drawn_before(Block { first, last }, last.y + 1, z)
+
     add("z {span_text(z, z, side, scale)}\n")
     for y in reverse first.y..last.y + 1 {
+      invariant are_drawn_before(Block { first, last }, y, z)
+
       add(voxels.rows.draw(Cube { x: first.x, y, z }, last.x))
       add("\n")
     }
 
     add("\n")
+  }
+}
+
+spec fn is_drawn(cube: Cube) -> Bool {
+  any rows.Rows.draw(_, first, last_x) returned _ {
+    first.y == cube.y and first.z == cube.z and first.x <= cube.x <= last_x
+  }
+}
+
+spec fn are_drawn_before(block: Block, y: Int, z: Int) -> Bool {
+  every cube: Cube {
+    if block.has(cube) and (cube.z < z or (cube.z == z and cube.y >= y)) { is_drawn(cube) }
   }
 }
 

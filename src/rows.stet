@@ -245,7 +245,23 @@ pub fn Rows.kind(self, cube: Cube) -> Kind {
 }
 
 // Returns the y and z of each row that the surface touches, ordered by z and then y.
-pub fn Rows.places(self) -> List<(Int, Int)> { @touched.keys().sorted_by(((y, z)) => (z, y)) }
+pub fn Rows.places(self) -> List<(Int, Int)> {
+  claim is_permutation(result, @touched.keys())
+  claim @count_in(result, :inside) == @cubes(:inside).size
+  claim @count_in(result, :surface) == @cubes(:surface).size
+
+  proof {
+    rows_add_up(self, @touched.size, :inside)
+    rows_add_up(self, @touched.size, :surface)
+  }
+
+  @touched.keys().sorted_by(((y, z)) => (z, y))
+}
+
+// How many cubes of this kind the rows at these places have.
+pub spec fn Rows.count_in(self, places: [(Int, Int)], kind: Kind) -> Int {
+  places.sum(place => if @touched.get(place) is some(row) { row.xs(kind).size } else { 0 })
+}
 
 // Returns the symbols of the cubes in one row, from `first` to the one whose x is `last_x`. That
 // has to include all of the row's surface cubes.

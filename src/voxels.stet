@@ -179,8 +179,18 @@ fn settle_parts(coarse: Rows, fine: Rows) -> (List<Cube>, Int) {
 
 // The smallest block that holds all the surface cubes. Everything beyond it is outside.
 pub fn Voxels.block(self) -> Block {
+  claim every cube: Cube { result.has(cube) or @rows.kind_of(cube) == :outside }
+
   first_patch = @patches.first() else panic("a model has triangles")
   var block = first_patch.triangle.block(@tally.side)
-  for patch in @patches { block = block.joined(patch.triangle.block(@tally.side)) }
+  for at, patch in @patches {
+    invariant every cube: Cube {
+      block.has(cube) or not solid.is_touched(@triangles()[..at], cube, @tally.side)
+    }
+
+    block = block.joined(patch.triangle.block(@tally.side))
+  }
+
+  proof block_holds_inside_too(self, block)
   block
 }

@@ -142,3 +142,10 @@ spec fn ints_where(start: Int, end: Int, is_wanted: fn(Int) -> Bool) -> [Int] {
 spec fn moved_to(cube: Cube, x: Int) -> Cube {
   if Int.min_value() <= x <= Int.max_value() { Cube { ..cube, x } } else { cube }
 }
+
+proof fn rows_add_up(rows: Rows, count: Int, kind: Kind) {
+  require 0 <= count <= rows.touched.size
+  claim rows.count_in(rows.touched.keys()[..count], kind) == rows.first_cubes(count, kind).size
+
+  if count > 0 { rows_add_up(rows, count - 1, kind) }
+}

@@ -136,3 +136,14 @@ proof fn one_more_cube(earlier: [Cube], cubes: [Cube], at: Int) {
   claim parts_of(earlier + cubes[..at + 1])
     == parts_of(earlier + cubes[..at]) + parts_in_range(cubes[at])
 }
+
+proof fn block_holds_inside_too(voxels: Voxels, block: Block) {
+  require every cube: Cube {
+    block.has(cube) or not solid.is_touched(voxels.triangles(), cube, voxels.tally.side)
+  }
+
+  claim every cube: Cube { block.has(cube) or voxels.rows.kind_of(cube) == :outside } by {
+    (first, last) = voxels.rows.ends_around(cube)
+    prove block.has(first), block.has(last)
+  }
+}
