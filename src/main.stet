@@ -34,6 +34,12 @@ fn read_model(file: cli.FileOrDash) -> Model {
 
 // Returns the finest voxels, and the tally at each size on the way to them.
 fn refine(take voxels: Voxels, refinements: Size) -> (Voxels, List<Tally>) {
+  claim result.0.triangles() == voxels.triangles(), result.1.size == refinements + 1
+  claim result.1[0] == voxels.tally, result.1[refinements] == result.0.tally
+
+  // No line of the table is looser than the one above it.
+  claim every at in 1..result.1.size { result.1[at].tightens(result.1[at - 1]) }
+
   var tallies: List<Tally> = [voxels.tally]
   for _ in 0..refinements {
     voxels = voxels.refined().0

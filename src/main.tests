@@ -111,6 +111,36 @@ test "the layers match the reference, cube for cube" (tetrahedra: Tetrahedra, si
   })
 }
 
+// In quarters of a unit, the cubes of size 1.5 and 0.75 have sides of 6 and 3.
+fn quarters(text: Str) -> Int {
+  number = 4.0 * (text.to_float() else panic("that's a number"))
+  expect number == number.floor()
+  number.to_int() else panic("that's a small number")
+}
+
+test "the table, the layers and the list agree at a fractional size" (tetrahedra: Tetrahedra)
+    with scenarios {
+  input = reference.obj_text(reference.triangles_of(tetrahedra) + reference.box(-5, 5))
+  with_models(() => {
+    layers = run_command("- --size 1.5 --refine 1", input: input).stdout
+    drawn = layers.lines().filter(line => not line.has(' ')).join("")
+    (inside, surface) = (drawn.count("o"), drawn.count("#"))
+    bounds = [inside, inside + surface].map(count => F64(count) * 0.75 * 0.75 * 0.75)
+    last_line = layers.lines().last() else panic("there's a table")
+    expect last_line.words().list().join(" ") == "0.75 {inside} {surface} {bounds[0]} {bounds[1]}"
+
+    list = run_command("- --size 1.5 --refine 1 --show cubes", input: input).stdout
+    var volumes = Map.of_pairs([("inside", 0), ("surface", 0)])
+    for line in list.lines()[1..] {
+      [x, y, z, size, kind] = line.split(',').list() else panic("a line has five cells")
+      expect [x, y, z].all(start => quarters(start) % quarters(size) == 0)
+      volumes[kind] += quarters(size).pow(3)
+    }
+
+    expect volumes.values() == [27 * inside, 27 * surface]
+  })
+}
+
 test "the list of cubes gives each one's lowest corner" with scenarios {
   with_models(() => {
     input = reference.obj_text(reference.box(-2, -1))

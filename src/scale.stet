@@ -44,6 +44,10 @@ pub Scale is FromText {
 
 // Returns the same cube size, in steps that are fine enough to halve it this many times.
 pub fn Scale.with_room_to_halve(self, halvings: Size) -> Scale {
+  claim if succeeds {
+    result.side * @steps_per_unit == @side * result.steps_per_unit
+  }
+
   var scale = self, smallest_side: Int = @side
   for _ in 0..halvings {
     if smallest_side % 2 == 0 {

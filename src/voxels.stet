@@ -25,6 +25,14 @@ pub fn Tally.upper_bound(self) -> i128 {
   (@inside + @surface) * cube_volume(@side)
 }
 
+// Whether this is for cubes of half the size, and has bounds that are no further apart at either
+// end.
+pub spec fn Tally.tightens(self, coarse: Tally) -> Bool {
+  2 * @side == coarse.side
+    and @inside >= 8 * coarse.inside
+    and @inside + @surface <= 8 * (coarse.inside + coarse.surface)
+}
+
 fn cube_volume(side: Side) -> i128 { i128(side) * side * side }
 
 pub type Voxels { pub readonly tally: Tally, pub readonly rows: Rows, patches: List<Patch> }
@@ -81,6 +89,7 @@ pub fn Voxels.refined(self) -> (Voxels, List<Cube>) {
   claim 2 * result.0.tally.side == @tally.side and result.0.triangles() == @triangles()
 
   // Halving the cube size never loosens the volume bounds.
+  claim result.0.tally.tightens(@tally)
   claim result.0.tally.lower_bound() >= @tally.lower_bound()
   claim result.0.tally.upper_bound() <= @tally.upper_bound()
 
