@@ -60,11 +60,8 @@ pub fn Cube.lowest_corner(self, side: Side) -> Vector {
 
 // The eight cubes of half the side that make up this one.
 pub fn Cube.children(self) -> [Cube; 8] {
-  claim every cube: Cube {
-    if parent_of(cube) == self { result.has(cube) }
-  }
-
-  claim has_no_repeats(result), every cube in result { parent_of(cube) == self }
+  claim if @is_in_range() { result == @parts() }
+  claim has_no_repeats(result), every cube: Cube { result.has(cube) == (parent_of(cube) == self) }
 
   (x, y, z) = (2 * @x, 2 * @y, 2 * @z)
   [
@@ -77,6 +74,25 @@ pub fn Cube.children(self) -> [Cube; 8] {
     Cube { x, y: y + 1, z: z + 1 },
     Cube { x: x + 1, y: y + 1, z: z + 1 },
   ]
+}
+
+// The same, for proofs. No cube of a solid is out of range, where its parts' places might overflow.
+pub spec fn Cube.parts(self) -> [Cube] {
+  opaque
+
+  claim has_no_repeats(result)
+  claim if @is_in_range() {
+    result.size == 8 and every cube: Cube { result.has(cube) == (parent_of(cube) == self) }
+  }
+
+  if not @is_in_range() { return [] }
+  [@part(0), @part(1), @part(2), @part(3), @part(4), @part(5), @part(6), @part(7)]
+}
+
+spec fn Cube.part(self, at: Int) -> Cube {
+  require @is_in_range(), 0 <= at < 8
+
+  Cube { x: 2 * @x + at % 2, y: 2 * @y + at / 2 % 2, z: 2 * @z + at / 4 }
 }
 
 pub spec fn has_no_repeats(cubes: [Cube]) -> Bool { cubes.all_distinct(cube => cube) }

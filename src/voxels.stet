@@ -25,8 +25,7 @@ pub fn Tally.upper_bound(self) -> i128 {
   (@inside + @surface) * cube_volume(@side)
 }
 
-// Whether this is for cubes of half the size, and has bounds that are no further apart at either
-// end.
+// Whether this tally is for cubes of half the size, and neither of its bounds is looser.
 pub spec fn Tally.tightens(self, coarse: Tally) -> Bool {
   2 * @side == coarse.side
     and @inside >= 8 * coarse.inside
@@ -140,50 +139,45 @@ pub proof fn halving_never_loosens(coarse: Voxels, fine: Voxels) {
 // are outside.
 fn settle_parts(coarse: Rows, fine: Rows) -> (List<Cube>, Int) {
   proved require every cube in coarse.cubes(:surface) { cube.is_in_range() }
-  claim result.0 == settled(coarse.cubes(:surface), fine, :inside)
-  claim result.1 == settled(coarse.cubes(:surface), fine, :outside).size
+  claim are_settled(coarse.cubes(:surface), fine, result.0, result.1)
 
   var inside = List<Cube>(), outside_count = 0
   spec var rows_done = 0
   for (y, z), row in coarse.touched {
     invariant 0 <= rows_done <= coarse.touched.size,
       _rest.entry_list() == coarse.touched.entry_list()[rows_done..]
-    invariant are_settled(
-      parts_of(coarse.first_cubes(rows_done, :surface)),
-      fine,
-      inside,
-      outside_count,
-    )
+    invariant are_settled(coarse.first_cubes(rows_done, :surface), fine, inside, outside_count)
 
     spec earlier = coarse.first_cubes(rows_done, :surface)
     spec in_row = row.cubes(Cube { x: 0, y, z }, :surface)
     proof surface_is_listed(row)
     for at, x in row.surface {
-      invariant are_settled(parts_of(earlier + in_row[..at]), fine, inside, outside_count)
+      invariant are_settled(earlier + in_row[..at], fine, inside, outside_count)
 
       prove coarse.cubes(:surface).has(Cube { x, y, z }), in_row[at] == Cube { x, y, z }
       proof one_more_cube(earlier, in_row, at)
-      parts = Cube { x, y, z }.children()
-      for done, part in parts {
-        invariant are_settled(
-          parts_of(earlier + in_row[..at]) + parts[..done],
-          fine,
-          inside,
-          outside_count,
-        )
-
-        match fine.kind(part) {
-          :inside => inside.push(part)
-          :outside => outside_count += 1
-          :surface => {}
-        }
-      }
+      settle_cube(Cube { x, y, z }, fine, edit inside, edit outside_count)
     }
 
     spec rows_done += 1
   }
 
   (inside, outside_count)
+}
+
+fn settle_cube(cube: Cube, fine: Rows, edit inside: List<Cube>, edit outside_count: Int) {
+  proved require cube.is_in_range()
+  claim inside == old inside + cube.parts().filter(part => fine.kind_of(part) == :inside)
+  claim outside_count
+    == old outside_count + cube.parts().filter(part => fine.kind_of(part) == :outside).size
+
+  for part in cube.children() {
+    match fine.kind(part) {
+      :inside => inside.push(part)
+      :outside => outside_count += 1
+      :surface => {}
+    }
+  }
 }
 
 // The smallest block that holds all the surface cubes. Everything beyond it is outside.

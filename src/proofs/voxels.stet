@@ -28,20 +28,15 @@ proof fn surface_is_in_range(voxels: Voxels, cube: Cube) {
   }
 }
 
-spec fn parts_of(cubes: [Cube]) -> [Cube] { cubes.flat_map(cube => parts_in_range(cube)) }
-
-// No cube of a solid is out of range, where its parts' places might overflow.
-spec fn parts_in_range(cube: Cube) -> [Cube] {
-  if cube.is_in_range() { cube.children()[..] } else { [] }
-}
+spec fn parts_of(cubes: [Cube]) -> [Cube] { cubes.flat_map(cube => cube.parts()) }
 
 spec fn settled(surface: [Cube], fine: Rows, kind: Kind) -> [Cube] {
   parts_of(surface).filter(part => fine.kind_of(part) == kind)
 }
 
-spec fn are_settled(parts: [Cube], fine: Rows, inside: [Cube], outside_count: Int) -> Bool {
-  inside == parts.filter(part => fine.kind_of(part) == :inside)
-    and outside_count == parts.filter(part => fine.kind_of(part) == :outside).size
+spec fn are_settled(surface: [Cube], fine: Rows, inside: [Cube], outside_count: Int) -> Bool {
+  inside == settled(surface, fine, :inside)
+    and outside_count == settled(surface, fine, :outside).size
 }
 
 proof fn parts_are_listed_once(cubes: [Cube]) {
@@ -133,8 +128,7 @@ proof fn each_has_one_kind(cubes: [Cube], rows: Rows) {
 
 proof fn one_more_cube(earlier: [Cube], cubes: [Cube], at: Int) {
   require 0 <= at < cubes.size
-  claim parts_of(earlier + cubes[..at + 1])
-    == parts_of(earlier + cubes[..at]) + parts_in_range(cubes[at])
+  claim parts_of(earlier + cubes[..at + 1]) == parts_of(earlier + cubes[..at]) + cubes[at].parts()
 }
 
 proof fn block_holds_inside_too(voxels: Voxels, block: Block) {
