@@ -90,8 +90,6 @@ pub proof fn passing_touches(
   claim touches(triangle, cube, side)
 
   point = meeting(start, end, face)
-  stays_within(point, start, end, ys(triangle), cube.y * side, (cube.y + 1) * side)
-  stays_within(point, start, end, zs(triangle), cube.z * side, (cube.z + 1) * side)
   point_in_cube_touches(point, triangle, cube, side)
 }
 
@@ -107,9 +105,6 @@ pub proof fn stays_within(
     corners.is_within(start, low, high),
     corners.is_within(end, low, high)
   claim corners.is_within(point, low, high)
-
-  prove corners.below(low).at(point) <= 0
-  prove corners.above(high).at(point) <= 0
 }
 
 pub proof fn point_in_cube_touches(point: Weights, triangle: Triangle, cube: Cube, side: Int) {
@@ -120,7 +115,6 @@ pub proof fn point_in_cube_touches(point: Weights, triangle: Triangle, cube: Cub
   within_is_in_cell(point, xs(triangle), cube.x, side)
   within_is_in_cell(point, ys(triangle), cube.y, side)
   within_is_in_cell(point, zs(triangle), cube.z, side)
-  prove meets_at(point, triangle, cube, side)
 }
 
 proof fn within_is_in_cell(point: Weights, corners: Heights, index: Int, side: Int) {

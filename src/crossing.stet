@@ -108,10 +108,8 @@ pub proof fn crossed_cube_is_touched(triangle: Triangle, in_row: Cube, side: Sid
   }
 
   if crossing_x(triangle, in_row.y, in_row.z, side) is some(x) {
-    unfold crossing_x(triangle, in_row.y, in_row.z, side)
     weights = unnudged_crossing(triangle, in_row.y * side, in_row.z * side, side, x)
     space.cell_is_in_range(weights, triangle.a.x, triangle.b.x, triangle.c.x, x, side)
-    edge_is_in_cube(weights, triangle, Cube { ..in_row, x }, side)
   }
 }
 
@@ -122,8 +120,6 @@ pub proof fn crossing_is_on_its_true_side(triangle: Triangle, cube: Cube, side: 
     == (crossing_x(triangle, cube.y, cube.z, side) is some(x) and x < cube.x)
 
   (y, z) = (cube.y * side, cube.z * side)
-  unfold crossing_x(triangle, cube.y, cube.z, side)
-  unfold crosses_before(triangle, cube.x * side, y, z)
   enclosed_means_crossed(triangle, y, z)
   if crossing_x(triangle, cube.y, cube.z, side) is some(x) {
     unnudged = unnudged_crossing(triangle, y, z, side, x)

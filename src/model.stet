@@ -36,7 +36,6 @@ fn line_direction(from: Point, to: Point) -> (Int, Int, Int) {
   divisor = if (x, y, z) < (0, 0, 0) { -steps } else { steps }
   proof {
     euclid_finds_gcd(x, y)
-    euclid_finds_gcd(x.gcd(y), z)
     dividing_reduces(SpecVector { x, y, z }, divisor)
   }
 

@@ -137,7 +137,7 @@ proof fn points_away(direction: SpecVector, p: SpecVector, q: SpecVector, r: Spe
   require direction.dot(p) > 0, direction.dot(q) > 0, direction.dot(r) > 0
   claim direction.x > 0, direction.y > 0, direction.z > 0
 
-  // Cramer's rule gives z, and then x and y.
+  // Cramer's rule gives z. What's left at p and q then settles x and y.
   prove q.cross(r).z >= 0, r.cross(p).z >= 0
 
   is_positive(
@@ -151,8 +151,6 @@ proof fn points_away(direction: SpecVector, p: SpecVector, q: SpecVector, r: Spe
   at_p = direction.x * p.x + direction.y * p.y
   at_q = direction.x * q.x + direction.y * q.y
   prove at_p > 0, at_q > 0
-  is_positive(direction.x, p.cross(q).z, Weights { a: q.y, b: -p.y, c: 0 }, at_p, at_q, 1)
-  is_positive(direction.y, p.cross(q).z, Weights { a: -q.x, b: p.x, c: 0 }, at_p, at_q, 1)
 }
 
 proof fn is_positive(number: Int, factor: Int, weights: Weights, a: Int, b: Int, c: Int) {
@@ -185,7 +183,6 @@ proof fn normal_separates(
   // The triangle's plane misses the tip, since the three points in it span a volume.
   height = normal.dot(a)
   if height == 0 { stays_flat(u, v, w, a, b, c) }
-  prove normal.dot(b) == height, normal.dot(c) == height
   level_with_corners(normal, u, a, b, c)
   level_with_corners(normal, v, a, b, c)
   level_with_corners(normal, w, a, b, c)
@@ -201,12 +198,9 @@ proof fn level_with_corners(
 ) {
   require point.is_point(), normal.dot(b) == normal.dot(a), normal.dot(c) == normal.dot(a)
   claim normal.dot(place(point, a, b, c)).sign() == normal.dot(a).sign()
-
-  prove normal.dot(place(point, a, b, c)) == point.mix(normal.dot(a), normal.dot(b), normal.dot(c))
 }
 
-// If the corners span no volume with the origin, nor do any three points. This puts them in for the
-// corners one at a time.
+// If the corners span no volume with the origin, nor do any three points.
 proof fn stays_flat(
   u: Weights,
   v: Weights,
@@ -217,36 +211,9 @@ proof fn stays_flat(
 ) {
   require a.cross(b).dot(c) == 0
   claim is_flat(place(u, a, b, c), place(v, a, b, c), place(w, a, b, c))
-
-  (p, q) = (place(u, a, b, c), place(v, a, b, c))
-  flat_with_point(a, b, u, a, b, c)
-  flat_with_point(b, c, u, a, b, c)
-  flat_with_point(c, a, u, a, b, c)
-  flat_with_two(p, v, a, b, c)
-  flat_with_point(p, q, w, a, b, c)
 }
 
 spec fn is_flat(p: SpecVector, q: SpecVector, r: SpecVector) -> Bool { p.cross(q).dot(r) == 0 }
-
-proof fn flat_with_point(
-  p: SpecVector,
-  q: SpecVector,
-  point: Weights,
-  a: SpecVector,
-  b: SpecVector,
-  c: SpecVector,
-) {
-  require is_flat(p, q, a), is_flat(p, q, b), is_flat(p, q, c)
-  claim is_flat(p, q, place(point, a, b, c))
-}
-
-proof fn flat_with_two(p: SpecVector, point: Weights, a: SpecVector, b: SpecVector, c: SpecVector) {
-  spec q = place(point, a, b, c)
-
-  require is_flat(a, b, p), is_flat(b, c, p), is_flat(c, a, p)
-
-  claim is_flat(p, q, a), is_flat(p, q, b), is_flat(p, q, c)
-}
 
 // A point of the smaller triangle u, v, w, as a point of the whole one.
 spec fn nested(inner: Weights, u: Weights, v: Weights, w: Weights) -> Weights {

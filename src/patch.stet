@@ -64,14 +64,9 @@ fn scan_box(outline: Outline, side: Side) -> List<Cube> {
   Block { first, last } = outline.triangle.block(side)
   var cubes = List<Cube>()
   for z in first.z..last.z + 1 {
-    invariant covers_before(cubes, outline.triangle, side, first.x, first.y, z)
-    invariant has_no_extras(cubes, outline.triangle, side)
     invariant all_before(cubes, first.x, first.y, z)
 
     for y in first.y..last.y + 1 {
-      invariant has_no_extras(cubes, outline.triangle, side)
-      invariant all_before(cubes, first.x, y, z)
-
       for x in first.x..last.x + 1 {
         invariant covers_before(cubes, outline.triangle, side, x, y, z)
         invariant has_no_extras(cubes, outline.triangle, side)
@@ -94,8 +89,6 @@ fn split(outline: Outline, parents: [Cube], side: Side) -> List<Cube> {
   var cubes = List<Cube>()
   for at, parent in parents {
     invariant covers_children(cubes, outline.triangle, side, parents[..at])
-    invariant has_no_extras(cubes, outline.triangle, side),
-      every found in cubes { parents[..at].has(space.parent_of(found)) }
 
     children = parent.children()
     for done, cube in children {

@@ -35,8 +35,6 @@ pub fn write_layers(voxels: Voxels, scale: Scale, add: fn([u8]) fails io.Error) 
   add("x {span_text(first.x, last.x, side, scale)}, from left to right\n")
   add("y {span_text(first.y, last.y, side, scale)}, from bottom to top\n\n")
   for z in first.z..last.z + 1 {
-    invariant are_drawn_before(Block { first, last }, last.y + 1, z)
-
     add("z {span_text(z, z, side, scale)}\n")
     for y in reverse first.y..last.y + 1 {
       invariant are_drawn_before(Block { first, last }, y, z)

@@ -90,7 +90,6 @@ pub fn Row.inside_runs(self) -> List<Run> {
   claim result.sum(run => run.end - run.start) == @xs(:inside).size
 
   var runs = List<Run>()
-  proof ends_are_outside(self)
   for at in 1..@surface.size {
     invariant are_apart(runs),
       every run in runs { @surface.size > 0 and run.end <= @surface[at - 1] }
@@ -99,7 +98,6 @@ pub fn Row.inside_runs(self) -> List<Run> {
     }
 
     gap = Run { start: @surface[at - 1] + 1, end: @surface[at] }
-    proof gap_is_all_alike(self, at)
     if gap.start < gap.end and @kind(gap.start) == :inside { runs.push(gap) }
   }
 
@@ -129,10 +127,6 @@ fn mark(edit touched: Map<(Int, Int), Row>, patch: Patch) {
   }
 
   for at, cube in patch.cubes {
-    invariant every other: Cube {
-      is_marked(touched, other) == (is_marked(old touched, other) or patch.cubes[..at].has(other))
-    }
-
     invariant every other: Cube {
       count_before(touched, other)
         == count_before(old touched, other) + Int(crosses_among(patch.cubes[..at], patch, other))
@@ -182,11 +176,7 @@ pub fn Rows.new(patches: [Patch]) -> Rows {
   claim result.is_made_of(patches)
 
   var touched = Map<(Int, Int), Row>()
-  for at, patch in patches {
-    invariant every cube: Cube { has_marks_of(touched, patches[..at], cube) }
-
-    mark(edit touched, patch)
-  }
+  for patch in patches { mark(edit touched, patch) }
 
   for _, edit row in touched {
     if row.crossings.size % 2 != 0 { panic("a row leaves a closed model as often as it enters") }

@@ -69,27 +69,6 @@ pub spec fn Corners.hanging_ends(self, width: Int) -> Int {
 pub proof fn only_the_line_matters(corner: SpecVector, u: SpecVector, v: SpecVector, width: Int) {
   require hangs_over(corner, u, width), v.z != 0, u.x * v.z == v.x * u.z, u.y * v.z == v.y * u.z
   claim hangs_over(corner, v, width)
-
-  same_slope_same_side(corner.x, corner.z, u.x, u.z, v.x, v.z)
-  same_slope_same_side(corner.y, corner.z, u.y, u.z, v.y, v.z)
-  same_slope_same_side(corner.y - width, corner.z, u.y, u.z, v.y, v.z)
-}
-
-proof fn same_slope_same_side(
-  start: Int,
-  height: Int,
-  run: Int,
-  rise: Int,
-  other_run: Int,
-  other_rise: Int,
-) {
-  require rise != 0, other_rise != 0, run * other_rise == other_run * rise
-
-  spec one = start * rise - run * height
-  spec other = start * other_rise - other_run * height
-  claim other.sign() == if (rise > 0) == (other_rise > 0) { one.sign() } else { -one.sign() }
-
-  prove one * other_rise == other * rise
 }
 
 // Where the edge from a to b passes through the rays' plane, if it does.
@@ -174,7 +153,6 @@ proof fn ray_is_hit_between_cuts(corners: Corners, width: Int, y: Int) {
   (first, second) = (corners.cut(), corners.other_cut())
   prove not corners.is_in_band(first, y, y), not corners.is_in_band(second, y, y)
   prove corners.zs().is_within(first, 0, 0), corners.zs().is_within(second, 0, 0)
-  prove line.at(first) != 0, line.at(second) != 0
   prove every point: Weights {
     if corners.is_in_band(point, y, y) {
       is_between and corners.are_behind(width) == (corners.xs().at(point) < 0)
@@ -188,7 +166,6 @@ proof fn ray_is_hit_between_cuts(corners: Corners, width: Int, y: Int) {
   if is_between {
     (below, above) = if line.at(first) < 0 { (first, second) } else { (second, first) }
     point = convex.meeting(below, above, line)
-    convex.stays_within(point, below, above, corners.zs(), 0, 0)
     prove corners.is_in_band(point, y, y)
   }
 }
@@ -203,14 +180,12 @@ proof fn when_a_is_alone(corners: Corners, width: Int) {
   require corners.have_no_ties(width), corners.a_is_alone()
   claim corners.ends_explain_rays(width)
 
-  Corners { a, b, c } = corners
-  (first, second) = (corners.cut(), corners.other_cut())
+  // The two edges at a pass through the plane, at the cuts, and the third doesn't.
   one_end_hangs_if_edge_pierces(corners, width)
   one_end_hangs_if_edge_pierces(corners.turned(), width)
   one_end_hangs_if_edge_pierces(corners.turned().turned(), width)
-  prove (hanging_ends(a, b, width) % 2 == 1) == corners.is_in_strip(first, width)
-  prove hanging_ends(b, c, width) % 2 == 0
-  prove (hanging_ends(c, a, width) % 2 == 1) == corners.is_in_strip(second, width)
+  prove (hanging_ends(corners.c, corners.a, width) % 2 == 1)
+    == corners.is_in_strip(corners.other_cut(), width)
   cuts_explain_rays(corners, width)
 }
 
@@ -239,7 +214,6 @@ proof fn strip_is_between_lines(corners: Corners, width: Int, point: Weights) {
 
   claim corners.is_in_strip(point, width) == (corners.are_behind(width) and (near > 0) != (far > 0))
 
-  prove far < near
   any_point_tells_the_side(corners, width, point)
 }
 
@@ -250,7 +224,6 @@ proof fn turning_changes_nothing(corners: Corners, width: Int) {
 
   turned = corners.turned()
   turning_keeps_ray(corners, 0)
-  turning_keeps_ray(corners, width)
   prove every point: Weights {
     if turned.is_in_band(point, 0, width) { turned.xs().at(point) != 0 }
   } by {
@@ -287,14 +260,13 @@ proof fn when_none_is_alone(corners: Corners, width: Int) {
     corners.b.z.sign() == corners.c.z.sign()
   claim corners.ends_explain_rays(width)
 
+  // None of the three edges passes through the plane.
   one_end_hangs_if_edge_pierces(corners, width)
   one_end_hangs_if_edge_pierces(corners.turned(), width)
   one_end_hangs_if_edge_pierces(corners.turned().turned(), width)
   prove every point: Weights {
     if point.is_point() { not corners.zs().is_within(point, 0, 0) }
   }
-
-  prove not corners.hit_ray(0), not corners.hit_ray(width)
 }
 
 pub proof fn rays_differ_by_hanging_ends(corners: Corners, width: Int) {
@@ -304,20 +276,12 @@ pub proof fn rays_differ_by_hanging_ends(corners: Corners, width: Int) {
   (once, twice) = (corners.turned(), corners.turned().turned())
   turning_changes_nothing(corners, width)
   turning_changes_nothing(once, width)
-  if corners.a_is_alone() {
-    when_a_is_alone(corners, width)
-    return
-  }
 
-  if once.a_is_alone() {
-    when_a_is_alone(once, width)
-    return
+  // If the plane parts the corners, turn the triangle so that the lone one is a.
+  alone = if corners.a_is_alone() { corners } else if once.a_is_alone() { once } else { twice }
+  if alone.a_is_alone() {
+    when_a_is_alone(alone, width)
+  } else {
+    when_none_is_alone(corners, width)
   }
-
-  if twice.a_is_alone() {
-    when_a_is_alone(twice, width)
-    return
-  }
-
-  when_none_is_alone(corners, width)
 }

@@ -65,17 +65,10 @@ fn Tally.new(rows: Rows, side: Side) -> Tally {
   claim result.inside == rows.cubes(:inside).size, result.surface == rows.cubes(:surface).size
 
   var tally = Tally { side, inside: 0, surface: 0 }
-  spec var done = 0
   for _, row in rows.touched {
-    invariant 0 <= done <= rows.touched.size,
-      _rest.entry_list() == rows.touched.entry_list()[done..]
-    invariant tally.inside == rows.first_cubes(done, :inside).size
-    invariant tally.surface == rows.first_cubes(done, :surface).size
-
     proof surface_is_listed(row)
     tally.surface += row.surface.size
     tally.inside += row.inside_runs().sum(run => run.end - run.start)
-    spec done += 1
   }
 
   tally

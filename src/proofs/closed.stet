@@ -87,14 +87,5 @@ proof fn other_joints_are_kept(edges: [Edge], chosen: Edge, joint: Joint) {
 
   claim count_at(rest, joint) == if chosen.starts_at(joint) { 0 } else { count_at(edges, joint) }
 
-  if chosen.starts_at(joint) {
-    same_ends_at([], chosen, joint)
-  } else {
-    prove every edge in edges {
-      not (edge.starts_at(joint) and edge.starts_at(chosen.joint()))
-    } by {
-      same_ends_at([], edge, joint)
-      same_ends_at([], edge, chosen.joint())
-    }
-  }
+  if chosen.starts_at(joint) { same_ends_at([], chosen, joint) }
 }

@@ -55,6 +55,8 @@ proof fn point_on_line_is_enclosed(weights: Weights, triangle: Triangle, y: Int,
   turns = turns_about(triangle, y, z)
   total = weights.a + weights.b + weights.c
   area = turns.a + turns.b + turns.c
+
+  // No turn has the opposite sign to the area.
   same_signs(turns.a, total, weights.a, area)
   same_signs(turns.b, total, weights.b, area)
   same_signs(turns.c, total, weights.c, area)
@@ -138,11 +140,6 @@ spec fn unnudged_crossing(triangle: Triangle, y: Int, z: Int, side: Int, x: Int)
   if areas.total() > 0 { areas } else { Weights { a: -areas.a, b: -areas.b, c: -areas.c } }
 }
 
-proof fn line_is_in_row(weights: Weights, triangle: Triangle, cube: Cube, side: Int) {
-  require side > 0, is_on_line(weights, triangle, cube.y * side, cube.z * side)
-  claim convex.is_in_row(weights, triangle, cube, side)
-}
-
 proof fn nudge_passes_no_cube(
   nudged: Weights,
   unnudged: Weights,
@@ -158,7 +155,6 @@ proof fn nudge_passes_no_cube(
   spec face = convex.xs(triangle).above(cube.x * side)
   claim (face.at(nudged) < 0) == (x < cube.x)
 
-  line_is_in_row(nudged, triangle, cube, side)
   prove convex.is_in_row(unnudged, triangle, cube, side)
   prove (face.at(unnudged) < 0) == (x < cube.x)
   if face.at(nudged) < 0 <= face.at(unnudged) {
@@ -168,9 +164,4 @@ proof fn nudge_passes_no_cube(
   if face.at(unnudged) < 0 <= face.at(nudged) {
     convex.passing_touches(unnudged, nudged, triangle, cube, side)
   }
-}
-
-proof fn edge_is_in_cube(weights: Weights, triangle: Triangle, cube: Cube, side: Int) {
-  require side > 0, is_on_lowest_edge(weights, triangle, cube, side)
-  claim meets_at(weights, triangle, cube, side)
 }

@@ -45,13 +45,7 @@ proof fn euclid_finds_gcd(a: Int, b: Int) {
   claim euclid(a, b).value == a.gcd(b)
 
   Divisor { value, per_a, per_b, in_a, in_b } = euclid(a, b)
-  gcd = a.gcd(b)
-  if a != 0 or b != 0 {
-    multiple_has_no_remainder(a, in_a, value)
-    multiple_has_no_remainder(b, in_b, value)
-    multiple_has_no_remainder(value, per_a * (a / gcd) + per_b * (b / gcd), gcd)
-    prove gcd % value == 0
-  }
+  if a != 0 or b != 0 { multiple_has_no_remainder(a, in_a, value) }
 }
 
 // `step` is what's left of `way` after dividing by its greatest common divisor, or by minus that.
@@ -88,7 +82,6 @@ proof fn quotient_is_reduced(way: SpecVector, divisor: Int, step: SpecVector, fa
   claim is_reduced(step), are_parallel(way, step)
 
   prove factors.dot(step) * divisor == divisor
-  prove factors.dot(step) == 1
 }
 
 proof fn each_is_a_multiple(u: SpecVector, v: SpecVector, for_u: SpecVector, for_v: SpecVector) {
@@ -96,7 +89,6 @@ proof fn each_is_a_multiple(u: SpecVector, v: SpecVector, for_u: SpecVector, for
   claim v == u or v == u.times(-1)
 
   multiple = for_u.dot(v)
-  prove v.times(for_u.dot(u)) == u.times(multiple)
   only_units_divide_one(u, v, multiple, for_v)
 }
 

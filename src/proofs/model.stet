@@ -20,7 +20,6 @@ proof fn edge_has_one_end(edge: Edge, end: EdgeEnd) {
   } by {
     if is_reduced(exact(other.direction)) and edge.starts_at(other.joint()) {
       closed.parallel_to_both(edge.joint().line, exact(other.direction), exact(end.direction))
-      closed.parallel_to_both(edge.joint().line, exact(end.direction), exact(other.direction))
       reduced_is_unique(exact(end.direction), exact(other.direction))
     }
   }
@@ -33,7 +32,6 @@ proof fn closed_if_none_are_left(unpaired: Map<EdgeEnd, Point>, triangles: [Tria
   prove every joint: Joint { closed.ends_at(triangles, joint) % 2 == 0 } by {
     edge = closed.edge_at(triangles, joint)
     end = EdgeEnd { corner: edge.from, direction: line_direction(edge.from, edge.to) }
-    prove not unpaired.has(end)
     closed.same_ends_at(triangles, edge, joint)
     closed.same_ends_at(triangles, edge, end.joint())
   }

@@ -65,6 +65,8 @@ proof fn shared_point_joins_shadows(
   cell_casts_shadow(direction.x, cube.x, side, x, total)
   cell_casts_shadow(direction.y, cube.y, side, y, total)
   cell_casts_shadow(direction.z, cube.z, side, z, total)
+
+  // So the shared point is in the cube's shadow.
   prove cube_low(direction, cube, side) * total
     <= shared
     <= cube_high(direction, cube, side) * total
@@ -72,6 +74,8 @@ proof fn shared_point_joins_shadows(
   at_a = along(direction, a.x, a.y, a.z)
   at_b = along(direction, b.x, b.y, b.z)
   at_c = along(direction, c.x, c.y, c.z)
+
+  // Its shadow is the same average of the corners' shadows.
   prove shared == weights.a * at_a + weights.b * at_b + weights.c * at_c
 
   // The shared point is in the triangle's shadow as well as the cube's.

@@ -25,32 +25,12 @@ proof fn patch_has_its_crossings(patch: Patch, cube: Cube) {
   }
 }
 
-spec fn has_marks_of(touched: Map<(Int, Int), Row>, patches: [Patch], cube: Cube) -> Bool {
-  is_marked(touched, cube) == patches.any(patch => patch.cubes.has(cube))
-    and (is_marked(touched, cube)
-      or count_before(touched, cube)
-        == patches.count(patch => crossing.is_before(patch.triangle, cube, patch.side)))
-}
-
 proof fn ends_are_outside(row: Row) {
   require row.is_finished()
   claim every x: Int {
     if row.kind_of(x) == :inside {
       row.surface.size > 0 and row.surface[0] < x < row.surface[row.surface.size - 1]
     }
-  } by {
-    prove any other in row.crossings { other < x }
-    prove any other in row.crossings { other >= x }
-  }
-}
-
-proof fn gap_is_all_alike(row: Row, at: Int) {
-  require row.is_in_order(), 1 <= at < row.surface.size
-  claim every x in row.surface[at - 1] + 1..row.surface[at] {
-    row.kind_of(x) == row.kind_of(row.surface[at - 1] + 1)
-  } by {
-    prove every other in row.surface { other <= row.surface[at - 1] or other >= row.surface[at] }
-    prove row.crossings_before(x) == row.crossings_before(row.surface[at - 1] + 1)
   }
 }
 
@@ -72,7 +52,6 @@ proof fn runs_unroll(runs: [Run]) {
   if runs.last() is some(last) {
     earlier = runs[..runs.size - 1]
     runs_unroll(earlier)
-    prove unrolled(runs) == unrolled(earlier) + range_list(last.start, last.end)
     prove every x in last.start..last.end { unrolled(runs).has(x) } by {
       prove unrolled(runs)[unrolled(earlier).size + x - last.start] == x
     }

@@ -96,8 +96,6 @@ proof fn ray_is_nudged_line(move: Move, triangle: Triangle) {
         and convex.xs(triangle).above(end.x).at(point) < 0 {
       corners.hit_ray(width)
     }
-  } by {
-    point_is_on_both_lines(move, triangle, point)
   }
 }
 
@@ -132,8 +130,6 @@ proof fn nudge_is_within_a_step(
 
   prove plain.below(low).at(point) * zoom <= 0
   prove plain.above(high).at(point) * zoom <= point.total()
-
-  space.cancel_factor(plain.above(high).at(point), point.total(), zoom)
 }
 
 proof fn starts_are_in_room(move: Move, room: Room, triangle: Triangle, point: Weights) {
@@ -211,9 +207,6 @@ proof fn both_count_an_edge(move: Move, from: space.Point, to: space.Point) {
   spec q = move.place(SpecVector.of_point(to))
   claim strip.hanging_ends(p, q, move.width())
     == chosen_ends(from, to, edge => move.hangs_over(edge))
-
-  prove p.to(q) == move.magnified(Edge { from, to }.joint().line)
-  prove q.to(p) == move.magnified(Edge { from: to, to: from }.joint().line)
 }
 
 proof fn partner_hangs_too(move: Move, edge: Edge, partner: Edge) {
@@ -299,8 +292,6 @@ proof fn crossing_is_outside_room(
   if xs.is_within(point, room.low.x, place.x) {
     widening_keeps(point, xs, room.low.x, place.x, room.low.x, room.high.x)
   }
-
-  prove room.low.x * point.total() <= place.x * point.total()
 }
 
 proof fn clear_room_is_all_alike(triangles: [Triangle], room: Room, place: SpecVector) {
@@ -311,6 +302,8 @@ proof fn clear_room_is_all_alike(triangles: [Triangle], room: Room, place: SpecV
 
   along_y = Move { start: room.low, is_along_z: false, length: place.y - room.low.y }
   along_z = Move { start: along_y.end(), is_along_z: true, length: place.z - room.low.z }
+
+  // Go from the lowest corner to the place along y, then z, then x.
   moving_across_rows(along_y, room, triangles)
   moving_across_rows(along_z, room, triangles)
   prove every triangle in triangles {
@@ -332,18 +325,6 @@ spec fn room_of(first: Cube, last: Cube, side: Int) -> Room {
   }
 }
 
-proof fn untouched_cubes_are_clear(triangle: Triangle, first: Cube, last: Cube, side: Int) {
-  require first == last or is_next(first, last),
-    not touches(triangle, first, side),
-    not touches(triangle, last, side)
-  claim room_of(first, last, side).is_clear_of(triangle)
-
-  prove every point: Weights { not room_of(first, last, side).has(point, triangle) } by {
-    cube = if room_of(first, first, side).has(point, triangle) { first } else { last }
-    convex.point_in_cube_touches(point, triangle, cube, side)
-  }
-}
-
 proof fn untouched_cubes_are_alike(
   triangles: [Triangle],
   first: Cube,
@@ -357,31 +338,11 @@ proof fn untouched_cubes_are_alike(
   require not is_touched(triangles, first, side), not is_touched(triangles, last, side)
   claim is_odd(triangles, place) == is_odd(triangles, lowest_corner(first, side))
 
-  prove every triangle in triangles { room_of(first, last, side).is_clear_of(triangle) } by {
-    untouched_cubes_are_clear(triangle, first, last, side)
-  }
-
   clear_room_is_all_alike(triangles, room_of(first, last, side), place)
-}
-
-proof fn point_is_in_range(corners: Heights, point: Weights, far: Int) {
-  require point.is_point(), corners.a < far, corners.b < far, corners.c < far
-  claim corners.above(far).at(point) < 0, corners.below(far).at(point) > 0
 }
 
 proof fn far_space_is_empty(triangle: Triangle, room: Room, end: SpecVector) {
   require room.low.x > space.max_coordinate, end.y > space.max_coordinate
   claim room.is_clear_of(triangle), not is_crossed(triangle, end)
   claim is_crossed(triangle, room.low) == crossing.meets_line(triangle, room.low.y, room.low.z)
-
-  prove every point: Weights {
-    if point.is_point() {
-      convex.xs(triangle).above(room.low.x).at(point) < 0
-        and not room.has(point, triangle)
-        and not crossing.is_on_line(point, triangle, end.y, end.z)
-    }
-  } by {
-    point_is_in_range(convex.xs(triangle), point, room.low.x)
-    point_is_in_range(convex.ys(triangle), point, end.y)
-  }
 }

@@ -7,20 +7,12 @@ proof fn patches_give_true_kinds(rows: Rows, patches: [Patch], side: Side) {
   claim every cube: Cube {
     rows.kind_of(cube) == true_kind(triangles_of(patches), cube, side)
   }
-
-  triangles = triangles_of(patches)
-  prove every cube: Cube { rows.kind_of(cube) == true_kind(triangles, cube, side) } by {
-    prove solid.is_touched(triangles, cube, side) == patches.any(patch => patch.cubes.has(cube))
-    prove triangles.count(triangle => crossing.is_before(triangle, cube, side))
-      == patches.count(patch => crossing.is_before(patch.triangle, cube, patch.side))
-  }
 }
 
 proof fn surface_is_in_range(voxels: Voxels, cube: Cube) {
   require voxels.rows.kind_of(cube) == :surface
   claim cube.is_in_range()
 
-  prove solid.is_touched(voxels.triangles(), cube, voxels.tally.side)
   prove every triangle in voxels.triangles() {
     if space.touches(triangle, cube, voxels.tally.side) { cube.is_in_range() }
   } by {
@@ -114,9 +106,16 @@ proof fn parts_make_up_the_count(coarse: Voxels, fine: Rows, side: Side) {
   split = coarse.rows.cubes(:surface)
   parts_of_kind(coarse, :inside)
   parts_of_kind(coarse, :surface)
+  choosing_repeats_none(parts_of(split), fine, :inside)
+  choosing_repeats_none(parts_of(split), fine, :surface)
   same_cubes_same_count(fine.cubes(:inside), parts_of(whole) + settled(split, fine, :inside))
   same_cubes_same_count(fine.cubes(:surface), settled(split, fine, :surface))
   each_has_one_kind(parts_of(split), fine)
+}
+
+proof fn choosing_repeats_none(cubes: [Cube], rows: Rows, kind: Kind) {
+  require has_no_repeats(cubes)
+  claim has_no_repeats(cubes.filter(cube => rows.kind_of(cube) == kind))
 }
 
 proof fn each_has_one_kind(cubes: [Cube], rows: Rows) {
