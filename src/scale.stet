@@ -46,10 +46,13 @@ pub Scale is FromText {
 pub fn Scale.with_room_to_halve(self, halvings: Size) -> Scale {
   claim if succeeds {
     result.side * @steps_per_unit == @side * result.steps_per_unit
+      and result.side % (1 << halvings) == 0
   }
 
   var scale = self, smallest_side: Int = @side
-  for _ in 0..halvings {
+  for done in 0..halvings {
+    invariant scale.side == smallest_side * (1 << done)
+
     if smallest_side % 2 == 0 {
       smallest_side /= 2
     } else {
