@@ -133,6 +133,21 @@ pub proof fn crossing_is_on_its_true_side(triangle: Triangle, cube: Cube, side: 
   }
 }
 
+pub proof fn scaling_keeps_crossing(
+  triangle: Triangle,
+  scaled: Triangle,
+  factor: Int,
+  cube: Cube,
+  side: Side,
+  scaled_side: Side,
+) {
+  require factor > 0, scaled.is_scaled(triangle, factor), scaled_side == side * factor
+  claim crossing_x(scaled, cube.y, cube.z, scaled_side)
+    == crossing_x(triangle, cube.y, cube.z, side)
+
+  scaling_keeps_cell(triangle, scaled, factor, cube.y * side, cube.z * side, side)
+}
+
 // Returns the x of the cube in which a row crosses the triangle, or none if it doesn't. The
 // triangle touches that cube, so it doesn't matter just where in the cube the nudged line would
 // cross.

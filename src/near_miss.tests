@@ -1,6 +1,5 @@
 // Huge triangles that pass exactly through a corner or an edge of a cube, or miss it by one step.
 // Any rounding, or any product that's cut short, gets these wrong.
-import arrays
 import random { Rng }
 import ./reference { point }
 import ./space { Cube, Point, Side, Triangle, max_coordinate }
@@ -62,9 +61,9 @@ pub fn closest(side: Side) -> List<NearMiss> {
   by_face = [point(1, 1, -n), point(n - 1, n - 2, n), point(-n, 1 - n, 0)]
   var triangles = List<Triangle>()
   for shape in [by_edge, by_face] {
-    var corners = shape
+    var corners = copy shape
     for start in 0..3 {
-      corners = arrays.map(corners, corner => point(corner.y, corner.z, corner.x))
+      for edit corner in corners { corner = point(corner.y, corner.z, corner.x) }
       triangles.append(with_first_moved(corners, start))
     }
   }

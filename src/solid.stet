@@ -74,3 +74,37 @@ pub proof fn rows_end_outside(triangles: [Triangle], y: Int, z: Int) {
 
   clear_room_is_all_alike(triangles, room, end)
 }
+
+pub spec fn is_scaled(scaled: [Triangle], triangles: [Triangle], factor: Int) -> Bool {
+  factor > 0
+    and scaled.size == triangles.size
+    and every at, triangle in triangles { scaled[at].is_scaled(triangle, factor) }
+}
+
+pub proof fn scaling_keeps_kind(
+  triangles: [Triangle],
+  scaled: [Triangle],
+  factor: Int,
+  cube: Cube,
+  side: space.Side,
+  scaled_side: space.Side,
+) {
+  require is_scaled(scaled, triangles, factor), scaled_side == side * factor
+  claim true_kind(scaled, cube, scaled_side) == true_kind(triangles, cube, side)
+
+  prove every at in 0..scaled.size {
+    touches(scaled[at], cube, scaled_side) == touches(triangles[at], cube, side)
+  } by {
+    space.scaling_keeps_touching(triangles[at], scaled[at], factor, cube, side)
+  }
+
+  if is_touched(triangles, cube, side) { return }
+  prove every at in 0..scaled.size {
+    crossing.is_before(scaled[at], cube, scaled_side)
+      == crossing.is_before(triangles[at], cube, side)
+  } by {
+    crossing.scaling_keeps_crossing(triangles[at], scaled[at], factor, cube, side, scaled_side)
+    crossing.crossing_is_on_its_true_side(triangles[at], cube, side)
+    crossing.crossing_is_on_its_true_side(scaled[at], cube, scaled_side)
+  }
+}

@@ -251,3 +251,37 @@ pub proof fn touched_cube_is_in_range(triangle: Triangle, cube: Cube, side: Int)
     cell_is_in_range(weights, a.z, b.z, c.z, cube.z, side)
   }
 }
+
+pub proof fn scaling_keeps_touching(
+  triangle: Triangle,
+  scaled: Triangle,
+  factor: Int,
+  cube: Cube,
+  side: Int,
+) {
+  require factor > 0, scaled.is_scaled(triangle, factor)
+  claim touches(scaled, cube, side * factor) == touches(triangle, cube, side)
+
+  Triangle { a, b, c } = triangle
+  prove every weights: Weights {
+    meets_at(weights, scaled, cube, side * factor) == meets_at(weights, triangle, cube, side)
+  } by {
+    scaling_keeps_cell(weights, a.x, b.x, c.x, cube.x, side, factor)
+    scaling_keeps_cell(weights, a.y, b.y, c.y, cube.y, side, factor)
+    scaling_keeps_cell(weights, a.z, b.z, c.z, cube.z, side, factor)
+  }
+}
+
+proof fn scaling_keeps_cell(
+  weights: Weights,
+  a: Int,
+  b: Int,
+  c: Int,
+  index: Int,
+  side: Int,
+  factor: Int,
+) {
+  require factor > 0
+  claim is_in_cell(weights, a * factor, b * factor, c * factor, index, side * factor)
+    == is_in_cell(weights, a, b, c, index, side)
+}

@@ -128,6 +128,28 @@ pub proof fn halving_never_loosens(coarse: Voxels, fine: Voxels) {
   parts_make_up_the_count(coarse, fine.rows, fine.tally.side)
 }
 
+// A fresh run at half the size may work in finer steps, and that changes no cube and no count.
+pub proof fn finer_steps_change_nothing(plain: Voxels, scaled: Voxels, factor: Int) {
+  require solid.is_scaled(scaled.triangles(), plain.triangles(), factor)
+  require scaled.tally.side == plain.tally.side * factor
+  claim scaled.tally.inside == plain.tally.inside, scaled.tally.surface == plain.tally.surface
+  claim every cube: Cube { scaled.rows.kind_of(cube) == plain.rows.kind_of(cube) }
+
+  prove every cube: Cube { scaled.rows.kind_of(cube) == plain.rows.kind_of(cube) } by {
+    solid.scaling_keeps_kind(
+      plain.triangles(),
+      scaled.triangles(),
+      factor,
+      cube,
+      plain.tally.side,
+      scaled.tally.side,
+    )
+  }
+
+  same_cubes_same_count(plain.rows.cubes(:inside), scaled.rows.cubes(:inside))
+  same_cubes_same_count(plain.rows.cubes(:surface), scaled.rows.cubes(:surface))
+}
+
 // Looks at the eight parts of each coarse surface cube. Returns those that are inside, and how many
 // are outside.
 fn settle_parts(coarse: Rows, fine: Rows) -> (List<Cube>, Int) {

@@ -165,3 +165,58 @@ proof fn nudge_passes_no_cube(
     convex.passing_touches(unnudged, nudged, triangle, cube, side)
   }
 }
+
+// The nudge isn't scaled, but it's too small for that to matter.
+proof fn scaling_keeps_turn(
+  from: Point,
+  to: Point,
+  scaled_from: Point,
+  scaled_to: Point,
+  factor: Int,
+  y: Int,
+  z: Int,
+) {
+  require factor > 0, scaled_from.is_scaled(from, factor), scaled_to.is_scaled(to, factor)
+  claim area_about(scaled_from, scaled_to, y * factor, z * factor)
+    == area_about(from, to, y, z) * factor * factor
+  claim nudged_turn(scaled_from, scaled_to, y * factor, z * factor).sign()
+    == nudged_turn(from, to, y, z).sign()
+
+  prove area_about(scaled_from, scaled_to, y * factor, z * factor)
+    == area_about(from, to, y, z) * factor * factor
+  prove area_about(scaled_from, scaled_to, y * factor, z * factor).sign()
+    == area_about(from, to, y, z).sign()
+  prove (scaled_to.y - scaled_from.y).sign() == (to.y - from.y).sign()
+  prove (scaled_to.z - scaled_from.z).sign() == (to.z - from.z).sign()
+}
+
+proof fn common_factor_cancels(dividend: Int, divisor: Int, factor: Int) {
+  require divisor != 0, factor > 0
+  claim (dividend * factor).floor_div(divisor * factor) == dividend.floor_div(divisor)
+}
+
+proof fn scaling_keeps_cell(
+  triangle: Triangle,
+  scaled: Triangle,
+  factor: Int,
+  y: Int,
+  z: Int,
+  side: Int,
+) {
+  require factor > 0, side > 0, scaled.is_scaled(triangle, factor)
+  claim crossing_at(scaled, y * factor, z * factor, side * factor)
+    == crossing_at(triangle, y, z, side)
+
+  scaling_keeps_turn(triangle.a, triangle.b, scaled.a, scaled.b, factor, y, z)
+  scaling_keeps_turn(triangle.b, triangle.c, scaled.b, scaled.c, factor, y, z)
+  scaling_keeps_turn(triangle.c, triangle.a, scaled.c, scaled.a, factor, y, z)
+  prove is_enclosed(scaled, y * factor, z * factor) == is_enclosed(triangle, y, z)
+  if is_enclosed(triangle, y, z) {
+    (areas, scaled_areas) =
+      (areas_about(triangle, y, z), areas_about(scaled, y * factor, z * factor))
+    cubed = factor * factor * factor
+    prove convex.xs(scaled).at(scaled_areas) == convex.xs(triangle).at(areas) * cubed
+    prove scaled_areas.total() * (side * factor) == areas.total() * side * cubed
+    common_factor_cancels(convex.xs(triangle).at(areas), areas.total() * side, cubed)
+  }
+}
