@@ -64,8 +64,6 @@ fn scan_box(outline: Outline, side: Side) -> List<Cube> {
   Block { first, last } = outline.triangle.block(side)
   var cubes = List<Cube>()
   for z in first.z..last.z + 1 {
-    invariant all_before(cubes, first.x, first.y, z)
-
     for y in first.y..last.y + 1 {
       for x in first.x..last.x + 1 {
         invariant covers_before(cubes, outline.triangle, side, x, y, z)

@@ -103,6 +103,7 @@ pub proof fn scaling_keeps_kind(
     crossing.is_before(scaled[at], cube, scaled_side)
       == crossing.is_before(triangles[at], cube, side)
   } by {
+    // Both are crossed in the same cube, which is on the true side of this one.
     crossing.scaling_keeps_crossing(triangles[at], scaled[at], factor, cube, side, scaled_side)
     crossing.crossing_is_on_its_true_side(triangles[at], cube, side)
     crossing.crossing_is_on_its_true_side(scaled[at], cube, scaled_side)

@@ -266,6 +266,7 @@ pub proof fn scaling_keeps_touching(
   prove every weights: Weights {
     meets_at(weights, scaled, cube, side * factor) == meets_at(weights, triangle, cube, side)
   } by {
+    // The same weights are in the same cell along each axis.
     scaling_keeps_cell(weights, a.x, b.x, c.x, cube.x, side, factor)
     scaling_keeps_cell(weights, a.y, b.y, c.y, cube.y, side, factor)
     scaling_keeps_cell(weights, a.z, b.z, c.z, cube.z, side, factor)

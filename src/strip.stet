@@ -184,8 +184,6 @@ proof fn when_a_is_alone(corners: Corners, width: Int) {
   one_end_hangs_if_edge_pierces(corners, width)
   one_end_hangs_if_edge_pierces(corners.turned(), width)
   one_end_hangs_if_edge_pierces(corners.turned().turned(), width)
-  prove (hanging_ends(corners.c, corners.a, width) % 2 == 1)
-    == corners.is_in_strip(corners.other_cut(), width)
   cuts_explain_rays(corners, width)
 }
 

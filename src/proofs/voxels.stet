@@ -106,6 +106,8 @@ proof fn parts_make_up_the_count(coarse: Voxels, fine: Rows, side: Side) {
   split = coarse.rows.cubes(:surface)
   parts_of_kind(coarse, :inside)
   parts_of_kind(coarse, :surface)
+
+  // For each kind, both lists have the same cubes, and neither has any twice.
   choosing_repeats_none(parts_of(split), fine, :inside)
   choosing_repeats_none(parts_of(split), fine, :surface)
   same_cubes_same_count(fine.cubes(:inside), parts_of(whole) + settled(split, fine, :inside))
