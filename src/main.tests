@@ -149,6 +149,17 @@ test "the list of cubes gives each one's lowest corner" with scenarios {
   })
 }
 
+test "a part whose lines end in a lone carriage return is read" with scenarios {
+  first = reference.obj_text(reference.box(1, 2))
+  second = reference.obj_text(reference.box(4, 5)).replace("\n", "\r")
+  with_models(() => {
+    expect run_command("- --size 3 --show volume", input: first + second) == printed("""
+      size  inside  surface  min volume  max volume
+      3          0        2           0          54
+      """)
+  })
+}
+
 test "a bad model is refused with exit code 1" with scenarios {
   with_models(() => {
     expect run_command("open.obj --size 0.5") == refused(
