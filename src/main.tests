@@ -160,6 +160,45 @@ test "a part whose lines end in a lone carriage return is read" with scenarios {
   })
 }
 
+table LineEnding | text: Str {
+  lf             | "\n"
+  cr_lf          | "\r\n"
+  cr             | "\r"
+}
+
+// What an exporter may write after a statement.
+data Layout { has_comment: Bool, has_group: Bool, ending: LineEnding }
+type Layouts = List<Layout> where 1 <= it.size <= 8
+
+fn laid_out(statements: [Str], layouts: Layouts) -> Text {
+  var text = ""
+  for at, statement in statements {
+    layout = layouts[at % layouts.size]
+    text.add(statement)
+    if layout.has_comment { text.add(" # f 1 2 3") }
+    if layout.has_group { text.add("{layout.ending.text}g part") }
+    text.add(layout.ending.text)
+  }
+
+  text
+}
+
+test "no layout hides a statement, or shifts a line's number" (
+  tetrahedra: Tetrahedra,
+  layouts: Layouts,
+) with scenarios {
+  plain = reference.obj_text(reference.triangles_of(tetrahedra))
+  text = laid_out(plain.lines(), layouts)
+  line_count = text.count("\n") + text.count("\r") - text.count("\r\n")
+  with_models(() => {
+    expected = run_command("- --size 2", input: plain)
+    expect expected.exit_code == 0
+    expect run_command("- --size 2", input: text) == expected
+    expect run_command("- --size 2", input: "{text}f 1 2")
+      == refused(1, "line {line_count + 1}: a face needs exactly three corners")
+  })
+}
+
 test "a bad model is refused with exit code 1" with scenarios {
   with_models(() => {
     expect run_command("open.obj --size 0.5") == refused(
