@@ -19,6 +19,8 @@
 - A model with no triangles is refused.
 - A coordinate may be written as `3.000`, but `3.5` and `3e0` are refused.
 - A face has exactly three corners, all listed above it.
+- Each statement is on one line, which ends with LF, CR LF or CR. A backslash doesn't continue it.
+- Whatever follows a corner's three coordinates is ignored, since it's usually a weight or a color.
 - OBJ's textures, normals, colors, groups, materials, lines and points are ignored. Any other statement is refused.
 - The layers cover the smallest block that holds all the surface cubes.
 - The table counts in cubes of each line's size, so an inside cube counts as eight on the next line.

@@ -28,7 +28,7 @@ Options is cli.Cli {
 
 fn read_model(file: cli.FileOrDash) -> Model {
   var parser = obj.Parser()
-  io.reader_or_stdin(file.path()).each_line(system.no_limit, line => parser.add_line(line))
+  io.reader_or_stdin(file.path()).each_line(system.no_limit, text => parser.add_lines(text))
   Model(parser.triangles)
 }
 

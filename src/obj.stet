@@ -26,7 +26,12 @@ pub type Parser {
 
 pub fn Parser.new() -> Parser { Parser {} }
 
-pub fn Parser.add_line(edit self, line: [u8]) {
+// Takes the text up to an LF or a CR LF. That may be many lines, since a lone CR ends one too.
+pub fn Parser.add_lines(edit self, text: [u8]) {
+  for line in text.split('\r') { @add_line(line) }
+}
+
+fn Parser.add_line(edit self, line: [u8]) {
   @line_number += 1
   (before_comment, _) = line.cut('#')
   @add_statement(before_comment.words().list()) catch problem {

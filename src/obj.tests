@@ -2,7 +2,7 @@ import ./reference { point }
 
 fn parse(text: [u8]) -> List<Triangle> {
   var parser = Parser()
-  for line in text.split('\n') { parser.add_line(line) }
+  for line in text.split('\n') { parser.add_lines(line) }
   parser.triangles
 }
 
