@@ -1,3 +1,4 @@
+import tasks
 import ./near_miss
 import ./reference { Corner, SmallSide, Tetrahedra, point }
 import ./space { Point }
@@ -99,4 +100,26 @@ test "a huge solid that's within a step of the grid has the right cubes" (seed: 
     expect voxels.tally.inside == kinds.count(kind => kind == :inside)
     expect voxels.tally.surface == kinds.count(kind => kind == :surface)
   }
+}
+
+// Cuts a triangle into thin ones that all meet at its first corner, as CAD programs do.
+fn fan(triangle: Triangle, count: Int) -> List<Triangle> {
+  Triangle { a, b, c } = triangle
+  along = List.filled_by(
+    count + 1,
+    at => point(
+      b.x + (c.x - b.x) * at / count,
+      b.y + (c.y - b.y) * at / count,
+      b.z + (c.z - b.z) * at / count,
+    ),
+  )
+  List.filled_by(count, at => Triangle { a, b: along[at], c: along[at + 1] })
+}
+
+test "thin triangles take no more memory than README.md says" {
+  whole = reference.box(0, 1000)
+  model = Model(whole.flat_map(triangle => fan(triangle, 200)))
+  expected = tally_of(whole, 25)
+  limits = tasks.Limits { memory: 55 * expected.surface + 500 * model.triangles.size }
+  expect tasks.isolated(limits: limits, () => Voxels(model, 25).tally) == expected
 }
