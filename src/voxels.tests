@@ -1,3 +1,4 @@
+import random
 import tasks
 import ./near_miss
 import ./reference { Corner, SmallSide, Tetrahedra, point }
@@ -122,4 +123,29 @@ test "thin triangles take no more memory than README.md says" {
   expected = tally_of(whole, 25)
   limits = tasks.Limits { memory: 55 * expected.surface + 500 * model.triangles.size }
   expect tasks.isolated(limits: limits, () => Voxels(model, 25).tally) == expected
+}
+
+// The most that converting and refining may take. However many triangles meet in a cube, it's only
+// paid for once.
+fn memory_for(voxels: Voxels, triangle_count: Int) -> Int {
+  100 * voxels.tally.surface + 300 * voxels.rows.touched.size + 500 * triangle_count + 10_000
+}
+
+test "however a model is cut into triangles, memory follows the cubes and the triangles" (
+  tetrahedra: Tetrahedra,
+  seed: u64,
+) {
+  var rng = random.new(seed), triangles = List<Triangle>()
+  whole = moved(reference.triangles_of(tetrahedra), 240)
+  for triangle in whole {
+    count = rng.choice([1, 8, 60, 240]) else panic("there are counts")
+    triangles.append(fan(triangle, count))
+  }
+
+  rng.shuffle(edit triangles)
+  model = Model(triangles)
+  expected = Voxels(Model(whole), 50)
+  limits = tasks.Limits { memory: memory_for(expected, model.triangles.size) }
+  expect tasks.isolated(limits: limits, () => Voxels(model, 100).refined().0.tally)
+    == expected.tally
 }
