@@ -36,14 +36,6 @@ fn Patch.of_outline(outline: Outline, side: Side) -> Patch {
   Patch { triangle: outline.triangle, side, cubes: touched_cubes(outline, side) }
 }
 
-pub fn Patch.halved(self) -> Patch {
-  require @side % 2 == 0
-  claim result.triangle == @triangle and 2 * result.side == @side
-
-  side = @side / 2
-  Patch { triangle: @triangle, side, cubes: split(Outline(@triangle), @cubes, side) }
-}
-
 fn touched_cubes(outline: Outline, side: Side) -> List<Cube> {
   claim lists_touched(result, outline.triangle, side)
 

@@ -2,9 +2,12 @@
 // crossings are stored, so memory follows the model's area and not its volume.
 import ./crossing
 import ./patch { Patch }
-import ./space { Cube, has_no_repeats }
+import ./space { Cube, Side, Triangle, has_no_repeats }
 
 part proofs/rows
+
+// A row with fewer surface cubes than this may keep its repeats until it's finished.
+const min_size_to_tidy = 8
 
 pub table Kind | symbol: u8 {
   outside      | '.'
@@ -29,7 +32,11 @@ pub spec fn are_apart(runs: [Run]) -> Bool {
 }
 
 // Both lists hold the x of cubes, in order. A cube is in `crossings` once for each crossing in it.
-pub type Row { pub readonly surface: List<Int> = [], crossings: List<Int> = [] }
+pub type Row {
+  pub readonly surface: List<Int> = [],
+  crossings: List<Int> = [],
+  tidy_size: Size = 0,  // the size of `surface` when its repeats were last dropped
+}
   claim every x in @crossings { @surface.has(x) }
 
 // Rows are found by their y and z. A row that the surface doesn't touch is all outside, and isn't
@@ -68,9 +75,28 @@ fn Row.put_in_order(edit self) {
   claim every x: Int { @surface.has(x) == (old @surface).has(x) }
   claim every x: Int { @crossings_before(x) == (old self).crossings_before(x) }
 
+  @tidy_surface()
+  @crossings.sort()
+}
+
+fn Row.tidy_surface(edit self) {
+  claim @surface.strictly_sorted((a, b) => a < b), @crossings == old @crossings
+  claim every x: Int { @surface.has(x) == (old @surface).has(x) }
+
   @surface.sort()
   @surface.dedup()
-  @crossings.sort()
+  @tidy_size = @surface.size
+}
+
+// Thousands of thin triangles may touch one cube, so repeats are dropped whenever the row doubles.
+fn Row.add_surface(edit self, x: Int) {
+  claim @crossings == old @crossings
+  claim every other: Int {
+    @surface.has(other) == ((old @surface).has(other) or other == x)
+  }
+
+  @surface.push(x)
+  if @surface.size >= max(2 * @tidy_size, min_size_to_tidy) { @tidy_surface() }
 }
 
 fn Row.kind(self, x: Int) -> Kind {
@@ -156,27 +182,29 @@ fn mark_cube(edit touched: Map<(Int, Int), Row>, patch: Patch, cube: Cube) {
   }
 
   edit row = touched.get_or_insert((cube.y, cube.z), Row {})
-  row.surface.push(cube.x)
+  row.add_surface(cube.x)
   if crossing.crossed_cube(patch.triangle, cube.y, cube.z, patch.side) == cube.x {
     row.crossings.push(cube.x)
   }
 }
 
-pub spec fn Rows.is_made_of(self, patches: [Patch]) -> Bool {
+pub spec fn Rows.is_made_of(self, triangles: [Triangle], side: Side) -> Bool {
   every cube: Cube {
     @kind_of(cube) == kind_by(
-      patches.any(patch => patch.cubes.has(cube)),
-      patches.count(patch => crossing.is_before(patch.triangle, cube, patch.side)),
+      triangles.any(triangle => space.touches(triangle, cube, side)),
+      triangles.count(triangle => crossing.is_before(triangle, cube, side)),
     )
   }
 }
 
-// The patches have to be those of a closed model, all with the same side.
-pub fn Rows.new(patches: [Patch]) -> Rows {
-  claim result.is_made_of(patches)
+// The triangles have to be those of a closed model.
+pub fn Rows.new(triangles: [Triangle], side: Side) -> Rows {
+  claim result.is_made_of(triangles, side)
 
+  // Thin triangles share most of their cubes, so all the patches together may be many times the
+  // size of the surface. Only one is held at a time.
   var touched = Map<(Int, Int), Row>()
-  for patch in patches { mark(edit touched, patch) }
+  for triangle in triangles { mark(edit touched, Patch(triangle, side)) }
 
   for _, edit row in touched {
     if row.crossings.size % 2 != 0 { panic("a row leaves a closed model as often as it enters") }

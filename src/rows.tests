@@ -1,12 +1,8 @@
 import ./reference { SmallSide, Tetrahedra }
 import ./space { Side, Triangle }
 
-fn rows_of(triangles: [Triangle], side: Side) -> Rows {
-  Rows(triangles.map(triangle => Patch(triangle, side)))
-}
-
 fn expect_reference_kinds(triangles: [Triangle], side: Side) {
-  rows = rows_of(triangles, side)
+  rows = Rows(triangles, side)
   for cube in reference.nearby_cubes(side) {
     expect rows.kind(cube) == reference.kind(triangles, cube, side)
   }
@@ -26,7 +22,7 @@ test "rows through an octahedron's edges and corners don't flip by mistake" {
 }
 
 test "a row through a hollow box has a run in each wall" {
-  rows = rows_of(reference.box(0, 20) + reference.box(5, 14), 1)
+  rows = Rows(reference.box(0, 20) + reference.box(5, 14), 1)
   row = rows.touched[(9, 9)]
   expect row.surface == [-1, 0, 4, 5, 13, 14, 19, 20]
   expect row.inside_runs() == [Run { start: 1, end: 4 }, Run { start: 15, end: 19 }]

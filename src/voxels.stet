@@ -1,8 +1,6 @@
 // A model as cubes of one size, and the bounds that they put on its volume.
-import ./closed { is_closed }
 import ./crossing
 import ./model { Model }
-import ./patch { Patch }
 import ./rows { Kind, Rows, surface_is_listed }
 import ./solid { true_kind }
 import ./space { Block, Cube, Side, Triangle, has_no_repeats, parent_of }
@@ -34,30 +32,24 @@ pub spec fn Tally.tightens(self, coarse: Tally) -> Bool {
 
 fn cube_volume(side: Side) -> i128 { i128(side) * side * side }
 
-pub type Voxels { pub readonly tally: Tally, pub readonly rows: Rows, patches: List<Patch> }
-  claim every patch in @patches { patch.side == @tally.side }
-  claim is_closed(triangles_of(@patches))
-
+pub type Voxels { pub readonly tally: Tally, pub readonly rows: Rows, model: Frozen<Model> }
   // A cube is surface just if the surface touches it. Any other is inside just if its row crosses
   // the surface an odd number of times before it.
   claim every cube: Cube {
-    @rows.kind_of(cube) == true_kind(triangles_of(@patches), cube, @tally.side)
+    @rows.kind_of(cube) == true_kind(@model.triangles, cube, @tally.side)
   }
 
   // The tally is the number of cubes of each kind.
   claim @tally.inside == @rows.cubes(:inside).size, @tally.surface == @rows.cubes(:surface).size
 
-spec fn triangles_of(patches: [Patch]) -> [Triangle] { patches.map(patch => patch.triangle) }
+pub spec fn Voxels.triangles(self) -> [Triangle] { @model.triangles }
 
-pub spec fn Voxels.triangles(self) -> [Triangle] { triangles_of(@patches) }
+pub fn Voxels.new(take model: Model, side: Side) -> Voxels {
+  claim result.tally.side == side and result.triangles() == old model.triangles
 
-pub fn Voxels.new(model: Model, side: Side) -> Voxels {
-  claim result.tally.side == side and result.triangles() == model.triangles
-
-  patches = model.triangles.map(triangle => Patch(triangle, side))
-  rows = Rows(patches)
-  proof patches_give_true_kinds(rows, patches, side)
-  Voxels { tally: Tally(rows, side), rows, patches }
+  rows = Rows(model.triangles, side)
+  proof rows_have_true_kinds(rows, model.triangles, side)
+  Voxels { tally: Tally(rows, side), rows, model: Frozen.of(model) }
 }
 
 fn Tally.new(rows: Rows, side: Side) -> Tally {
@@ -92,9 +84,9 @@ pub fn Voxels.refined(self) -> (Voxels, List<Cube>) {
       == (@rows.kind_of(parent_of(cube)) == :surface and result.0.rows.kind_of(cube) == :inside)
   }
 
-  patches = @patches.map(patch => patch.halved())
-  rows = Rows(patches)
-  proof patches_give_true_kinds(rows, patches, @tally.side / 2)
+  // Each triangle's patch is found again, since keeping them all would take too much memory.
+  rows = Rows(@model.triangles, @tally.side / 2)
+  proof rows_have_true_kinds(rows, @model.triangles, @tally.side / 2)
   proof solid_is_in_range(self, :surface)
   (inside, outside_count) = settle_parts(@rows, rows)
   proof parts_make_up_the_count(self, rows, @tally.side / 2)
@@ -104,7 +96,7 @@ pub fn Voxels.refined(self) -> (Voxels, List<Cube>) {
     surface: 8 * @tally.surface - inside.size - outside_count,
   }
 
-  (Voxels { tally, rows, patches }, inside)
+  (Voxels { tally, rows, model: @model }, inside)
 }
 
 // Refining gives the same answer as starting with the smaller cubes.
@@ -199,14 +191,14 @@ fn settle_cube(cube: Cube, fine: Rows, edit inside: List<Cube>, edit outside_cou
 pub fn Voxels.block(self) -> Block {
   claim every cube: Cube { result.has(cube) or @rows.kind_of(cube) == :outside }
 
-  first_patch = @patches.first() else panic("a model has triangles")
-  var block = first_patch.triangle.block(@tally.side)
-  for at, patch in @patches {
+  first = @model.triangles.first() else panic("a model has triangles")
+  var block = first.block(@tally.side)
+  for at, triangle in @model.triangles {
     invariant every cube: Cube {
       block.has(cube) or not solid.is_touched(@triangles()[..at], cube, @tally.side)
     }
 
-    block = block.joined(patch.triangle.block(@tally.side))
+    block = block.joined(triangle.block(@tally.side))
   }
 
   proof block_holds_inside_too(self, block)

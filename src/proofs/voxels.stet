@@ -1,12 +1,9 @@
 // Why the rows and the tally are the model's true ones.
 part of voxels
 
-proof fn patches_give_true_kinds(rows: Rows, patches: [Patch], side: Side) {
-  require every patch in patches { patch.side == side }
-  require rows.is_made_of(patches)
-  claim every cube: Cube {
-    rows.kind_of(cube) == true_kind(triangles_of(patches), cube, side)
-  }
+proof fn rows_have_true_kinds(rows: Rows, triangles: [Triangle], side: Side) {
+  require rows.is_made_of(triangles, side)
+  claim every cube: Cube { rows.kind_of(cube) == true_kind(triangles, cube, side) }
 }
 
 proof fn surface_is_in_range(voxels: Voxels, cube: Cube) {
