@@ -17,10 +17,20 @@ pub fn write(take voxels: Voxels, refinements: Size, scale: Scale, add: fn([u8])
       and write_all(kind: :surface).calls.size == 1
   }
 
+  // The first inside cubes are of the first size, each size is split in turn, and the surface cubes
+  // are of the last.
+  claim before write_all(listed, kind, _, _) {
+    listed.is_halved(old voxels, if kind == :inside { 0 } else { refinements })
+  }
+
+  claim before refine_and_write(coarse, _, _) {
+    coarse.is_halved(old voxels, refine_and_write.calls.size)
+  }
+
   add("x,y,z,size,kind\n")
   write_all(voxels, :inside, scale, add)
-  for _ in 0..refinements {
-    invariant voxels.triangles() == (old voxels).triangles()
+  for done in 0..refinements {
+    invariant voxels.is_halved(old voxels, done), refine_and_write.calls.size == done
 
     voxels = refine_and_write(voxels, scale, add)
   }
@@ -92,7 +102,7 @@ fn write_row(
 }
 
 fn refine_and_write(voxels: Voxels, scale: Scale, add: fn([u8]) fails io.Error) -> Voxels {
-  claim if succeeds { result.triangles() == voxels.triangles() }
+  claim if succeeds { result.is_halved(voxels, 1) }
 
   // Each part of a surface cube that's inside has a line, and those are all that the tally gains.
   claim if succeeds {

@@ -44,6 +44,11 @@ pub type Voxels { pub readonly tally: Tally, pub readonly rows: Rows, model: Fro
 
 pub spec fn Voxels.triangles(self) -> [Triangle] { @model.triangles }
 
+// Whether this is the same model, in cubes whose size has been halved this many times.
+pub spec fn Voxels.is_halved(self, first: Voxels, halvings: Size) -> Bool {
+  @triangles() == first.triangles() and @tally.side * (1 << halvings) == first.tally.side
+}
+
 pub fn Voxels.new(take model: Model, side: Side) -> Voxels {
   claim result.tally.side == side and result.triangles() == old model.triangles
 
