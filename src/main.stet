@@ -7,7 +7,7 @@ import ./model { Model }
 import ./obj
 import ./report
 import ./scale { Scale }
-import ./voxels { Tally, Voxels }
+import ./voxels { Tally, Voxels, is_tally_of }
 
 // Converts a closed triangle model into inside, outside and surface cubes, and bounds its volume.
 data Options {
@@ -37,11 +37,16 @@ fn refine(take voxels: Voxels, refinements: Size) -> (Voxels, List<Tally>) {
   claim result.0.triangles() == voxels.triangles(), result.1.size == refinements + 1
   claim result.1[0] == voxels.tally, result.1[refinements] == result.0.tally
 
+  // Each line of the table is the tally of this model's cubes, at that line's size.
+  claim every tally in result.1 { is_tally_of(tally, voxels.triangles()) }
+
   // No line of the table is looser than the one above it.
   claim every at in 1..result.1.size { result.1[at].tightens(result.1[at - 1]) }
 
   var tallies: List<Tally> = [voxels.tally]
   for _ in 0..refinements {
+    invariant every tally in tallies { is_tally_of(tally, (old voxels).triangles()) }
+
     voxels = voxels.refined().0
     tallies.push(voxels.tally)
   }

@@ -49,6 +49,11 @@ pub spec fn Voxels.is_halved(self, first: Voxels, halvings: Size) -> Bool {
   @triangles() == first.triangles() and @tally.side * (1 << halvings) == first.tally.side
 }
 
+// Whether these are the model's true counts, as those of any Voxels are.
+pub spec fn is_tally_of(tally: Tally, triangles: [Triangle]) -> Bool {
+  any counted: Voxels { counted.triangles() == triangles and counted.tally == tally }
+}
+
 pub fn Voxels.new(take model: Model, side: Side) -> Voxels {
   claim result.tally.side == side and result.triangles() == old model.triangles
 
