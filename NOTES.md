@@ -1,8 +1,9 @@
 # Notes
 
 ## Open questions about the spec
-- **What is inside where two solids overlap?** The spec has crossings flip inside and outside, so the overlap counts as outside, just as a solid within a solid is a hollow. Join overlapping parts before converting them.
-- **Does a cube that the surface only grazes count as touched?** Yes, even at one corner. So a face that lies between two cubes makes both of them surface.
+- **What is inside where two solids overlap?** The spec has crossings flip inside and outside, so the overlap counts as outside, just as a solid within a solid is a hollow. Two boxes of side 100 that are offset by 10 fill 1,100,000 together, and get a max volume of 320,096 at size 1, with no warning. The alternative is to count crossings by the way that they face, which would give the union, but needs every triangle to face outward.
+- **Should a model whose faces are listed twice be refused?** A two-sided export is one, and so is a file joined to itself. Today it's accepted with no warning. Each crossing counts twice, so nothing is inside, and a hole isn't noticed. Doubled, examples/diamond.obj gets a max volume of 98.03125 at size 0.125, where one copy holds 457⅓. So rules 4 and 6 hold only if two copies of a face are meant to cancel. The alternative is to refuse faces that coincide, which would also refuse solids that share a face.
+- **Does a cube that the surface only grazes count as touched?** Yes, even at one corner. So a face that lies between two cubes makes both of them surface, and a box that is exactly one cube gets 27. The alternative gives tighter bounds, but leaves some touched cubes unmarked.
 
 ## Rules that must always hold
 1. Every cube that the surface touches is marked as surface, and no other cube is.
