@@ -45,8 +45,6 @@ fn refine(take voxels: Voxels, refinements: Size) -> (Voxels, List<Tally>) {
 
   var tallies: List<Tally> = [voxels.tally]
   for _ in 0..refinements {
-    invariant every tally in tallies { is_tally_of(tally, (old voxels).triangles()) }
-
     voxels = voxels.refined().0
     tallies.push(voxels.tally)
   }

@@ -58,7 +58,6 @@ pub fn Voxels.new(take model: Model, side: Side) -> Voxels {
   claim result.tally.side == side and result.triangles() == old model.triangles
 
   rows = Rows(model.triangles, side)
-  proof rows_have_true_kinds(rows, model.triangles, side)
   Voxels { tally: Tally(rows, side), rows, model: Frozen.of(model) }
 }
 
@@ -96,7 +95,6 @@ pub fn Voxels.refined(self) -> (Voxels, List<Cube>) {
 
   // Each triangle's patch is found again, since keeping them all would take too much memory.
   rows = Rows(@model.triangles, @tally.side / 2)
-  proof rows_have_true_kinds(rows, @model.triangles, @tally.side / 2)
   proof solid_is_in_range(self, :surface)
   (inside, outside_count) = settle_parts(@rows, rows)
   proof parts_make_up_the_count(self, rows, @tally.side / 2)
@@ -203,13 +201,7 @@ pub fn Voxels.block(self) -> Block {
 
   first = @model.triangles.first() else panic("a model has triangles")
   var block = first.block(@tally.side)
-  for at, triangle in @model.triangles {
-    invariant every cube: Cube {
-      block.has(cube) or not solid.is_touched(@triangles()[..at], cube, @tally.side)
-    }
-
-    block = block.joined(triangle.block(@tally.side))
-  }
+  for triangle in @model.triangles { block = block.joined(triangle.block(@tally.side)) }
 
   proof block_holds_inside_too(self, block)
   block

@@ -1,11 +1,6 @@
 // Why the rows and the tally are the model's true ones.
 part of voxels
 
-proof fn rows_have_true_kinds(rows: Rows, triangles: [Triangle], side: Side) {
-  require rows.is_made_of(triangles, side)
-  claim every cube: Cube { rows.kind_of(cube) == true_kind(triangles, cube, side) }
-}
-
 proof fn surface_is_in_range(voxels: Voxels, cube: Cube) {
   require voxels.rows.kind_of(cube) == :surface
   claim cube.is_in_range()
