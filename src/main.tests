@@ -1,7 +1,7 @@
 // These tests run the real main on a simulated machine.
 import server/scenarios { CommandResult, run_command, write_file }
-import ./reference { SmallSide, Tetrahedra }
-import ./space { Cube }
+import ./reference { SmallSide, Tetrahedra, point }
+import ./space { Cube, Point, Triangle }
 
 fn with_models(scene: fn()) {
   scenarios.run(main, autostart: false, () => {
@@ -208,6 +208,47 @@ test "a bad model is refused with exit code 1" with scenarios {
     expect run_command("- --size 1", input: "v 0 0 0\r\nv 1 2.5 3\r\n")
       == refused(1, "line 2: a corner needs three whole numbers")
     expect run_command("- --size 1", input: "") == refused(1, "the model has no triangles")
+  })
+}
+
+fn refused_as_doubled(at: Point) -> CommandResult {
+  refused(1, "the model has a piece whose faces are all listed twice, at ({at.x}, {at.y}, {at.z})")
+}
+
+const diamond = """
+  v 7 0 0
+  v -7 0 0
+  v 0 7 0
+  v 0 -7 0
+  v 0 0 7
+  v 0 0 -7
+  f 1 3 5
+  f 3 2 5
+  f 2 4 5
+  f 4 1 5
+  f 3 1 6
+  f 2 3 6
+  f 4 2 6
+  f 1 4 6
+  """
+
+test "a file that's joined to itself is refused, in every view" with scenarios {
+  view = each(View.all)
+  with_models(() => {
+    write_file("joined.obj", "{diamond}\n{diamond}\n")
+    expect run_command("joined.obj --size 2 --refine 4 --show {view.name}")
+      == refused_as_doubled(point(7, 0, 0))
+  })
+}
+
+fn two_sided(triangles: [Triangle]) -> List<Triangle> {
+  triangles.flat_map(front => [front, Triangle { a: front.c, b: front.b, c: front.a }])
+}
+
+test "a two-sided export with a hole is refused" with scenarios {
+  input = reference.obj_text(two_sided(reference.octahedron(7)[..7]))
+  with_models(() => {
+    expect run_command("- --size 2", input: input) == refused_as_doubled(point(-7, 0, 0))
   })
 }
 
