@@ -1,6 +1,7 @@
 // A model that's known to be closed, which is what gives it an inside.
 import ./closed { Edge, Joint, are_parallel, is_closed }
 import ./convex { SpecVector }
+import ./piece { has_doubled_piece }
 import ./scale { Scale }
 import ./space { Point, Triangle }
 
@@ -46,8 +47,9 @@ fn line_direction(from: Point, to: Point) -> (Int, Int, Int) {
 // only changes where an edge on the same line ends, so it's enough for those ends to pair up.
 // Matching whole edges instead would refuse a long edge that meets two short ones.
 pub fn Model.new(take triangles: List<Triangle>) -> Model {
-  // A model is accepted just if it's closed.
-  claim succeeds == (triangles.size > 0 and is_closed(triangles))
+  // A model is accepted just if it's closed and has no doubled piece.
+  claim succeeds
+    == (triangles.size > 0 and is_closed(triangles) and not has_doubled_piece(triangles))
   claim if succeeds { result.triangles == old triangles }
 
   if triangles.is_empty() { fail NotClosed.no_triangles }

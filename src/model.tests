@@ -1,3 +1,4 @@
+import random { Rng }
 import ./reference { Corner, Tetrahedra, point }
 
 test "tetrahedra are closed, even flat ones" (tetrahedra: Tetrahedra) {
@@ -130,4 +131,53 @@ test "the thinnest gap along the longest edge is refused" {
   ]
   expect Model(triangles) fails :gap(_, _)
   expect Model(triangles + [Triangle { a, b, c: middle }]) succeeds
+}
+
+// Draws tetrahedra and lone triangles, each listed up to four times. They have few points to choose
+// from, so they often share corners or faces, or have no area.
+fn drawn_parts(edit rng: Rng) -> List<Triangle> {
+  var triangles = List<Triangle>()
+  for _ in 0..=rng.below(6) {
+    corners = List.filled_by(4, _ => Corner { x: rng.below(4), y: rng.below(3), z: rng.below(2) })
+    faces = reference.tetrahedron(corners[0], corners[1], corners[2], corners[3])
+    face_count = if rng.below(3) == 0 { 1 } else { 4 }
+    copies = rng.choice([1, 2, 2, 2, 3, 4]) else panic("there are counts")
+    for _ in 0..copies { triangles.extend(faces[..face_count]) }
+  }
+
+  triangles
+}
+
+fn shuffle_faces_and_corners(edit triangles: List<Triangle>, edit rng: Rng) {
+  rng.shuffle(edit triangles)
+  for edit triangle in triangles {
+    var corners = [triangle.a, triangle.b, triangle.c]
+    rng.shuffle(edit corners)
+    triangle = Triangle { a: corners[0], b: corners[1], c: corners[2] }
+  }
+}
+
+fn refusal_of(triangles: [Triangle]) -> Text? {
+  model = Model(triangles) catch refusal { return "{refusal}" }
+  expect model.triangles == triangles
+  none
+}
+
+test "a closed model is refused just if it has a doubled piece, in any order" (seed: u64) {
+  var rng = random.new(seed)
+  for _ in 0..10 {
+    var triangles = drawn_parts(edit rng)
+    is_accepted = refusal_of(triangles) is none
+    for _ in 0..3 {
+      if reference.open_stretches(triangles).is_empty() {
+        expect refusal_of(triangles) == reference.first_doubled(triangles)
+          .map(first => "the model has a piece whose faces are all listed twice, at {first.a}")
+      } else {
+        expect_refused_if_open(triangles)
+      }
+
+      shuffle_faces_and_corners(edit triangles, edit rng)
+      expect (refusal_of(triangles) is none) == is_accepted
+    }
+  }
 }

@@ -224,6 +224,35 @@ pub fn open_stretches(triangles: [Triangle]) -> List<(Point, Point)> {
   borders.keys().filter(stretch => borders[stretch] % 2 == 1)
 }
 
+fn corners_of(triangle: Triangle) -> Set<Point> { Set.of([triangle.a, triangle.b, triangle.c]) }
+
+// If it has a plane, a step along one of the axes leaves that plane.
+fn has_area(triangle: Triangle) -> Bool {
+  Point { x, y, z } = triangle.a
+  volume_to(triangle, x + 1, y, z) != 0
+    or volume_to(triangle, x, y + 1, z) != 0
+    or volume_to(triangle, x, y, z + 1) != 0
+}
+
+// Takes in the triangles that share a corner with the piece, until there are no more.
+fn piece_around(start: Triangle, triangles: [Triangle]) -> List<Triangle> {
+  var corners = corners_of(start)
+  loop {
+    piece = triangles.filter(triangle => corners.has_any(corners_of(triangle)))
+    if piece.all(triangle => corners.has_all(corners_of(triangle))) { return piece }
+    for triangle in piece { corners.add_all(corners_of(triangle)) }
+  }
+}
+
+// Returns the first triangle whose piece has an even number of copies of each of its triangles.
+pub fn first_doubled(triangles: [Triangle]) -> Triangle? {
+  faces = triangles.filter(has_area)
+  faces.first_where(
+    face => piece_around(face, faces)
+      .all(member => faces.count(other => corners_of(other) == corners_of(member)) % 2 == 0)
+  )
+}
+
 // The box from `low` to `high` along all three axes.
 pub fn box(low: Int, high: Int) -> List<Triangle> {
   var triangles = List<Triangle>()
