@@ -1,5 +1,5 @@
 import ./model { Model }
-import ./reference { Tetrahedra }
+import ./reference { SoundTetrahedra }
 import ./space { Triangle }
 
 data Listed { x: Int, y: Int, z: Int, size: Int, kind: Kind }
@@ -25,7 +25,7 @@ test "refining leaves inside cubes whole" {
     == [1, 4.pow(3) - 2.pow(3), 10.pow(3) - 8.pow(3)]
 }
 
-test "the listed cubes fill the solid, with no gaps or overlaps" (tetrahedra: Tetrahedra) {
+test "the listed cubes fill the solid, with no gaps or overlaps" (tetrahedra: SoundTetrahedra) {
   triangles = reference.box(-5, 5) + reference.triangles_of(tetrahedra)
   var filled = Map<Cube, Kind>()
   for cube in listed(triangles) {

@@ -71,7 +71,7 @@ fn main() -> u8 {
   io.with_stdout(add => convert(options, add)) catch e {
     return match e {
       obj.BadLine(line) => refuse(1, "{line}")
-      model.NotClosed(reason) => refuse(1, "{reason}")
+      model.BadModel(reason) => refuse(1, "{reason}")
       scale.TooFine(reason) => refuse(2, "{reason}")
       io.Error(reason) => refuse(2, "{reason}")
     }

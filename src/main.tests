@@ -1,6 +1,6 @@
 // These tests run the real main on a simulated machine.
 import server/scenarios { CommandResult, run_command, write_file }
-import ./reference { SmallSide, Tetrahedra, point }
+import ./reference { SmallSide, SoundTetrahedra, point }
 import ./space { Cube, Point, Triangle }
 
 fn with_models(scene: fn()) {
@@ -84,7 +84,7 @@ test "refined layers are those of the smallest cubes" with scenarios {
 }
 
 // The box fixes the grid's extent, and makes hollows of the tetrahedra.
-test "the layers match the reference, cube for cube" (tetrahedra: Tetrahedra, side: SmallSide)
+test "the layers match the reference, cube for cube" (tetrahedra: SoundTetrahedra, side: SmallSide)
     with scenarios {
   triangles = reference.triangles_of(tetrahedra) + reference.box(-4 * side, 4 * side)
   var expected = ""
@@ -118,7 +118,7 @@ fn quarters(text: Str) -> Int {
   number.to_int() else panic("that's a small number")
 }
 
-test "the table, the layers and the list agree at a fractional size" (tetrahedra: Tetrahedra)
+test "the table, the layers and the list agree at a fractional size" (tetrahedra: SoundTetrahedra)
     with scenarios {
   input = reference.obj_text(reference.triangles_of(tetrahedra) + reference.box(-5, 5))
   with_models(() => {
@@ -184,7 +184,7 @@ fn laid_out(statements: [Str], layouts: Layouts) -> Text {
 }
 
 test "no layout hides a statement, or shifts a line's number" (
-  tetrahedra: Tetrahedra,
+  tetrahedra: SoundTetrahedra,
   layouts: Layouts,
 ) with scenarios {
   plain = reference.obj_text(reference.triangles_of(tetrahedra))
@@ -249,6 +249,80 @@ test "a two-sided export with a hole is refused" with scenarios {
   input = reference.obj_text(two_sided(reference.octahedron(7)[..7]))
   with_models(() => {
     expect run_command("- --size 2", input: input) == refused_as_doubled(point(-7, 0, 0))
+  })
+}
+
+// It touches none of the boxes that it's tested with.
+fn distant_tetrahedron() -> List<Triangle> {
+  corners = [point(20, 1, 8), point(20, 1, 2), point(20, 7, 2), point(26, 1, 2)]
+  List.filled_by(4, at => reference.face_opposite(corners, at))
+}
+
+test "a doubled piece beside a sound one is refused, in the file's own units" with scenarios {
+  input = reference.obj_text(reference.box(1, 9) + two_sided(distant_tetrahedron()))
+  with_models(() => {
+    expect run_command("- --size 0.5 --show cubes", input: input)
+      == refused_as_doubled(point(20, 1, 2))
+  })
+}
+
+fn run_volume(triangles: [Triangle], refinements: Int = 0) -> CommandResult {
+  input = reference.obj_text(triangles)
+  run_command("- --size 2 --refine {refinements} --show volume", input: input)
+}
+
+test "a triangle with no area links no pieces" with scenarios {
+  var triangles = reference.box(1, 9)
+  triangles.push(Triangle { a: point(9, 9, 9), b: point(9, 9, 9), c: point(26, 1, 2) })
+  for _ in 0..4 { triangles.append(distant_tetrahedron()) }
+  with_models(() => {
+    expect run_volume(triangles) == refused_as_doubled(point(20, 1, 2))
+  })
+}
+
+test "a triangle with no area may be listed twice" with scenarios {
+  flat = Triangle { a: point(21, 1, 1), b: point(23, 1, 1), c: point(25, 1, 1) }
+  with_models(() => {
+    expect run_volume(reference.box(1, 9) + [flat, flat]) == printed("""
+      size  inside  surface  min volume  max volume
+      2         27      101         216        1024
+      """)
+  })
+}
+
+test "a gap is reported ahead of a doubled piece" with scenarios {
+  with_models(() => {
+    expect run_volume(two_sided(distant_tetrahedron()) + reference.box(1, 9)[1..]) == refused(
+      1,
+      "the model isn't closed: there's a gap at (1, 9, 9), on the line through (1, 1, 1)",
+    )
+  })
+}
+
+test "solids may share a face" with scenarios {
+  box = reference.box(1, 9)
+  neighbor = box.map(triangle => {
+    corners = [triangle.a, triangle.b, triangle.c].map(at => point(at.x + 8, at.y, at.z))
+    Triangle { a: corners[0], b: corners[1], c: corners[2] }
+  })
+
+  with_models(() => {
+    expect run_volume(box + neighbor, refinements: 1) == printed("""
+      size  inside  surface  min volume  max volume
+      2         54      171         432        1800
+      1        432     1368         432        1800
+      """)
+  })
+}
+
+test "a solid may be listed three times" with scenarios {
+  solid = reference.octahedron(7)
+  with_models(() => {
+    expect run_volume(solid + solid + solid, refinements: 1) == printed("""
+      size  inside  surface  min volume  max volume
+      2          8      152          64        1280
+      1        160      800         160         960
+      """)
   })
 }
 

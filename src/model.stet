@@ -10,14 +10,15 @@ part proofs/direction, proofs/model
 pub type Model { pub readonly triangles: List<Triangle> }
   claim is_closed(@triangles)
 
-pub type NotClosed = no_triangles | gap(corner: Point, line_through: Point)
+pub type BadModel = no_triangles | gap(corner: Point, line_through: Point) | doubled(corner: Point)
 
-pub NotClosed is Shown {
+pub BadModel is Shown {
   fn text(self) -> Text {
     match self {
       :no_triangles => "the model has no triangles"
       :gap(corner, line_through) =>
         "the model isn't closed: there's a gap at {corner}, on the line through {line_through}"
+      :doubled(corner) => "the model has a piece whose faces are all listed twice, at {corner}"
     }
   }
 }
@@ -52,7 +53,7 @@ pub fn Model.new(take triangles: List<Triangle>) -> Model {
     == (triangles.size > 0 and is_closed(triangles) and not has_doubled_piece(triangles))
   claim if succeeds { result.triangles == old triangles }
 
-  if triangles.is_empty() { fail NotClosed.no_triangles }
+  if triangles.is_empty() { fail BadModel.no_triangles }
 
   // Each end that has no partner yet, and the other end of its edge.
   var unpaired = Map<EdgeEnd, Point>()
@@ -71,8 +72,9 @@ pub fn Model.new(take triangles: List<Triangle>) -> Model {
     }
   }
 
-  for end, other in unpaired { fail NotClosed.gap(end.corner, other) }
+  for end, other in unpaired { fail BadModel.gap(end.corner, other) }
   proof closed_if_none_are_left(unpaired, triangles)
+  if piece.find_doubled(triangles) is some(at) { fail BadModel.doubled(triangles[at].a) }
   Model { triangles }
 }
 

@@ -1,9 +1,21 @@
 import random { Rng }
 import ./reference { Corner, Tetrahedra, point }
 
+fn refusal_of(triangles: [Triangle]) -> BadModel {
+  _ = Model(triangles) catch refusal { return refusal }
+  panic("the model is refused")
+}
+
+fn expect_accepted_unless_doubled(triangles: [Triangle]) {
+  if reference.first_doubled(triangles) is some(first) {
+    expect refusal_of(triangles) == :doubled(first.a)
+  } else {
+    expect Model(triangles).triangles == triangles
+  }
+}
+
 test "tetrahedra are closed, even flat ones" (tetrahedra: Tetrahedra) {
-  triangles = reference.triangles_of(tetrahedra)
-  expect Model(triangles).triangles == triangles
+  expect_accepted_unless_doubled(reference.triangles_of(tetrahedra))
 }
 
 test "a model with any one triangle missing or doubled is refused" {
@@ -71,30 +83,30 @@ fn are_in_line(a: Point, b: Point, c: Point) -> Bool {
 }
 
 // Also expects a refusal to name a corner and a line where there really is a gap.
-fn expect_refused_if_open(triangles: [Triangle]) {
+fn expect_judged_rightly(triangles: [Triangle]) {
   open = reference.open_stretches(triangles)
-  _ = Model(triangles) catch :gap(corner, line_through) {
+  if open.is_empty() {
+    expect_accepted_unless_doubled(triangles)
+  } else {
+    :gap(corner, line_through) = refusal_of(triangles) else panic("there's a gap")
     expect open.any(((from, to)) => from == corner and are_in_line(from, to, line_through))
     expect corner != line_through
-    return
   }
-
-  expect open.is_empty()
 }
 
-test "a changed model is refused just if some stretch of an edge is open" (
+test "a changed model has a gap just if some stretch of an edge is open" (
   tetrahedra: Tetrahedra,
   changes: Changes,
 ) {
   var triangles = stretched(reference.triangles_of(tetrahedra) + reference.box(0, 1), 6, 6, 6)
   for (at, change) in changes {
     apply(edit triangles, Int(at) % triangles.size, change)
-    expect_refused_if_open(triangles)
+    expect_judged_rightly(triangles)
 
     // Stretching it to near the limit opens no gap, and closes none.
     huge = stretched(triangles, 35_000_000_001, -34_999_999_999, 35_000_000_003)
     if reference.open_stretches(triangles).is_empty() {
-      expect Model(huge) succeeds
+      expect_accepted_unless_doubled(huge)
     } else {
       expect Model(huge) fails :gap(_, _)
     }
@@ -116,7 +128,7 @@ test "every set of triangles on five points, three of them in line, is judged ri
       if (chosen >> at) % 2 == 1 { triangles.push(triangle) }
     }
 
-    expect_refused_if_open(triangles)
+    expect_judged_rightly(triangles)
   }
 }
 
@@ -131,6 +143,11 @@ test "the thinnest gap along the longest edge is refused" {
   ]
   expect Model(triangles) fails :gap(_, _)
   expect Model(triangles + [Triangle { a, b, c: middle }]) succeeds
+}
+
+test "a tetrahedron with two equal corners is one face listed twice" {
+  corners = [point(0, 0, 0), point(0, 0, 0), point(0, 0, 1), point(0, 1, 0)]
+  expect Model(List.filled_by(4, at => reference.face_opposite(corners, at))) fails :doubled(_)
 }
 
 // Draws tetrahedra and lone triangles, each listed up to four times. They have few points to choose
@@ -157,27 +174,15 @@ fn shuffle_faces_and_corners(edit triangles: List<Triangle>, edit rng: Rng) {
   }
 }
 
-fn refusal_of(triangles: [Triangle]) -> Text? {
-  model = Model(triangles) catch refusal { return "{refusal}" }
-  expect model.triangles == triangles
-  none
-}
-
 test "a closed model is refused just if it has a doubled piece, in any order" (seed: u64) {
   var rng = random.new(seed)
   for _ in 0..10 {
     var triangles = drawn_parts(edit rng)
-    is_accepted = refusal_of(triangles) is none
+    is_doubled = reference.first_doubled(triangles) is not none
     for _ in 0..3 {
-      if reference.open_stretches(triangles).is_empty() {
-        expect refusal_of(triangles) == reference.first_doubled(triangles)
-          .map(first => "the model has a piece whose faces are all listed twice, at {first.a}")
-      } else {
-        expect_refused_if_open(triangles)
-      }
-
+      expect_judged_rightly(triangles)
       shuffle_faces_and_corners(edit triangles, edit rng)
-      expect (refusal_of(triangles) is none) == is_accepted
+      expect (piece.find_doubled(triangles) is not none) == is_doubled
     }
   }
 }

@@ -1,6 +1,8 @@
-// What the claims mean by a doubled piece.
+// Finds a piece of a model whose faces are all listed twice. Its edges pair up even around a hole,
+// and its crossings cancel, so it would pass for closed and have nothing inside.
+import graph { UnionFind }
 import ./convex { SpecVector }
-import ./space { Point, Triangle }
+import ./space { Point, Triangle, Vector }
 
 pub spec fn has_area(triangle: Triangle) -> Bool {
   opaque
@@ -59,4 +61,67 @@ pub spec fn is_in_doubled_piece(triangles: [Triangle], triangle: Triangle) -> Bo
 
 pub spec fn has_doubled_piece(triangles: [Triangle]) -> Bool {
   any triangle in triangles { is_in_doubled_piece(triangles, triangle) }
+}
+
+// A triangle's corners by number, lowest first, so that copies are equal. It's a sixth of the size
+// of a Triangle, which matters in a set of a million.
+data Face { low: u32, middle: u32, high: u32 }
+
+fn Face.new(a: u32, b: u32, c: u32) -> Face {
+  (low, high) = (min(a, b), max(a, b))
+  Face { low: min(low, c), middle: max(low, min(high, c)), high: max(high, c) }
+}
+
+// Returns each triangle's face, or none if it has no area.
+fn faces_of(triangles: [Triangle]) -> List<Face?> {
+  var numbers = Map<Point, u32>(), faces = List<Face?>()
+  for triangle in triangles {
+    a = number(edit numbers, triangle.a)
+    b = number(edit numbers, triangle.b)
+    c = number(edit numbers, triangle.c)
+    is_flat = triangle.normal() == Vector { x: 0, y: 0, z: 0 }
+    faces.push(if is_flat { none } else { Face(a, b, c) })
+  }
+
+  faces
+}
+
+// A position that's new gets the next number.
+fn number(edit numbers: Map<Point, u32>, corner: Point) -> u32 {
+  numbers.get_or_insert(corner, u32(numbers.size))
+}
+
+// Puts the corners of each piece in a set of their own.
+fn join_corners(faces: [Face?]) -> UnionFind {
+  var pieces = UnionFind.new()
+  for listed in faces {
+    face = listed else continue
+    _ = pieces.union(face.low, face.middle)
+    _ = pieces.union(face.low, face.high)
+  }
+
+  pieces
+}
+
+// Returns the faces that are listed an odd number of times.
+fn unpaired_faces(faces: [Face?]) -> Set<Face> {
+  var unpaired = Set<Face>()
+  for listed in faces {
+    face = listed else continue
+    if not unpaired.add(face) { unpaired.swap_remove(face) }
+  }
+
+  unpaired
+}
+
+// Returns the position of the first triangle that's in a doubled piece.
+pub fn find_doubled(triangles: [Triangle]) -> Size? {
+  faces = faces_of(triangles)
+  var pieces = join_corners(faces), sound = Set<Size>()
+  for face in unpaired_faces(faces) { sound.add(pieces.find(face.low)) }
+  for at, listed in faces {
+    if listed is some(face) and not sound.has(pieces.find(face.low)) { return at }
+  }
+
+  none
 }

@@ -101,6 +101,10 @@ pub fn octahedron(radius: Int) -> List<Triangle> {
 // Any set of tetrahedra is a closed model. They may be flat, overlap or share faces.
 pub type Tetrahedra = List<[Corner; 4]> where 1 <= it.size <= 3
 
+// Leaves out the models that are refused as doubled, such as a tetrahedron with two equal corners.
+pub type SoundTetrahedra = Tetrahedra where first_doubled(triangles_of(it)) is none
+pub type SoundCorners = [Corner; 4] where first_doubled(triangles_of([it])) is none
+
 pub fn triangles_of(tetrahedra: Tetrahedra) -> List<Triangle> {
   tetrahedra.flat_map(corners => tetrahedron(corners[0], corners[1], corners[2], corners[3]))
 }

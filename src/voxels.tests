@@ -1,7 +1,7 @@
 import random
 import tasks
 import ./near_miss
-import ./reference { Corner, SmallSide, Tetrahedra, point }
+import ./reference { SmallSide, SoundCorners, SoundTetrahedra, point }
 import ./space { Point }
 
 fn tally_of(triangles: [Triangle], side: Side) -> Tally { Voxels(Model(triangles), side).tally }
@@ -31,7 +31,7 @@ test "a model within one cube has that cube as its surface" {
   expect tally_of(reference.box(1, 2), 3) == Tally { side: 3, inside: 0, surface: 1 }
 }
 
-test "the true volume is between the bounds" (corners: [Corner; 4], side: SmallSide) {
+test "the true volume is between the bounds" (corners: SoundCorners, side: SmallSide) {
   [a, b, c, d] = corners
   edges = [b, c, d].map(end => [end.x - a.x, end.y - a.y, end.z - a.z])
   six_volumes = 5.pow(3) * reference.determinant(edges[0], edges[1], edges[2]).abs()
@@ -39,7 +39,7 @@ test "the true volume is between the bounds" (corners: [Corner; 4], side: SmallS
   expect 6 * tally.lower_bound() <= six_volumes <= 6 * tally.upper_bound()
 }
 
-test "half the cube size never gives looser bounds" (tetrahedra: Tetrahedra, side: SmallSide) {
+test "half the cube size never gives looser bounds" (tetrahedra: SoundTetrahedra, side: SmallSide) {
   triangles = moved(reference.triangles_of(tetrahedra), 3)
   coarse = tally_of(triangles, 2 * side)
   fine = tally_of(triangles, side)
@@ -47,7 +47,7 @@ test "half the cube size never gives looser bounds" (tetrahedra: Tetrahedra, sid
 }
 
 test "the largest numbers give the same cubes as small ones" (
-  tetrahedra: Tetrahedra,
+  tetrahedra: SoundTetrahedra,
   side: SmallSide,
 ) {
   triangles = reference.triangles_of(tetrahedra)
@@ -62,7 +62,7 @@ test "the largest numbers give the same cubes as small ones" (
 }
 
 test "refining gives what starting with the smaller cubes does" (
-  tetrahedra: Tetrahedra,
+  tetrahedra: SoundTetrahedra,
   side: SmallSide,
 ) {
   model = Model(moved(reference.triangles_of(tetrahedra), 3))
@@ -77,7 +77,7 @@ test "refining gives what starting with the smaller cubes does" (
 }
 
 test "a face that's split along a neighbor's edge gives the same cubes" (
-  corners: [Corner; 4],
+  corners: SoundCorners,
   side: SmallSide,
 ) {
   [p, q, r, s] = corners
@@ -86,6 +86,9 @@ test "a face that's split along a neighbor's edge gives the same cubes" (
   middle = point((a.x + b.x) / 2, (a.y + b.y) / 2, (a.z + b.z) / 2)
   var split = copy whole[1..]
   split.extend([Triangle { a, b: middle, c }, Triangle { a: middle, b, c }])
+
+  // If the fourth corner is at the middle, the halves are copies of the other faces.
+  if reference.first_doubled(split) is not none { return }
   expect Voxels(Model(split), side).rows == Voxels(Model(whole), side).rows
 }
 
@@ -132,7 +135,7 @@ fn memory_for(voxels: Voxels, triangle_count: Int) -> Int {
 }
 
 test "however a model is cut into triangles, memory follows the cubes and the triangles" (
-  tetrahedra: Tetrahedra,
+  tetrahedra: SoundTetrahedra,
   seed: u64,
 ) {
   var rng = random.new(seed), triangles = List<Triangle>()
