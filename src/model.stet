@@ -1,7 +1,7 @@
 // A model that's known to be closed, which is what gives it an inside.
 import ./closed { Edge, Joint, are_parallel, is_closed }
 import ./convex { SpecVector }
-import ./piece { has_doubled_piece }
+import ./piece { has_doubled_piece, is_in_doubled_piece }
 import ./scale { Scale }
 import ./space { Point, Triangle }
 
@@ -52,6 +52,12 @@ pub fn Model.new(take triangles: List<Triangle>) -> Model {
   claim succeeds
     == (triangles.size > 0 and is_closed(triangles) and not has_doubled_piece(triangles))
   claim if succeeds { result.triangles == old triangles }
+
+  // Any other fault is reported first.
+  claim (fails BadModel.doubled(_)) == (is_closed(triangles) and has_doubled_piece(triangles))
+  claim if fails BadModel.doubled(named) {
+    triangles.first_where(triangle => is_in_doubled_piece(triangles, triangle))?.a == named
+  }
 
   if triangles.is_empty() { fail BadModel.no_triangles }
 

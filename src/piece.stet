@@ -4,6 +4,8 @@ import graph { UnionFind }
 import ./convex { SpecVector }
 import ./space { Point, Triangle, Vector }
 
+part proofs/piece
+
 pub spec fn has_area(triangle: Triangle) -> Bool {
   opaque
   a = SpecVector.of_point(triangle.a)
@@ -74,30 +76,53 @@ fn Face.new(a: u32, b: u32, c: u32) -> Face {
 
 // Returns each triangle's face, or none if it has no area.
 fn faces_of(triangles: [Triangle]) -> List<Face?> {
+  claim stand_for(result, triangles)
+
   var numbers = Map<Point, u32>(), faces = List<Face?>()
-  for triangle in triangles {
+  for at, triangle in triangles {
+    invariant is_numbering(numbers), faces.size == at
+    invariant every done in 0..at { is_numbered(faces[done], triangles[done], numbers) }
+
+    spec before = numbers
     a = number(edit numbers, triangle.a)
     b = number(edit numbers, triangle.b)
     c = number(edit numbers, triangle.c)
     is_flat = triangle.normal() == Vector { x: 0, y: 0, z: 0 }
     faces.push(if is_flat { none } else { Face(a, b, c) })
+    prove is_numbered(faces[at], triangle, numbers) by { area_follows_normal(triangle) }
+    prove every done in 0..at { is_numbered(faces[done], triangles[done], numbers) } by {
+      stays_numbered(faces[done], triangles[done], before, numbers)
+    }
   }
 
+  proof numbers_stand_for_corners(faces, triangles, numbers)
   faces
 }
 
 // A position that's new gets the next number.
 fn number(edit numbers: Map<Point, u32>, corner: Point) -> u32 {
+  proved require is_numbering(numbers)
+  claim is_numbering(numbers), numbers.get(corner) == result
+  claim keeps_numbers(old numbers, numbers)
+
   numbers.get_or_insert(corner, u32(numbers.size))
 }
 
 // Puts the corners of each piece in a set of their own.
-fn join_corners(faces: [Face?]) -> UnionFind {
+fn join_corners(faces: [Face?], triangles: ProofOnly<[Triangle]>) -> UnionFind {
+  proved require stand_for(faces, triangles)
+  claim keeps_faces_whole(result, faces, faces.size), keeps_pieces_apart(result, faces, triangles)
+
   var pieces = UnionFind.new()
-  for listed in faces {
+  proof pieces_start_apart(pieces, faces, triangles)
+  for at, listed in faces {
+    invariant keeps_faces_whole(pieces, faces, at), keeps_pieces_apart(pieces, faces, triangles)
+
     face = listed else continue
+    spec before = pieces
     _ = pieces.union(face.low, face.middle)
     _ = pieces.union(face.low, face.high)
+    proof joining_one_face(before, pieces, faces, triangles, at, face)
   }
 
   pieces
@@ -105,8 +130,16 @@ fn join_corners(faces: [Face?]) -> UnionFind {
 
 // Returns the faces that are listed an odd number of times.
 fn unpaired_faces(faces: [Face?]) -> Set<Face> {
+  claim every face: Face {
+    result.has(face) == (faces.count(other => other == face) % 2 == 1)
+  }
+
   var unpaired = Set<Face>()
-  for listed in faces {
+  for at, listed in faces {
+    invariant every face: Face {
+      unpaired.has(face) == (faces[..at].count(other => other == face) % 2 == 1)
+    }
+
     face = listed else continue
     if not unpaired.add(face) { unpaired.swap_remove(face) }
   }
@@ -116,10 +149,30 @@ fn unpaired_faces(faces: [Face?]) -> Set<Face> {
 
 // Returns the position of the first triangle that's in a doubled piece.
 pub fn find_doubled(triangles: [Triangle]) -> Size? {
+  claim result == triangles.find_where(triangle => is_in_doubled_piece(triangles, triangle))
+
   faces = faces_of(triangles)
-  var pieces = join_corners(faces), sound = Set<Size>()
-  for face in unpaired_faces(faces) { sound.add(pieces.find(face.low)) }
+  var pieces = join_corners(faces, proof_only(triangles)), sound = Set<Int>()
+  spec joined = pieces
+  unpaired = unpaired_faces(faces)
+  for face in unpaired {
+    invariant have_same_sets(pieces, joined)
+    invariant every done in unpaired {
+      if not _rest.has(done) { sound.has(joined.smallest_in_set(done.low)) }
+    }
+
+    invariant every root in sound {
+      any done in unpaired { joined.smallest_in_set(done.low) == root }
+    }
+
+    sound.add(pieces.find(face.low))
+  }
+
   for at, listed in faces {
+    invariant have_same_sets(pieces, joined)
+    invariant every done in 0..at { not is_in_doubled_piece(triangles, triangles[done]) }
+
+    proof doubled_unless_sound(joined, faces, triangles, unpaired, sound, at)
     if listed is some(face) and not sound.has(pieces.find(face.low)) { return at }
   }
 
