@@ -65,6 +65,28 @@ pub spec fn has_doubled_piece(triangles: [Triangle]) -> Bool {
   any triangle in triangles { is_in_doubled_piece(triangles, triangle) }
 }
 
+// Neither the order of the faces nor that of their corners decides whether a piece is doubled.
+pub proof fn order_is_ignored(triangles: [Triangle], shuffled: [Triangle], turned: [Triangle]) {
+  require is_permutation(triangles, shuffled), turned.size == shuffled.size
+  require every at in 0..turned.size { are_copies(shuffled[at], turned[at]) }
+  claim has_doubled_piece(turned) == has_doubled_piece(triangles)
+
+  prove every counted: Triangle {
+    times_listed(triangles, counted) == times_listed(turned, counted)
+  } by {
+    prove every at in 0..turned.size {
+      are_copies(counted, shuffled[at]) == are_copies(counted, turned[at])
+    } by {
+      copies_are_alike(shuffled[at], turned[at], counted)
+    }
+
+    prove times_listed(shuffled, counted) == times_listed(turned, counted)
+  }
+
+  doubling_goes_by_counts(triangles, turned)
+  doubling_goes_by_counts(turned, triangles)
+}
+
 // A triangle's corners by number, lowest first, so that copies are equal. It's a sixth of the size
 // of a Triangle, which matters in a set of a million.
 data Face { low: u32, middle: u32, high: u32 }

@@ -379,3 +379,94 @@ proof fn doubled_unless_sound(
     }
   }
 }
+
+proof fn copies_are_alike(one: Triangle, other: Triangle, third: Triangle) {
+  require are_copies(one, other)
+  claim are_copies(other, one)
+  claim are_copies(third, one) == are_copies(third, other),
+    are_copies(one, third) == are_copies(other, third)
+  claim share_a_corner(third, one) == share_a_corner(third, other),
+    share_a_corner(one, third) == share_a_corner(other, third)
+}
+
+proof fn copies_count_alike(triangles: [Triangle], one: Triangle, other: Triangle) {
+  require are_copies(one, other)
+  claim times_listed(triangles, one) == times_listed(triangles, other)
+
+  prove every third in triangles { are_copies(one, third) == are_copies(other, third) } by {
+    copies_are_alike(one, other, third)
+  }
+}
+
+spec fn have_same_counts(from: [Triangle], to: [Triangle]) -> Bool {
+  every counted: Triangle { times_listed(from, counted) == times_listed(to, counted) }
+}
+
+// One of the triangle's copies in the other list.
+spec fn counterpart(from: [Triangle], to: [Triangle], triangle: Triangle) -> Triangle {
+  opaque
+
+  require have_same_counts(from, to), from.has(triangle)
+  claim to.has(result), are_copies(triangle, result)
+
+  prove are_copies(triangle, triangle),
+    times_listed(from, triangle) > 0,
+    times_listed(to, triangle) > 0
+
+  to.first_where(other => are_copies(triangle, other)) else triangle
+}
+
+proof fn counterparts_are_linked(from: [Triangle], to: [Triangle], chain: Chain, step: Int) {
+  require have_same_counts(from, to), 0 <= step < chain.links.size
+  require chain.joins(from, chain.links[0], chain.links[chain.links.size - 1])
+  decreases step
+  claim are_in_one_piece(
+    to,
+    counterpart(from, to, chain.links[0]),
+    counterpart(from, to, chain.links[step]),
+  )
+
+  (previous, link) = (chain.links[max(step - 1, 0)], chain.links[step])
+  (previous_copy, link_copy) = (counterpart(from, to, previous), counterpart(from, to, link))
+  copies_have_one_area(previous, previous_copy)
+  copies_have_one_area(link, link_copy)
+  copies_are_alike(previous, previous_copy, link)
+  copies_are_alike(link, link_copy, previous_copy)
+  neighbors_are_in_one_piece(to, previous_copy, link_copy)
+  if step > 0 {
+    counterparts_are_linked(from, to, chain, step - 1)
+    chains_join_up(to, counterpart(from, to, chain.links[0]), previous_copy, link_copy)
+  }
+}
+
+proof fn copy_is_doubled(from: [Triangle], to: [Triangle], triangle: Triangle, start: Triangle) {
+  require have_same_counts(to, from), from.has(triangle), is_in_doubled_piece(from, triangle)
+  require to.has(start), are_copies(triangle, start)
+  claim is_in_doubled_piece(to, start)
+
+  back = counterpart(to, from, start)
+  copies_have_one_area(triangle, start)
+  copies_have_one_area(start, back)
+  copies_are_alike(start, back, triangle)
+  neighbors_are_in_one_piece(from, triangle, back)
+  prove every end in to {
+    every chain: Chain {
+      if chain.joins(to, start, end) { times_listed(to, end) % 2 == 0 }
+    }
+  } by {
+    end_copy = counterpart(to, from, end)
+    counterparts_are_linked(to, from, chain, chain.links.size - 1)
+    chains_join_up(from, triangle, back, end_copy)
+    copies_count_alike(from, end, end_copy)
+    prove times_listed(from, end_copy) % 2 == 0
+  }
+}
+
+proof fn doubling_goes_by_counts(from: [Triangle], to: [Triangle]) {
+  require have_same_counts(from, to)
+  claim every triangle in from {
+    if is_in_doubled_piece(from, triangle) { has_doubled_piece(to) }
+  } by {
+    copy_is_doubled(from, to, triangle, counterpart(from, to, triangle))
+  }
+}
