@@ -299,6 +299,14 @@ test "a gap is reported ahead of a doubled piece" with scenarios {
   })
 }
 
+test "a doubled piece is reported ahead of a size that's too fine for its corners" with scenarios {
+  input = reference.obj_text(two_sided(reference.octahedron(1_000_000_000_000)))
+  with_models(() => {
+    expect run_command("- --size 400000000000.5", input: input)
+      == refused_as_doubled(point(-1_000_000_000_000, 0, 0))
+  })
+}
+
 test "solids may share a face" with scenarios {
   box = reference.box(1, 9)
   neighbor = box.map(triangle => {

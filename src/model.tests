@@ -150,6 +150,22 @@ test "a tetrahedron with two equal corners is one face listed twice" {
   expect Model(List.filled_by(4, at => reference.face_opposite(corners, at))) fails :doubled(_)
 }
 
+test "the rule misses two sides that are cut into different triangles" {
+  (a, b, c, d) = (point(0, 0, 0), point(4, 0, 0), point(4, 4, 0), point(0, 4, 0))
+  front: List<Triangle> = [Triangle { a, b, c }, Triangle { a, b: c, c: d }]
+  back: List<Triangle> = [Triangle { a, b: d, c: b }, Triangle { a: b, b: d, c }]
+  expect Model(front + back) succeeds
+}
+
+test "the rule misses a doubled solid that shares a corner with a sound one" {
+  expect Model(reference.box(0, 3) + reference.box(0, 3) + reference.box(3, 6)) succeeds
+}
+
+test "a core that fills a hollow with the same triangles is refused" {
+  hollow_box = reference.box(0, 9) + reference.box(3, 6)
+  expect refusal_of(hollow_box + reference.box(3, 6)) == :doubled(point(3, 3, 3))
+}
+
 // Draws tetrahedra and lone triangles, each listed up to four times. They have few points to choose
 // from, so they often share corners or faces, or have no area.
 fn drawn_parts(edit rng: Rng) -> List<Triangle> {

@@ -39,3 +39,10 @@ sed '$d' ring.obj | "$PROGRAM" - --size 5000 > out 2> err || code=$?
 [ "$code" -eq 1 ]
 [ ! -s out ]
 grep -q "isn't closed" err
+
+echo "The ring joined to itself is refused."
+code=0
+cat ring.obj ring.obj | "$PROGRAM" - --size 5000 > out 2> err || code=$?
+[ "$code" -eq 1 ]
+[ ! -s out ]
+grep -qF "listed twice, at (1400000, 0, 0)" err
