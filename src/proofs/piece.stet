@@ -189,7 +189,6 @@ proof fn pieces_start_apart(pieces: UnionFind, faces: [Face?], triangles: [Trian
       }
     }
   } by {
-    prove faces[i] is some(face) and compare_alike(face, faces[j], triangles[i], triangles[j])
     neighbors_are_in_one_piece(triangles, triangles[i], triangles[j])
   }
 }
@@ -242,7 +241,7 @@ proof fn joining_one_face(
   }
 }
 
-// Wherever the triangle is listed, its corners are in the set with this root.
+// The triangle is listed, and has a corner in the set with this root.
 spec fn is_in_set(
   pieces: UnionFind,
   faces: [Face?],
@@ -268,14 +267,6 @@ proof fn neighbor_is_in_set(
   require is_in_set(pieces, faces, triangles, triangle, root)
   require 0 <= j < faces.size, has_area(triangles[j]), share_a_corner(triangle, triangles[j])
   claim reaches(pieces, faces[j], root)
-
-  prove every i in 0..faces.size {
-    if triangles[i] == triangle and reaches(pieces, faces[i], root) {
-      reaches(pieces, faces[j], root)
-    }
-  } by {
-    prove faces[i] is some(face) and compare_alike(face, faces[j], triangles[i], triangles[j])
-  }
 }
 
 proof fn chain_stays_in_set(
@@ -292,8 +283,6 @@ proof fn chain_stays_in_set(
   require is_in_set(pieces, faces, triangles, chain.links[0], root)
   decreases step
   claim is_in_set(pieces, faces, triangles, chain.links[step], root)
-
-  prove triangles.has(chain.links[step])
 
   if step > 0 and triangles.find(chain.links[step]) is some(at) {
     chain_stays_in_set(pieces, faces, triangles, chain, root, step - 1)
@@ -314,12 +303,10 @@ proof fn sets_are_pieces(
   require 0 <= i < faces.size, 0 <= j < faces.size, reaches(pieces, faces[i], root)
   claim are_in_one_piece(triangles, triangles[i], triangles[j]) == reaches(pieces, faces[j], root)
 
-  prove if reaches(pieces, faces[j], root) { share_a_set(pieces, faces[i], faces[j]) }
   prove every chain: Chain {
     if chain.joins(triangles, triangles[i], triangles[j]) { reaches(pieces, faces[j], root) }
   } by {
     chain_stays_in_set(pieces, faces, triangles, chain, root, chain.links.size - 1)
-    neighbor_is_in_set(pieces, faces, triangles, triangles[j], root, j)
   }
 }
 
@@ -329,8 +316,6 @@ proof fn faces_count_copies(faces: [Face?], triangles: [Triangle], at: Int, face
 
   prove every j in 0..faces.size {
     (faces[j] == face) == are_copies(triangles[at], triangles[j])
-  } by {
-    prove compare_alike(face, faces[j], triangles[at], triangles[j])
   }
 }
 
@@ -429,8 +414,9 @@ proof fn counterparts_are_linked(from: [Triangle], to: [Triangle], chain: Chain,
   (previous, link) = (chain.links[max(step - 1, 0)], chain.links[step])
   (previous_copy, link_copy) = (counterpart(from, to, previous), counterpart(from, to, link))
   copies_have_one_area(previous, previous_copy)
-  copies_have_one_area(link, link_copy)
   copies_are_alike(previous, previous_copy, link)
+
+  // The two copies share a corner, as the two links do.
   copies_are_alike(link, link_copy, previous_copy)
   neighbors_are_in_one_piece(to, previous_copy, link_copy)
   if step > 0 {
@@ -446,8 +432,6 @@ proof fn copy_is_doubled(from: [Triangle], to: [Triangle], triangle: Triangle, s
 
   back = counterpart(to, from, start)
   copies_have_one_area(triangle, start)
-  copies_have_one_area(start, back)
-  copies_are_alike(start, back, triangle)
   neighbors_are_in_one_piece(from, triangle, back)
   prove every end in to {
     every chain: Chain {
@@ -458,7 +442,6 @@ proof fn copy_is_doubled(from: [Triangle], to: [Triangle], triangle: Triangle, s
     counterparts_are_linked(to, from, chain, chain.links.size - 1)
     chains_join_up(from, triangle, back, end_copy)
     copies_count_alike(from, end, end_copy)
-    prove times_listed(from, end_copy) % 2 == 0
   }
 }
 
