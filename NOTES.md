@@ -1,9 +1,7 @@
 # Notes
 
 ## Open questions about the spec
-- **What is inside where two solids overlap?** The spec has crossings flip inside and outside, so the overlap counts as outside, just as a solid within a solid is a hollow. Two boxes of side 100 that are offset by 10 fill 1,100,000 together, and get a max volume of 320,096 at size 1, with no warning. The alternative is to count crossings by the way that they face, which would give the union, but needs every triangle to face outward.
-- **Should a model whose faces are listed twice be refused?** A two-sided export is one, and so is a file joined to itself. Today it's accepted with no warning. Each crossing counts twice, so nothing is inside, and a hole isn't noticed. Doubled, examples/diamond.obj gets a max volume of 98.03125 at size 0.125, where one copy holds 457⅓. So rules 4 and 6 hold only if two copies of a face are meant to cancel. The alternative is to refuse faces that coincide, which would also refuse solids that share a face.
-- **Does a cube that the surface only grazes count as touched?** Yes, even at one corner. So a face that lies between two cubes makes both of them surface, and a box that is exactly one cube gets 27. The alternative gives tighter bounds, but leaves some touched cubes unmarked.
+None.
 
 ## Rules that must always hold
 1. Every cube that the surface touches is marked as surface, and no other cube is.
@@ -12,9 +10,15 @@
 4. The model's true volume is between the bounds.
 5. Refining the surface cubes gives the same answer as starting with the smaller cubes.
 6. A model that has a hole, or numbers too large to handle exactly, is refused. I never get a wrong answer for it.
+7. A closed model is refused as doubled just when it has a doubled piece, whatever the order of its faces and their corners. README.md says what that is.
+8. The check for doubling changes no answer or refusal for a model with no doubled piece.
+9. A cube that the surface only grazes is surface, even at one corner. So a face that lies between two cubes makes both of them surface, and a box that is exactly one cube gets 27.
+10. Crossings decide what's inside, whichever way the triangles face. So where two solids overlap is outside, and isn't part of the volume in rule 4.
 
 ## Other rules
 - A model is closed if every stretch of every edge borders an even number of triangles. So a long edge may meet two short ones, and solids may share an edge or a face. A shared face is still surface.
+- In a piece that isn't doubled, two copies of a face cancel: they close each other's edges, and enclose nothing. Rules 4 and 6 go by that, even for the doubling that rule 7 misses.
+- A doubled piece is reported after a malformed line or a gap, and ahead of a size that's too fine for the model's coordinates.
 - Corners are matched by position, not by their number in the file, and it doesn't matter which way a triangle faces.
 - A triangle with no area is accepted, and the cubes that it touches are surface.
 - A model with no triangles is refused.
