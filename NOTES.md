@@ -15,10 +15,19 @@ None.
 9. A cube that the surface only grazes is surface, even at one corner. So a face that lies between two cubes makes both of them surface, and a box that is exactly one cube gets 27.
 10. Crossings decide what's inside, whichever way the triangles face. So where two solids overlap is outside, and isn't part of the volume in rule 4.
 
+With `--parts`, those rules hold for each part alone, and these for the assembly:
+
+11. Where parts overlap, the later one wins. A cube inside a part becomes inside, and belongs to that part only. A cube on its surface becomes surface, and belongs to it as well as to any that had it. So a face that's buried in a later part is no longer surface, and a hollow doesn't erase what's in it.
+12. A cube is inside and belongs to a part just when it's inside that part and outside every later one.
+13. A part's volume, less what later parts take, is between its bounds. The volume that the parts fill together is between those of `all parts`.
+14. Halving the size never loosens any table's bounds, and refining gives the same cubes, parts and counts as starting with the smaller cubes.
+15. An assembly is refused unless each part by itself is closed and has no doubled piece. Different parts may overlap, share faces or be exact copies.
+
 ## Other rules
 - A model is closed if every stretch of every edge borders an even number of triangles. So a long edge may meet two short ones, and solids may share an edge or a face. A shared face is still surface.
 - In a piece that isn't doubled, two copies of a face cancel: they close each other's edges, and enclose nothing. Rules 4 and 6 go by that, even for the doubling that rule 7 misses.
 - A doubled piece is reported after a malformed line or a gap, and ahead of a size that's too fine for the model's coordinates.
+- With `--parts`, the first bad part is reported, whatever its fault. That comes after a malformed line or a file with no triangles, and ahead of a size that's too fine for any part's coordinates.
 - Corners are matched by position, not by their number in the file, and it doesn't matter which way a triangle faces.
 - A triangle with no area is accepted, and the cubes that it touches are surface.
 - A model with no triangles is refused.
@@ -27,6 +36,8 @@ None.
 - Each statement is on one line, which ends with LF, CR LF or CR. A backslash doesn't continue it.
 - Whatever follows a corner's three coordinates is ignored, since it's usually a weight or a color.
 - OBJ's textures, normals, colors, groups, materials, lines and points are ignored. Any other statement is refused.
+- A part's name is compared and printed byte for byte, even if it isn't UTF-8. Only a refusal replaces such bytes, and escapes control characters.
+- `o unnamed` names the same part as the faces that have no name.
 - The layers cover the smallest block that holds all the surface cubes.
 - The table counts in cubes of each line's size, so an inside cube counts as eight on the next line.
 - The list of cubes has the inside ones first, largest first, and then the surface. Each group is ordered by z, then y, then x.
