@@ -18,13 +18,33 @@ pub BadLine is Shown {
 // These say nothing about the solid's shape. Any other keyword might, so it's refused.
 const ignored_keywords: List<Text> = ["vt", "vn", "g", "o", "s", "l", "p", "mtllib", "usemtl"]
 
+// A part's name is kept as bytes, so that two names in another encoding are never taken for one.
+pub type Name = List<u8>
+
+const unnamed: Name = copy "unnamed".bytes
+
 pub type Parser {
+  splits_parts: Bool,
   corners: List<Point> = [],
-  pub readonly triangles: List<Triangle> = [],
+  pub readonly triangles: List<Triangle> = [],  // those that haven't been moved to `parts`
+  name: Name = unnamed,                         // the part that they're in
+  parts: Map<Name, List<Triangle>> = Map(),
   line_number: Int = 0,
 }
 
-pub fn Parser.new() -> Parser { Parser {} }
+// Unless it splits the file into parts, it ignores their names and leaves all in `triangles`.
+pub fn Parser.new(splits_parts: Bool = false) -> Parser { Parser { splits_parts } }
+
+// Returns the triangles of each part that has any, in the order of the parts' first faces.
+pub fn Parser.into_parts(take self) -> Map<Name, List<Triangle>> {
+  @store_triangles()
+  @parts
+}
+
+fn Parser.store_triangles(edit self) {
+  if @triangles.is_empty() { return }
+  @parts.get_or_insert(@name, []).append(replace(edit @triangles, []))
+}
 
 // Takes the text up to an LF or a CR LF. That may be many lines, since a lone CR ends one too.
 pub fn Parser.add_lines(edit self, text: [u8]) {
@@ -48,6 +68,9 @@ fn Parser.add_statement(edit self, words: [[u8]]) {
   } else if keyword == "f" {
     [_, a, b, c] = words else fail Problem.not_triangle
     @triangles.push(Triangle { a: @corner(a), b: @corner(b), c: @corner(c) })
+  } else if keyword == "o" and @splits_parts {
+    @store_triangles()
+    @name = if words.size == 1 { unnamed } else { words[1..].join(" ") }
   } else if not ignored_keywords.any(ignored => keyword == ignored.bytes) {
     fail Problem.unknown_keyword
   }

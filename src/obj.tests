@@ -54,3 +54,35 @@ test "a damaged file is read or refused, and never causes a panic" (position: u1
   text[Int(position) % text.size] = byte
   _ = parse(text) catch BadLine(_) { return }
 }
+
+// Returns each part's name, and the x of each of its faces' first corners.
+fn parts_in(statements: [u8]) -> List<(Name, List<Int>)> {
+  var parser = Parser(splits_parts: true)
+  for x in 1..=9 { parser.add_lines("v {x} 0 0") }
+  for line in statements.split('\n') { parser.add_lines(line) }
+  parser.into_parts().map((name, faces) => (name, faces.map(face => Int(face.a.x))))
+}
+
+fn named(name: [u8], xs: List<Int>) -> (Name, List<Int>) { (copy name, xs) }
+
+test "a name is the line's other words, and its case matters" {
+  expect parts_in("o  heat \t sink # copper\nf 1 1 1\no Heat sink\nf 2 1 1\no heat sink#\nf 3 1 1")
+    == [named("heat sink", [1, 3]), named("Heat sink", [2])]
+}
+
+test "faces with no name are in one part" {
+  expect parts_in("f 1 1 1\no lid\nf 2 1 1\no # none\nf 3 1 1\no unnamed\nf 4 1 1\ng lid\nf 5 1 1")
+    == [named("unnamed", [1, 3, 4, 5]), named("lid", [2])]
+}
+
+test "parts are ordered by their first faces, and a name with none makes no part" {
+  expect parts_in("o late\no empty\no early\nf 1 1 1\no late\nf 2 1 1\no early\nf -1 1 1\no last")
+    == [named("early", [1, 9]), named("late", [2])]
+  expect parts_in("o empty").is_empty()
+}
+
+test "names that aren't UTF-8 stay apart" {
+  (one, other): (Name, Name) = (['b', 0xe4], ['b', 0xf6])
+  expect parts_in(concat(["o ", one, "\nf 1 1 1\no ", other, "\nf 2 1 1"]))
+    == [named(one, [1]), named(other, [2])]
+}
