@@ -1,5 +1,6 @@
 // Slow, plain answers for the tests to compare with. They use other methods than the program does,
 // and call none of its code.
+import arrays
 import big { Integer }
 import ./rows { Kind }
 import ./space { Cube, Point, Triangle }
@@ -143,6 +144,20 @@ pub fn kind(triangles: [Triangle], cube: Cube, side: Int) -> Kind {
   if hits % 2 == 1 { :inside } else { :outside }
 }
 
+// Takes the parts in order. Returns the cube's kind, and the parts that it belongs to.
+pub fn kind_and_parts(parts: [List<Triangle>], cube: Cube, side: Int) -> (Kind, List<Int>) {
+  var so_far: (Kind, List<Int>) = (:outside, [])
+  for part, triangles in parts {
+    so_far = match kind(triangles, cube, side) {
+      :inside => (:inside, [part])
+      :surface => (:surface, so_far.1 + [part])
+      :outside => so_far
+    }
+  }
+
+  so_far
+}
+
 // Six times the signed volume between a triangle and a point.
 fn volume_to(triangle: Triangle, x: Int, y: Int, z: Int) -> i128 {
   Triangle { a, b, c } = triangle
@@ -283,6 +298,30 @@ pub fn box(low: Int, high: Int) -> List<Triangle> {
   }
 
   triangles
+}
+
+// The box between two opposite corners.
+pub fn brick(low: Point, high: Point) -> List<Triangle> {
+  box(0, 1).map(triangle => {
+    [a, b, c] = arrays.map(
+      [triangle.a, triangle.b, triangle.c],
+      at => point([low.x, high.x][at.x], [low.y, high.y][at.y], [low.z, high.z][at.z]),
+    )
+    Triangle { a, b, c }
+  })
+}
+
+// Small tetrahedra seldom have a cube inside them, so parts are also drawn as boxes.
+pub type Reach = Int where 1 <= it <= 4
+pub type Shape = tetrahedra(SoundTetrahedra) | brick([Reach; 6]) | hollow_box
+pub type Shapes = List<Shape> where 1 <= it.size <= 4
+
+pub fn Shape.triangles(self) -> List<Triangle> {
+  match self {
+    :tetrahedra(tetrahedra) => triangles_of(tetrahedra)
+    :brick([a, b, c, x, y, z]) => brick(point(-a, -b, -c), point(x, y, z))
+    :hollow_box => box(-4, 4) + box(-1, 2)
+  }
 }
 
 pub fn obj_text(triangles: [Triangle]) -> Text {

@@ -99,7 +99,7 @@ fn Row.add_surface(edit self, x: Int) {
   if @surface.size >= max(2 * @tidy_size, min_size_to_tidy) { @tidy_surface() }
 }
 
-fn Row.kind(self, x: Int) -> Kind {
+pub fn Row.kind(self, x: Int) -> Kind {
   proved require @is_in_order()
   claim result == @kind_of(x)
 
