@@ -324,6 +324,11 @@ pub fn Shape.triangles(self) -> List<Triangle> {
   }
 }
 
+// Names the parts by their positions.
+pub fn numbered(parts: [List<Triangle>]) -> Map<List<u8>, List<Triangle>> {
+  Map.of_pairs(List.filled_by(parts.size, at => (copy "{at}".bytes, copy parts[at])))
+}
+
 pub fn obj_text(triangles: [Triangle]) -> Text {
   var text = ""
   for triangle in triangles {
