@@ -134,8 +134,12 @@ spec fn is_row_listed(voxels: Voxels, y: Int, z: Int, kind: Kind) -> Bool {
 }
 
 fn line(cube: Cube, side: Side, kind: Kind, scale: Scale) -> Text {
+  cells(cube, side, kind, scale, ending: "\n")
+}
+
+pub fn cells(cube: Cube, side: Side, kind: Kind, scale: Scale, ending: Str) -> Text {
   x = scale.length_text(cube.x * side)
   y = scale.length_text(cube.y * side)
   z = scale.length_text(cube.z * side)
-  "{x},{y},{z},{scale.length_text(side)},{kind.name}\n"
+  "{x},{y},{z},{scale.length_text(side)},{kind.name}{ending}"
 }

@@ -41,6 +41,9 @@ pub fn PartVoxels.stretches(self, y: Int, z: Int) -> List<Stretch> {
   walls.stretches()
 }
 
+// Returns the y and z of each row that a part touches, ordered by z and then y.
+pub fn PartVoxels.places(self) -> List<(Int, Int)> { @touched.keys().sorted_by(((y, z)) => (z, y)) }
+
 pub fn PartVoxels.tallies(self) -> Tallies {
   empty = Tally { side: @side, inside: 0, surface: 0 }
   var tallies = Tallies { by_part: List.filled(@assembly.parts.size, empty), all: empty }
