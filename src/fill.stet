@@ -15,3 +15,13 @@ pub fn Fill.paint(edit self, part: Int, kind: Kind) {
   @kind = kind
   @parts.push(part)
 }
+
+// An inside cube is drawn with its part's letter.
+pub fn Fill.symbol(self) -> u8 {
+  if @kind == :inside { letter(@parts[0]) } else { @kind.symbol }
+}
+
+// The letters run from A to Z, and the parts after those all have `o`.
+pub fn letter(part: Int) -> u8 {
+  if part < 26 { 'A' + u8(part) } else { 'o' }
+}

@@ -3,7 +3,8 @@ import ./closed { Edge, Joint, are_parallel, is_closed }
 import ./convex { SpecVector }
 import ./piece { has_doubled_piece, is_in_doubled_piece }
 import ./scale { Scale }
-import ./space { Point, Triangle }
+import ./solid
+import ./space { Block, Cube, Point, Side, Triangle }
 
 part proofs/direction, proofs/model
 
@@ -95,4 +96,17 @@ pub fn Model.in_steps(self, scale: Scale) -> Model {
   triangles = @triangles.map(triangle => scale.in_steps(triangle))
   proof closed.scaling_leaves_closed(@triangles, triangles, scale.steps_per_unit)
   Model { triangles }
+}
+
+// The smallest block that holds all the cubes that the model touches.
+pub fn Model.block(self, side: Side) -> Block {
+  claim every cube: Cube {
+    result.has(cube) or not solid.is_touched(@triangles, cube, side)
+  }
+
+  first = @triangles.first() else panic("a model has triangles")
+  var block = first.block(side)
+  for triangle in @triangles { block = block.joined(triangle.block(side)) }
+
+  block
 }

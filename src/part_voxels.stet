@@ -1,7 +1,7 @@
 // An assembly as cubes of one size, and how many of them belong to each part.
 import ./assembly { Assembly }
-import ./rows { Rows }
-import ./space { Side }
+import ./rows { Kind, Rows }
+import ./space { Block, Cube, Side }
 import ./voxels { Tally }
 import ./walls { Stretch, Walls }
 
@@ -43,6 +43,27 @@ pub fn PartVoxels.stretches(self, y: Int, z: Int) -> List<Stretch> {
 
 // Returns the y and z of each row that a part touches, ordered by z and then y.
 pub fn PartVoxels.places(self) -> List<(Int, Int)> { @touched.keys().sorted_by(((y, z)) => (z, y)) }
+
+// The smallest block that holds all the surface cubes. A buried face can't widen it, since the part
+// that buries it reaches further.
+pub fn PartVoxels.block(self) -> Block {
+  first = @assembly.parts.first() else panic("an assembly has parts")
+  var block = first.model.block(@side)
+  for part in @assembly.parts { block = block.joined(part.model.block(@side)) }
+
+  block
+}
+
+// Returns the symbols of the cubes in one row, from `first` to the one whose x is `last_x`. That
+// has to include all the cubes of the row that a part touches.
+pub fn PartVoxels.draw(self, first: Cube, last_x: Int) -> List<u8> {
+  var symbols = List.filled(last_x - first.x + 1, Kind.outside.symbol)
+  for stretch in @stretches(first.y, first.z) {
+    symbols[stretch.start - first.x..stretch.end - first.x].fill(stretch.fill.symbol())
+  }
+
+  symbols
+}
 
 pub fn PartVoxels.tallies(self) -> Tallies {
   empty = Tally { side: @side, inside: 0, surface: 0 }

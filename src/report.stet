@@ -1,6 +1,9 @@
 // Turns voxels into the text that the command prints.
 import io
 import unicode
+import ./assembly { Part }
+import ./fill
+import ./part_voxels { PartVoxels, Tallies }
 import ./rows
 import ./scale { Scale }
 import ./space { Block, Cube }
@@ -22,6 +25,18 @@ pub fn volume_table(tallies: [Tally], scale: Scale) -> Text {
   unicode.format_table(lines, [:left, :right, :right, :right, :right])
 }
 
+// A table for each part, and then one that counts each cube once.
+pub fn part_tables(parts: [Part], sizes: [Tallies], scale: Scale) -> List<u8> {
+  var text = List<u8>()
+  for at, part in parts {
+    table = volume_table(sizes.map(tallies => tallies.by_part[at]), scale)
+    text.append(concat(["part {Char(fill.letter(at))}: ", part.name, "\n{table}\n"]))
+  }
+
+  text.extend("all parts\n{volume_table(sizes.map(tallies => tallies.all), scale)}")
+  text
+}
+
 // Draws each layer as it's seen from above, starting with the lowest. A blank line follows each.
 pub fn write_layers(voxels: Voxels, scale: Scale, add: fn([u8]) fails io.Error) {
   // Every cube that's counted in the tally is in a row that's drawn.
@@ -31,9 +46,7 @@ pub fn write_layers(voxels: Voxels, scale: Scale, add: fn([u8]) fails io.Error) 
 
   Block { first, last } = voxels.block()
   side = voxels.tally.side
-  add("size {scale.length_text(side)}: # surface, o inside, . outside\n")
-  add("x {span_text(first.x, last.x, side, scale)}, from left to right\n")
-  add("y {span_text(first.y, last.y, side, scale)}, from bottom to top\n\n")
+  add(legend("o", Block { first, last }, side, scale))
   for z in first.z..last.z + 1 {
     add("z {span_text(z, z, side, scale)}\n")
     for y in reverse first.y..last.y + 1 {
@@ -57,6 +70,28 @@ spec fn are_drawn_before(block: Block, y: Int, z: Int) -> Bool {
   every cube: Cube {
     if block.has(cube) and (cube.z < z or (cube.z == z and cube.y >= y)) { is_drawn(cube) }
   }
+}
+
+// The same for an assembly.
+pub fn write_part_layers(voxels: PartVoxels, scale: Scale, add: fn([u8]) fails io.Error) {
+  Block { first, last } = voxels.block()
+  add(legend("letters", Block { first, last }, voxels.side, scale))
+  for z in first.z..last.z + 1 {
+    add("z {span_text(z, z, voxels.side, scale)}\n")
+    for y in reverse first.y..last.y + 1 {
+      add(voxels.draw(Cube { x: first.x, y, z }, last.x))
+      add("\n")
+    }
+
+    add("\n")
+  }
+}
+
+fn legend(inside: Str, block: Block, side: Int, scale: Scale) -> Text {
+  Block { first, last } = block
+  "size {scale.length_text(side)}: # surface, {inside} inside, . outside\n"
+    + "x {span_text(first.x, last.x, side, scale)}, from left to right\n"
+    + "y {span_text(first.y, last.y, side, scale)}, from bottom to top\n\n"
 }
 
 fn span_text(first: Int, last: Int, side: Int, scale: Scale) -> Text {

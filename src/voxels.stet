@@ -199,10 +199,7 @@ fn settle_cube(cube: Cube, fine: Rows, edit inside: List<Cube>, edit outside_cou
 pub fn Voxels.block(self) -> Block {
   claim every cube: Cube { result.has(cube) or @rows.kind_of(cube) == :outside }
 
-  first = @model.triangles.first() else panic("a model has triangles")
-  var block = first.block(@tally.side)
-  for triangle in @model.triangles { block = block.joined(triangle.block(@tally.side)) }
-
+  block = @model.block(@tally.side)
   proof block_holds_inside_too(self, block)
   block
 }
