@@ -2,9 +2,12 @@
 import cli
 import io
 import system
+import ./assembly { Assembly }
 import ./cube_list
 import ./model { Model }
 import ./obj
+import ./part_list
+import ./part_voxels { PartVoxels, Tallies }
 import ./report
 import ./scale { Scale }
 import ./voxels { Tally, Voxels, is_tally_of }
@@ -15,6 +18,7 @@ data Options {
   size: Scale,            // the length of a cube's edges, such as 10 or 0.25
   refine: Size = 0,       // split the surface cubes in eight, this many times
   show: View = :layers,   // what to print
+  parts: Bool,            // treat each "o NAME" as a part; later parts win where they overlap
 }
 
 type View =
@@ -23,13 +27,23 @@ type View =
   | cubes   // a CSV list of the inside and surface cubes
 
 Options is cli.Cli {
-  model as "MODEL", size as "-s --size SIZE", refine as "-r --refine", show as "--show"
+  model as "MODEL",
+  size as "-s --size SIZE",
+  refine as "-r --refine",
+  show as "--show",
+  parts as "--parts"
 }
 
-fn read_model(file: cli.FileOrDash) -> Model {
-  var parser = obj.Parser()
+fn parse(file: cli.FileOrDash, splits_parts: Bool) -> obj.Parser {
+  var parser = obj.Parser(splits_parts)
   io.reader_or_stdin(file.path()).each_line(system.no_limit, text => parser.add_lines(text))
-  Model(parser.triangles)
+  parser
+}
+
+fn read_model(file: cli.FileOrDash) -> Model { Model(parse(file, splits_parts: false).triangles) }
+
+fn read_assembly(file: cli.FileOrDash) -> Assembly {
+  Assembly(parse(file, splits_parts: true).into_parts())
 }
 
 // Returns the finest voxels, and the tally at each size on the way to them.
@@ -66,12 +80,39 @@ fn convert(options: Options, add: fn([u8]) fails io.Error) {
   }
 }
 
+// Returns the finest voxels, and the tallies at each size on the way to them.
+fn refine_parts(take voxels: PartVoxels, refinements: Size) -> (PartVoxels, List<Tallies>) {
+  var sizes: List<Tallies> = [voxels.tallies()]
+  for _ in 0..refinements {
+    voxels = voxels.refined()
+    sizes.push(voxels.tallies())
+  }
+
+  (voxels, sizes)
+}
+
+fn convert_parts(options: Options, add: fn([u8]) fails io.Error) {
+  scale = options.size.with_room_to_halve(options.refine)
+  voxels = PartVoxels(Frozen.of(read_assembly(options.model).in_steps(scale)), scale.side)
+  match options.show {
+    :layers | :volume => {
+      (finest, sizes) = refine_parts(voxels, options.refine)
+      if options.show == :layers { report.write_part_layers(finest, scale, add) }
+      add(report.part_tables(finest.assembly.parts, sizes, scale))
+    }
+    :cubes => part_list.write(voxels, options.refine, scale, add)
+  }
+}
+
 fn main() -> u8 {
   options = cli.read<Options>("voxels") catch e { return cli.report(e) }
-  io.with_stdout(add => convert(options, add)) catch e {
+  io.with_stdout(add => {
+    if options.parts { convert_parts(options, add) } else { convert(options, add) }
+  }) catch e {
     return match e {
       obj.BadLine(line) => refuse(1, "{line}")
       model.BadModel(reason) => refuse(1, "{reason}")
+      assembly.BadPart(reason) => refuse(1, "{reason}")
       scale.TooFine(reason) => refuse(2, "{reason}")
       io.Error(reason) => refuse(2, "{reason}")
     }

@@ -345,3 +345,271 @@ test "a bad command line or a missing file is refused with exit code 2" with sce
     }
   })
 }
+
+fn part(name: Str, triangles: [Triangle]) -> Text { "o {name}\n{reference.obj_text(triangles)}" }
+
+fn resin() -> List<Triangle> { reference.brick(point(0, 0, 0), point(40, 40, 20)) }
+fn chip() -> List<Triangle> { reference.brick(point(10, 10, 5), point(30, 30, 15)) }
+
+test "a chip that's set in resin has its own table" with scenarios {
+  with_models(() => {
+    write_file("potted.obj", part("resin", resin()) + part("chip", chip()))
+    expect run_command("potted.obj --parts --size 4 --refine 2 --show volume") == printed("""
+      part A: resin
+      size  inside  surface  min volume  max volume
+      4         84      908        5376       63488
+      2       1728     3824       13824       44416
+      1      20184    16032       20184       36216
+
+      part B: chip
+      size  inside  surface  min volume  max volume
+      4         16       92        1024        6912
+      2        256      608        2048        6912
+      1       2592     3216        2592        5808
+
+      all parts
+      size  inside  surface  min volume  max volume
+      4        100      908        6400       64512
+      2       1984     3824       15872       46464
+      1      22776    16032       22776       38808
+      """)
+  })
+}
+
+test "without --parts, names are ignored and the chip is a void" with scenarios {
+  with_models(() => {
+    named = run_command("- --size 4", input: part("resin", resin()) + part("chip", chip()))
+    expect named.exit_code == 0
+    expect named == run_command("- --size 4", input: reference.obj_text(resin() + chip()))
+  })
+}
+
+test "the layers show an inside cube by its part's letter" with scenarios {
+  input = part("pin", reference.brick(point(5, 5, 3), point(21, 11, 7)))
+    + part("wall", reference.brick(point(1, 1, 1), point(13, 15, 9)))
+  with_models(() => {
+    expect run_command("- --parts --size 2", input: input) == printed("""
+      size 2: # surface, letters inside, . outside
+      x 0 to 22, from left to right
+      y 0 to 16, from bottom to top
+
+      z 0 to 2
+      #######....
+      #######....
+      #######....
+      #######....
+      #######....
+      #######....
+      #######....
+      #######....
+
+      z 2 to 4
+      #######....
+      #BBBBB#....
+      #BBBBB#####
+      #BBBBB#####
+      #BBBBB#####
+      #BBBBB#####
+      #BBBBB#....
+      #######....
+
+      z 4 to 6
+      #######....
+      #BBBBB#....
+      #BBBBB#####
+      #BBBBB#AAA#
+      #BBBBB#AAA#
+      #BBBBB#####
+      #BBBBB#....
+      #######....
+
+      z 6 to 8
+      #######....
+      #BBBBB#....
+      #BBBBB#####
+      #BBBBB#####
+      #BBBBB#####
+      #BBBBB#####
+      #BBBBB#....
+      #######....
+
+      z 8 to 10
+      #######....
+      #######....
+      #######....
+      #######....
+      #######....
+      #######....
+      #######....
+      #######....
+
+      part A: pin
+      size  inside  surface  min volume  max volume
+      2          6       54          48         480
+
+      part B: wall
+      size  inside  surface  min volume  max volume
+      2         90      190         720        2240
+
+      all parts
+      size  inside  surface  min volume  max volume
+      2         96      232         768        2624
+      """)
+  })
+}
+
+test "the list has a line for each part that a cube belongs to" with scenarios {
+  input = part(`bolt, 2" long`, reference.brick(point(1, 1, 1), point(9, 5, 5)))
+    + part("nut", reference.brick(point(5, 1, 1), point(11, 5, 5)))
+  bolt = `"bolt, 2"" long"`
+  var expected =
+    "x,y,z,size,kind,part\n2,2,2,2,inside,{bolt}\n6,2,2,2,inside,nut\n8,2,2,2,inside,nut\n"
+  for z in [0, 2, 4] {
+    for y in [0, 2, 4] {
+      for x in [0, 2, 4, 6, 8, 10] {
+        if (y, z) == (2, 2) and x is 2 | 6 | 8 { continue }
+        if x <= 8 { expected.add("{x},{y},{z},2,surface,{bolt}\n") }
+        if x >= 4 { expected.add("{x},{y},{z},2,surface,nut\n") }
+      }
+    }
+  }
+
+  with_models(() => {
+    expect run_command("- --parts --size 4 --refine 1 --show cubes", input: input)
+      == CommandResult { stdout: expected }
+  })
+}
+
+test "a part that's buried, or copied by a later one, still has a table" with scenarios {
+  input = part("chip", chip()) + part("resin", resin()) + part("Resin", resin())
+  with_models(() => {
+    expect run_command("- --parts --size 5 --refine 1 --show volume", input: input) == printed("""
+      part A: chip
+      size  inside  surface  min volume  max volume
+      5          0       72           0        9000
+      2.5        0        0           0           0
+
+      part B: resin
+      size  inside  surface  min volume  max volume
+      5          0      528           0       66000
+      2.5        0     2064           0       32250
+
+      part C: Resin
+      size  inside  surface  min volume  max volume
+      5         72      528        9000       75000
+      2.5     1176     2064       18375       50625
+
+      all parts
+      size  inside  surface  min volume  max volume
+      5         72      528        9000       75000
+      2.5     1176     2064       18375       50625
+      """)
+  })
+}
+
+test "a name that comes again continues its part" with scenarios {
+  sink = reference.brick(point(2, -3, -3), point(12, 3, 3))
+  corners = [point(20, 0, 0), point(20, 9, 0), point(29, 0, 0), point(20, 0, 9)]
+  input = [
+    reference.obj_text(reference.octahedron(7)),
+    "o spare\no empty\n",
+    part("  heat \t sink  # copper\ng top", sink[..5]),
+    part("spare\nusemtl steel", List.filled_by(4, at => reference.face_opposite(corners, at))),
+    part("heat sink\ng bottom", sink[5..]),
+    part("", reference.brick(point(21, 1, 1), point(22, 2, 2))),
+  ].join("")
+  with_models(() => {
+    expect run_command("- --parts --size 1.5 --refine 1 --show volume", input: input) == printed("""
+      part A: unnamed
+      size  inside  surface  min volume  max volume
+      1.5       28      247        94.5     928.125
+      0.75     532     1048    224.4375    666.5625
+
+      part B: heat sink
+      size  inside  surface  min volume  max volume
+      1.5       20      268        67.5         972
+      0.75     432     1068      182.25    632.8125
+
+      part C: spare
+      size  inside  surface  min volume  max volume
+      1.5        1      146       3.375     496.125
+      0.75      84      566     35.4375   274.21875
+
+      all parts
+      size  inside  surface  min volume  max volume
+      1.5       49      594     165.375    2170.125
+      0.75    1048     2462     442.125  1480.78125
+      """)
+  })
+}
+
+test "a core may exactly fill a later part's hollow" with scenarios {
+  core = reference.box(3, 9)
+  input = part("core", core) + part("case", reference.box(0, 12) + core)
+  with_models(() => {
+    expect run_command("- --parts --size 2 --refine 1 --show volume", input: input) == printed("""
+      part A: core
+      size  inside  surface  min volume  max volume
+      2          8       56          64         512
+      1         64      448          64         512
+
+      part B: case
+      size  inside  surface  min volume  max volume
+      2          0      504           0        4032
+      1        488     2192         488        2680
+
+      all parts
+      size  inside  surface  min volume  max volume
+      2          8      504          64        4096
+      1        552     2192         552        2744
+      """)
+  })
+}
+
+test "the first bad part is refused, by name" with scenarios {
+  box = reference.box(1, 9)
+  (lid, tray) = (part("lid", box[..1]), part("tray", box[1..]))
+  peg = part("peg", distant_tetrahedron())
+  view = each(View.all)
+  command = "- --parts --size 2 --show {view.name}"
+  with_models(() => {
+    expect run_command(command, input: "{diamond}\n{lid}{peg}{peg}{tray}") == refused(
+      1,
+      "part lid: the model isn't closed: there's a gap at (1, 1, 1), on the line through (1, 9, 9)",
+    )
+    expect run_command(command, input: peg + lid + peg) == refused(
+      1,
+      "part peg: the model has a piece whose faces are all listed twice, at (20, 1, 2)",
+    )
+  })
+}
+
+test "a bad part is reported after a bad line, and ahead of a size that's too fine" with scenarios {
+  huge = part("huge", reference.octahedron(1_000_000_000_000))
+  peg = part("a peg", two_sided(distant_tetrahedron()))
+  command = "- --parts --size 400000000000.5"
+  with_models(() => {
+    expect run_command(command, input: "o empty\n") == refused(1, "the model has no triangles")
+    expect run_command(command, input: "{peg}o next\nf 1 2")
+      == refused(1, "line 35: a face needs exactly three corners")
+    expect run_command(command, input: huge + peg) == refused(
+      1,
+      "part a peg: the model has a piece whose faces are all listed twice, at (20, 1, 2)",
+    )
+    expect run_command(command, input: huge) == refused(2, "{scale.TooFine {}}")
+  })
+}
+
+fn unpadded(output: Str) -> List<Text> { output.lines().map(line => line.words().list().join(" ")) }
+
+test "a refined assembly ends as one that starts with the smaller cubes" (shapes: reference.Shapes)
+    with scenarios {
+  input = List.filled_by(shapes.size, at => part("{at}", shapes[at].triangles())).join("")
+  with_models(() => {
+    refined = unpadded(run_command("- --parts --size 3 --refine 2", input: input).stdout)
+    direct = unpadded(run_command("- --parts --size 0.75", input: input).stdout)
+    expect direct.size > 0
+    expect refined.filter(line => not line.starts_with("3 ") and not line.starts_with("1.5 "))
+      == direct
+  })
+}
