@@ -1,5 +1,6 @@
 // An assembly as cubes of one size, and how many of them belong to each part.
 import ./assembly { Assembly }
+import ./fill { SpecFill, empty_fill, true_fill }
 import ./rows { Kind, Rows }
 import ./space { Block, Cube, Side }
 import ./voxels { Tally }
@@ -11,14 +12,31 @@ pub type PartVoxels {
   pub readonly side: Side,
   touched: Map<(Int, Int), Walls>,
 }
+  claim every cube: Cube {
+    fill_in(@touched, cube) == true_fill(@assembly.parts, cube, @side)
+  }
+
+pub spec fn PartVoxels.fill_of(self, cube: Cube) -> SpecFill {
+  true_fill(@assembly.parts, cube, @side)
+}
+
+spec fn fill_in(touched: Map<(Int, Int), Walls>, cube: Cube) -> SpecFill {
+  if touched.get((cube.y, cube.z)) is some(row) { row.fill_of(cube.x) } else { empty_fill() }
+}
 
 // A cube counts for each part that it belongs to, and once in `all`.
 pub data Tallies { by_part: List<Tally>, all: Tally }
 
 pub fn PartVoxels.new(take assembly: Frozen<Assembly>, side: Side) -> PartVoxels {
+  claim result.side == side, result.assembly.parts == old assembly.parts
+
   // Many parts may share a row, so only one part's own rows are held at a time.
   var touched = Map<(Int, Int), Walls>()
   for at, part in assembly.parts {
+    invariant every cube: Cube {
+      fill_in(touched, cube) == true_fill(assembly.parts[..at], cube, side)
+    }
+
     add_part(edit touched, u32(at), Rows(part.model.triangles, side))
   }
 
@@ -26,19 +44,53 @@ pub fn PartVoxels.new(take assembly: Frozen<Assembly>, side: Side) -> PartVoxels
 }
 
 fn add_part(edit touched: Map<(Int, Int), Walls>, part: u32, alone: Rows) {
-  for place, row in alone.touched { touched.get_or_insert(place, Walls()).add(part, row) }
+  claim every cube: Cube {
+    fill_in(touched, cube) == fill_in(old touched, cube).painted(part, alone.kind_of(cube))
+  }
+
+  for place, row in alone.touched {
+    invariant every cube: Cube {
+      fill_in(touched, cube) == fill_in(old touched, cube)
+        .painted(part, if _rest.has((cube.y, cube.z)) { :outside } else { alone.kind_of(cube) })
+    }
+
+    touched.get_or_insert(place, Walls()).add(part, row)
+  }
 }
 
 // Halves the cube size.
 pub fn PartVoxels.refined(self) -> PartVoxels {
   require @side % 2 == 0
+  claim 2 * result.side == @side, result.assembly.parts == @assembly.parts
 
   PartVoxels(@assembly, @side / 2)
 }
 
+// Each cube of the stretch truly has its fill.
+pub spec fn PartVoxels.has_stretch(self, stretch: Stretch, y: Int, z: Int) -> Bool {
+  every cube: Cube {
+    if cube.y == y and cube.z == z and stretch.start <= cube.x < stretch.end {
+      @fill_of(cube) == stretch.fill.exact()
+    }
+  }
+}
+
+// The stretches are right, and the rest of the row is outside.
+pub spec fn PartVoxels.is_row(self, stretches: [Stretch], y: Int, z: Int) -> Bool {
+  walls.are_in_line(stretches)
+    and (every stretch in stretches { @has_stretch(stretch, y, z) })
+    and every cube: Cube {
+      if cube.y == y and cube.z == z {
+        walls.is_covered(stretches, cube.x) or @fill_of(cube) == empty_fill()
+      }
+    }
+}
+
 pub fn PartVoxels.stretches(self, y: Int, z: Int) -> List<Stretch> {
-  walls = @touched.get((y, z)) else return []
-  walls.stretches()
+  claim @is_row(result, y, z)
+
+  row = @touched.get((y, z)) else return []
+  row.stretches()
 }
 
 // Returns the y and z of each row that a part touches, ordered by z and then y.
@@ -68,8 +120,8 @@ pub fn PartVoxels.draw(self, first: Cube, last_x: Int) -> List<u8> {
 pub fn PartVoxels.tallies(self) -> Tallies {
   empty = Tally { side: @side, inside: 0, surface: 0 }
   var tallies = Tallies { by_part: List.filled(@assembly.parts.size, empty), all: empty }
-  for _, walls in @touched {
-    for stretch in walls.stretches() { tallies.add(stretch) }
+  for _, row in @touched {
+    for stretch in row.stretches() { tallies.add(stretch) }
   }
 
   tallies

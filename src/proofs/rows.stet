@@ -25,12 +25,19 @@ proof fn patch_has_its_crossings(patch: Patch, cube: Cube) {
   }
 }
 
-proof fn ends_are_outside(row: Row) {
+pub proof fn ends_are_outside(row: Row) {
   require row.is_finished()
   claim every x: Int {
     if row.kind_of(x) == :inside {
       row.surface.size > 0 and row.surface[0] < x < row.surface[row.surface.size - 1]
     }
+  }
+}
+
+pub proof fn gap_is_all_alike(row: Row, at: Int) {
+  require row.is_finished(), 0 < at < row.surface.size
+  claim every x in row.surface[at - 1] + 1..row.surface[at] {
+    row.kind_of(x) != :surface and row.kind_of(x) == row.kind_of(row.surface[at] - 1)
   }
 }
 
