@@ -2,7 +2,7 @@
 import ./assembly { Part }
 import ./rows { Kind }
 import ./solid
-import ./space { Cube }
+import ./space { Cube, Side }
 
 // A cube's kind, and the parts that it belongs to, in order.
 pub data Fill { kind: Kind = :outside, parts: List<Int> = [] }
@@ -73,6 +73,50 @@ pub proof fn owners_are_in_order(parts: [Part], cube: Cube, side: Int) {
   claim fill.kind != :inside or fill.parts.size == 1
 
   if parts.size > 0 { owners_are_in_order(parts[..parts.size - 1], cube, side) }
+}
+
+// Splitting a cube only changes what it holds if it's surface, and then it gains no part.
+pub proof fn splitting_keeps_fill(parts: [Part], cube: Cube, side: Int) {
+  spec whole = true_fill(parts, space.parent_of(cube), 2 * side)
+
+  require side > 0
+
+  claim whole.kind == :surface or true_fill(parts, cube, side) == whole
+  claim every at in true_fill(parts, cube, side).parts { whole.parts.has(at) }
+
+  last = parts.last() else return
+  splitting_keeps_fill(parts[..parts.size - 1], cube, side)
+  solid.parts_keep_their_kind(last.model.triangles, cube, side)
+}
+
+pub spec fn are_scaled(scaled: [Part], parts: [Part], factor: Int) -> Bool {
+  scaled.size == parts.size and every at, part in parts {
+    solid.is_scaled(scaled[at].model.triangles, part.model.triangles, factor)
+  }
+}
+
+pub proof fn scaling_keeps_fill(
+  parts: [Part],
+  scaled: [Part],
+  factor: Int,
+  cube: Cube,
+  side: Side,
+  scaled_side: Side,
+) {
+  require are_scaled(scaled, parts, factor), scaled_side == side * factor
+  claim true_fill(scaled, cube, scaled_side) == true_fill(parts, cube, side)
+
+  if parts.size == 0 { return }
+  last = parts.size - 1
+  scaling_keeps_fill(parts[..last], scaled[..last], factor, cube, side, scaled_side)
+  solid.scaling_keeps_kind(
+    parts[last].model.triangles,
+    scaled[last].model.triangles,
+    factor,
+    cube,
+    side,
+    scaled_side,
+  )
 }
 
 // Adds the next part, given the kind that the cube would have in that part alone.

@@ -82,10 +82,25 @@ fn convert(options: Options, add: fn([u8]) fails io.Error) {
 
 // Returns the finest voxels, and the tallies at each size on the way to them.
 fn refine_parts(take voxels: PartVoxels, refinements: Size) -> (PartVoxels, List<Tallies>) {
+  spec parts = (old voxels).assembly.parts
+  claim result.0.assembly.parts == parts, result.1.size == refinements + 1
+  claim result.1[0].all.side == voxels.side, result.1[refinements].all.side == result.0.side
+
+  // Each line of every table has the assembly's true counts, at that line's size.
+  claim every tallies in result.1 { tallies.are_true(parts, tallies.all.side) }
+
+  // No line of any table is looser than the one above it.
+  claim every at in 1..result.1.size { result.1[at].tighten(result.1[at - 1]) }
+
   var sizes: List<Tallies> = [voxels.tallies()]
-  for _ in 0..refinements {
+  for done in 0..refinements {
+    invariant voxels.assembly.parts == parts,
+      sizes.size == done + 1,
+      sizes[done].all.side == voxels.side
+
     voxels = voxels.refined()
     sizes.push(voxels.tallies())
+    proof part_voxels.halving_tightens(sizes[done], sizes[done + 1], parts, voxels.side)
   }
 
   (voxels, sizes)

@@ -1,10 +1,13 @@
 // An assembly as cubes of one size, and how many of them belong to each part.
-import ./assembly { Assembly }
+import ./assembly { Assembly, Part }
 import ./fill { SpecFill, empty_fill, true_fill }
+import ./part_counts { is_tally_among, is_true_tally }
 import ./rows { Kind, Rows }
 import ./space { Block, Cube, Side }
 import ./voxels { Tally }
 import ./walls { Stretch, Walls }
+
+part proofs/part_voxels
 
 // Rows are found by their y and z. A row that no part touches is all outside, and isn't here.
 pub type PartVoxels {
@@ -14,6 +17,10 @@ pub type PartVoxels {
 }
   claim every cube: Cube {
     fill_in(@touched, cube) == true_fill(@assembly.parts, cube, @side)
+  }
+
+  claim every cube: Cube {
+    cube.is_in_range() or fill_in(@touched, cube) == empty_fill()
   }
 
 pub spec fn PartVoxels.fill_of(self, cube: Cube) -> SpecFill {
@@ -27,6 +34,31 @@ spec fn fill_in(touched: Map<(Int, Int), Walls>, cube: Cube) -> SpecFill {
 // A cube counts for each part that it belongs to, and once in `all`.
 pub data Tallies { by_part: List<Tally>, all: Tally }
 
+// Every table has the assembly's true counts, for cubes of this side.
+pub spec fn Tallies.are_true(self, parts: [Part], side: Int) -> Bool {
+  @by_part.size == parts.size
+    and @all.side == side
+    and is_true_tally(@all, parts, none)
+    and every at, tally in @by_part { tally.side == side and is_true_tally(tally, parts, at) }
+}
+
+// No table's bounds are looser than they were for cubes of twice the side.
+pub spec fn Tallies.tighten(self, coarse: Tallies) -> Bool {
+  @by_part.size == coarse.by_part.size
+    and @all.tightens(coarse.all)
+    and every at, tally in @by_part { tally.tightens(coarse.by_part[at]) }
+}
+
+pub proof fn halving_tightens(coarse: Tallies, fine: Tallies, parts: [Part], side: Int) {
+  require coarse.are_true(parts, 2 * side), fine.are_true(parts, side)
+  claim fine.tighten(coarse)
+
+  part_counts.halving_never_loosens(coarse.all, fine.all, parts, none)
+  prove every at, tally in fine.by_part { tally.tightens(coarse.by_part[at]) } by {
+    part_counts.halving_never_loosens(coarse.by_part[at], tally, parts, at)
+  }
+}
+
 pub fn PartVoxels.new(take assembly: Frozen<Assembly>, side: Side) -> PartVoxels {
   claim result.side == side, result.assembly.parts == old assembly.parts
 
@@ -37,7 +69,11 @@ pub fn PartVoxels.new(take assembly: Frozen<Assembly>, side: Side) -> PartVoxels
       fill_in(touched, cube) == true_fill(assembly.parts[..at], cube, side)
     }
 
-    add_part(edit touched, u32(at), Rows(part.model.triangles, side))
+    invariant every cube: Cube { cube.is_in_range() or fill_in(touched, cube) == empty_fill() }
+
+    alone = Rows(part.model.triangles, side)
+    proof rows_are_true(alone, part, side)
+    add_part(edit touched, u32(at), alone)
   }
 
   PartVoxels { assembly, side, touched }
@@ -118,18 +154,57 @@ pub fn PartVoxels.draw(self, first: Cube, last_x: Int) -> List<u8> {
 }
 
 pub fn PartVoxels.tallies(self) -> Tallies {
+  claim result.are_true(@assembly.parts, @side)
+
   empty = Tally { side: @side, inside: 0, surface: 0 }
   var tallies = Tallies { by_part: List.filled(@assembly.parts.size, empty), all: empty }
-  for _, row in @touched {
-    for stretch in row.stretches() { tallies.add(stretch) }
+  spec var counted: [Cube] = []
+  for (y, z), _ in @touched {
+    invariant tallies.are_among(counted, @assembly.parts, @side), space.has_no_repeats(counted)
+    invariant every cube in counted { not _rest.has((cube.y, cube.z)) }
+    invariant every cube: Cube {
+      counted.has(cube) or _rest.has((cube.y, cube.z)) or @fill_of(cube) == empty_fill()
+    }
+
+    stretches = @stretches(y, z)
+    spec in_row = Cube { x: 0, y, z }
+    spec earlier = counted
+    for at, stretch in stretches {
+      invariant counted == earlier + cubes_of(stretches[..at], in_row)
+      invariant tallies.are_among(counted, @assembly.parts, @side)
+
+      spec before = tallies
+      proof stretch_is_sound(self, stretch, in_row)
+      tallies.add(stretch)
+      proof one_more_stretch(self, before, tallies, counted, stretch, in_row)
+      spec counted = counted + cubes_in(stretch, in_row)
+    }
+
+    proof row_is_listed_once(stretches, in_row)
   }
 
+  proof all_are_counted(self, tallies, counted)
   tallies
 }
 
 fn Tallies.add(edit self, stretch: Stretch) {
+  proved require stretch.fill.parts.strictly_sorted((a, b) => a < b)
+  claim @have_gained(old self, stretch)
+
   count(edit @all, stretch)
-  for part in stretch.fill.parts { count(edit @by_part[part], stretch) }
+  for done, part in stretch.fill.parts {
+    invariant @by_part.size == old @by_part.size
+    invariant every at, tally in @by_part {
+      has_gained(
+        tally,
+        (old @by_part)[at],
+        stretch,
+        if stretch.fill.parts[..done].has(at) { stretch.fill.kind } else { :outside },
+      )
+    }
+
+    count(edit @by_part[part], stretch)
+  }
 }
 
 fn count(edit tally: Tally, stretch: Stretch) {

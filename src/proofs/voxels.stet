@@ -12,7 +12,7 @@ proof fn surface_is_in_range(voxels: Voxels, cube: Cube) {
   }
 }
 
-spec fn parts_of(cubes: [Cube]) -> [Cube] { cubes.flat_map(cube => cube.parts()) }
+pub spec fn parts_of(cubes: [Cube]) -> [Cube] { cubes.flat_map(cube => cube.parts()) }
 
 spec fn settled(surface: [Cube], fine: Rows, kind: Kind) -> [Cube] {
   parts_of(surface).filter(part => fine.kind_of(part) == kind)
@@ -23,7 +23,7 @@ spec fn are_settled(surface: [Cube], fine: Rows, inside: [Cube], outside_count: 
     and outside_count == settled(surface, fine, :outside).size
 }
 
-proof fn parts_are_listed_once(cubes: [Cube]) {
+pub proof fn parts_are_listed_once(cubes: [Cube]) {
   require has_no_repeats(cubes), every cube in cubes { cube.is_in_range() }
   claim has_no_repeats(parts_of(cubes)), parts_of(cubes).size == 8 * cubes.size
   claim every part: Cube { parts_of(cubes).has(part) == cubes.has(parent_of(part)) }
@@ -57,7 +57,7 @@ proof fn parts_of_kind(voxels: Voxels, kind: Kind) {
   parts_are_listed_once(voxels.rows.cubes(kind))
 }
 
-proof fn same_cubes_same_count(one: [Cube], other: [Cube]) {
+pub proof fn same_cubes_same_count(one: [Cube], other: [Cube]) {
   require has_no_repeats(one),
     has_no_repeats(other),
     every cube: Cube { one.has(cube) == other.has(cube) }
