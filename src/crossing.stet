@@ -91,10 +91,17 @@ pub spec fn is_before(triangle: Triangle, cube: Cube, side: Int) -> Bool {
   crosses_before(triangle, cube.x * side, cube.y * side, cube.z * side)
 }
 
-// What `crossed_cube` works out. The next two lemmas say what that means.
+// What `crossed_cube` works out. The next three lemmas say what that means.
 pub spec fn crossing_x(triangle: Triangle, row_y: Int, row_z: Int, side: Side) -> Int? {
   opaque
   crossing_at(triangle, row_y * side, row_z * side, side)
+}
+
+pub proof fn crossing_is_where_line_meets(triangle: Triangle, row_y: Int, row_z: Int, side: Side) {
+  claim (crossing_x(triangle, row_y, row_z, side) is not none)
+    == meets_line(triangle, row_y * side, row_z * side)
+
+  enclosed_means_crossed(triangle, row_y * side, row_z * side)
 }
 
 // A crossing is put in the cube whose lowest edge the triangle cuts.

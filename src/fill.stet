@@ -133,8 +133,18 @@ pub fn Fill.paint(edit self, part: Int, kind: Kind) {
   @parts.push(part)
 }
 
+pub spec fn SpecFill.is_drawn_as(self, symbol: u8) -> Bool {
+  match @kind {
+    :outside => symbol == '.'
+    :surface => symbol == '#'
+    :inside => @parts.first() is some(part) and symbol == if part < 26 { 'A' + part } else { 'o' }
+  }
+}
+
 // An inside cube is drawn with its part's letter.
 pub fn Fill.symbol(self) -> u8 {
+  claim @exact().is_drawn_as(result)
+
   if @kind == :inside { letter(@parts[0]) } else { @kind.symbol }
 }
 

@@ -3,6 +3,7 @@ import ./assembly { Assembly, Part }
 import ./fill { SpecFill, empty_fill, true_fill }
 import ./part_counts { is_tally_among, is_true_tally }
 import ./rows { Kind, Rows }
+import ./solid
 import ./space { Block, Cube, Side }
 import ./voxels { Tally }
 import ./walls { Stretch, Walls }
@@ -17,10 +18,6 @@ pub type PartVoxels {
 }
   claim every cube: Cube {
     fill_in(@touched, cube) == true_fill(@assembly.parts, cube, @side)
-  }
-
-  claim every cube: Cube {
-    cube.is_in_range() or fill_in(@touched, cube) == empty_fill()
   }
 
 pub spec fn PartVoxels.fill_of(self, cube: Cube) -> SpecFill {
@@ -69,11 +66,7 @@ pub fn PartVoxels.new(take assembly: Frozen<Assembly>, side: Side) -> PartVoxels
       fill_in(touched, cube) == true_fill(assembly.parts[..at], cube, side)
     }
 
-    invariant every cube: Cube { cube.is_in_range() or fill_in(touched, cube) == empty_fill() }
-
-    alone = Rows(part.model.triangles, side)
-    proof rows_are_true(alone, part, side)
-    add_part(edit touched, u32(at), alone)
+    add_part(edit touched, u32(at), Rows(part.model.triangles, side))
   }
 
   PartVoxels { assembly, side, touched }
@@ -130,23 +123,51 @@ pub fn PartVoxels.stretches(self, y: Int, z: Int) -> List<Stretch> {
 }
 
 // Returns the y and z of each row that a part touches, ordered by z and then y.
-pub fn PartVoxels.places(self) -> List<(Int, Int)> { @touched.keys().sorted_by(((y, z)) => (z, y)) }
+pub fn PartVoxels.places(self) -> List<(Int, Int)> {
+  claim every cube: Cube {
+    result.has((cube.y, cube.z)) or @fill_of(cube) == empty_fill()
+  }
+
+  @touched.keys().sorted_by(((y, z)) => (z, y))
+}
 
 // The smallest block that holds all the surface cubes. A buried face can't widen it, since the part
 // that buries it reaches further.
 pub fn PartVoxels.block(self) -> Block {
+  claim every cube: Cube { result.has(cube) or @fill_of(cube).kind == :outside }
+
   first = @assembly.parts.first() else panic("an assembly has parts")
   var block = first.model.block(@side)
-  for part in @assembly.parts { block = block.joined(part.model.block(@side)) }
+  for at, part in @assembly.parts {
+    invariant every done in @assembly.parts[..at] { holds_surface(block, done, @side) }
 
+    block = block.joined(part.model.block(@side))
+  }
+
+  proof block_holds_inside_too(self, block)
   block
 }
 
 // Returns the symbols of the cubes in one row, from `first` to the one whose x is `last_x`. That
 // has to include all the cubes of the row that a part touches.
 pub fn PartVoxels.draw(self, first: Cube, last_x: Int) -> List<u8> {
+  claim result.size == last_x - first.x + 1
+  claim every at, symbol in result {
+    @fill_of(Cube { ..first, x: first.x + at }).is_drawn_as(symbol)
+  }
+
   var symbols = List.filled(last_x - first.x + 1, Kind.outside.symbol)
-  for stretch in @stretches(first.y, first.z) {
+  stretches = @stretches(first.y, first.z)
+  for done, stretch in stretches {
+    invariant symbols.size == last_x - first.x + 1
+    invariant every at, symbol in symbols {
+      if walls.is_covered(stretches[..done], first.x + at) {
+        @fill_of(Cube { ..first, x: first.x + at }).is_drawn_as(symbol)
+      } else {
+        symbol == '.'
+      }
+    }
+
     symbols[stretch.start - first.x..stretch.end - first.x].fill(stretch.fill.symbol())
   }
 

@@ -74,16 +74,36 @@ spec fn are_drawn_before(block: Block, y: Int, z: Int) -> Bool {
 
 // The same for an assembly.
 pub fn write_part_layers(voxels: PartVoxels, scale: Scale, add: fn([u8]) fails io.Error) {
+  claim if succeeds {
+    every cube: Cube {
+      voxels.fill_of(cube).kind == :outside or is_drawn_by_part(cube)
+    }
+  }
+
   Block { first, last } = voxels.block()
   add(legend("letters", Block { first, last }, voxels.side, scale))
   for z in first.z..last.z + 1 {
     add("z {span_text(z, z, voxels.side, scale)}\n")
     for y in reverse first.y..last.y + 1 {
+      invariant are_drawn_by_part_before(Block { first, last }, y, z)
+
       add(voxels.draw(Cube { x: first.x, y, z }, last.x))
       add("\n")
     }
 
     add("\n")
+  }
+}
+
+spec fn is_drawn_by_part(cube: Cube) -> Bool {
+  any PartVoxels.draw(_, first, last_x) returned _ {
+    first.y == cube.y and first.z == cube.z and first.x <= cube.x <= last_x
+  }
+}
+
+spec fn are_drawn_by_part_before(block: Block, y: Int, z: Int) -> Bool {
+  every cube: Cube {
+    if block.has(cube) and (cube.z < z or (cube.z == z and cube.y >= y)) { is_drawn_by_part(cube) }
   }
 }
 

@@ -5,7 +5,7 @@ import ./convex { Heights, SpecVector }
 import ./crossing { nudge }
 import ./patch
 import ./rows { Kind }
-import ./space { Cube, Triangle, Weights, parent_of, touches }
+import ./space { Block, Cube, Triangle, Weights, parent_of, touches }
 import ./strip
 
 part proofs/solid
@@ -73,6 +73,30 @@ pub proof fn rows_end_outside(triangles: [Triangle], y: Int, z: Int) {
   }
 
   clear_room_is_all_alike(triangles, room, end)
+}
+
+// A block that holds a closed model's surface holds its inside too, since an inside cube has a
+// crossing on each side of it.
+pub proof fn block_holds_inside(triangles: [Triangle], block: Block, cube: Cube, side: space.Side) {
+  require is_closed(triangles)
+  require every other: Cube { block.has(other) or not is_touched(triangles, other, side) }
+  claim block.has(cube) or true_kind(triangles, cube, side) == :outside
+
+  if block.has(cube) or true_kind(triangles, cube, side) == :outside { return }
+  (y, z) = (cube.y * side, cube.z * side)
+  prove every triangle in triangles {
+    crossing.is_before(triangle, cube, side)
+      == (crossing.meets_line(triangle, y, z) and cube.x > block.last.x)
+  } by {
+    crossing.crossing_is_where_line_meets(triangle, cube.y, cube.z, side)
+    crossing.crossed_cube_is_touched(triangle, cube, side)
+    crossing.crossing_is_on_its_true_side(triangle, cube, side)
+    if crossing.crossing_x(triangle, cube.y, cube.z, side) is some(x) {
+      prove block.has(Cube { ..cube, x })
+    }
+  }
+
+  rows_end_outside(triangles, y, z)
 }
 
 pub spec fn is_scaled(scaled: [Triangle], triangles: [Triangle], factor: Int) -> Bool {

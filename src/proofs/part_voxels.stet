@@ -1,25 +1,41 @@
 // Why adding up the stretches counts each cube once.
 part of part_voxels
 
-proof fn rows_are_true(alone: Rows, part: Part, side: Side) {
-  require alone.is_made_of(part.model.triangles, side)
-  claim every cube: Cube { alone.kind_of(cube) == fill.kind_alone(part, cube, side) }
-  claim every cube: Cube {
-    if alone.kind_of(cube) != :outside { cube.is_in_range() }
-  } by {
-    (first, last) = alone.ends_around(cube)
-    prove every triangle in part.model.triangles {
-      if space.touches(triangle, first, side) { first.is_in_range() }
+spec fn holds_surface(block: Block, part: Part, side: Int) -> Bool {
+  every cube: Cube {
+    block.has(cube) or not solid.is_touched(part.model.triangles, cube, side)
+  }
+}
+
+proof fn block_holds_inside_too(voxels: PartVoxels, block: Block) {
+  require every part in voxels.assembly.parts { holds_surface(block, part, voxels.side) }
+  claim every cube: Cube { block.has(cube) or voxels.fill_of(cube).kind == :outside } by {
+    prove every part in voxels.assembly.parts {
+      block.has(cube) or fill.kind_alone(part, cube, voxels.side) == :outside
     } by {
-      space.touched_cube_is_in_range(triangle, first, side)
+      solid.block_holds_inside(part.model.triangles, block, cube, voxels.side)
     }
 
-    prove every triangle in part.model.triangles {
-      if space.touches(triangle, last, side) { last.is_in_range() }
-    } by {
-      space.touched_cube_is_in_range(triangle, last, side)
-    }
+    fill.later_parts_win(voxels.assembly.parts, cube, voxels.side)
   }
+}
+
+proof fn solid_is_in_range(voxels: PartVoxels) {
+  claim every cube: Cube { cube.is_in_range() or voxels.fill_of(cube).kind == :outside }
+
+  far = space.max_coordinate + 1
+  block = Block { first: Cube { x: -far, y: -far, z: -far }, last: Cube { x: far, y: far, z: far } }
+  prove every part in voxels.assembly.parts {
+    every cube: Cube {
+      every triangle in part.model.triangles {
+        if space.touches(triangle, cube, voxels.side) { block.has(cube) }
+      }
+    }
+  } by {
+    space.touched_cube_is_in_range(triangle, cube, voxels.side)
+  }
+
+  block_holds_inside_too(voxels, block)
 }
 
 spec fn Tallies.are_among(self, cubes: [Cube], parts: [Part], side: Int) -> Bool {
@@ -154,6 +170,7 @@ proof fn all_are_counted(voxels: PartVoxels, tallies: Tallies, counted: [Cube]) 
 
   claim tallies.are_true(parts, voxels.side)
 
+  solid_is_in_range(voxels)
   part_counts.counting_solid_is_enough(tallies.all, counted, parts, none)
   prove every at, tally in tallies.by_part { is_true_tally(tally, parts, at) } by {
     part_counts.counting_solid_is_enough(tally, counted, parts, at)
