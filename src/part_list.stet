@@ -4,7 +4,7 @@ import ./cube_list
 import ./part_voxels { PartVoxels }
 import ./rows { Kind }
 import ./scale { Scale }
-import ./space { Cube }
+import ./space { Cube, parent_of }
 import ./walls { Stretch }
 
 // Lists the inside cubes, largest first, and then the surface cubes that remain after refining.
@@ -14,15 +14,28 @@ pub fn write(
   scale: Scale,
   add: fn([u8]) fails io.Error,
 ) {
+  spec parts = (old voxels).assembly.parts
+
+  // Each line gives its cube's true kind, and a part that the cube belongs to.
+  claim before write_line(listed, cube, kind, part, _, _) {
+    listed.assembly.parts == parts and belongs(listed, cube, kind, part)
+  }
+
   add("x,y,z,size,kind,part\n")
   write_all(voxels, :inside, scale, add)
   for _ in 0..refinements {
+    invariant voxels.assembly.parts == parts
+
     finer = voxels.refined()
     write_newly_inside(voxels, finer, scale, add)
     voxels = finer
   }
 
   write_all(voxels, :surface, scale, add)
+}
+
+spec fn belongs(voxels: PartVoxels, cube: Cube, kind: Kind, part: Int) -> Bool {
+  voxels.fill_of(cube).kind == kind and voxels.fill_of(cube).parts.has(part)
 }
 
 fn write_all(voxels: PartVoxels, kind: Kind, scale: Scale, add: fn([u8]) fails io.Error) {
@@ -40,6 +53,9 @@ fn write_newly_inside(
   scale: Scale,
   add: fn([u8]) fails io.Error,
 ) {
+  // No cube that's listed here is within a larger inside cube.
+  claim before write_line(_, cube, _, _, _, _) { coarse.fill_of(parent_of(cube)).kind == :surface }
+
   for (y, z) in fine.places() {
     parents = coarse.stretches(y.floor_div(2), z.floor_div(2))
     for stretch in fine.stretches(y, z) {
