@@ -21,10 +21,26 @@ pub fn write(
     listed.assembly.parts == parts and belongs(listed, cube, kind, part)
   }
 
+  claim if succeeds {
+    write_all(kind: :inside).calls.size == 1
+      and write_newly_inside.calls.size == refinements
+      and write_all(kind: :surface).calls.size == 1
+  }
+
+  // The first inside cubes are of the first size, each size is split in turn, and the surface cubes
+  // are of the last.
+  claim before write_all(listed, kind, _, _) {
+    listed.is_halved(old voxels, if kind == :inside { 0 } else { refinements })
+  }
+
+  claim before write_newly_inside(coarse, fine, _, _) {
+    coarse.is_halved(old voxels, write_newly_inside.calls.size) and fine.is_halved(coarse, 1)
+  }
+
   add("x,y,z,size,kind,part\n")
   write_all(voxels, :inside, scale, add)
-  for _ in 0..refinements {
-    invariant voxels.assembly.parts == parts
+  for done in 0..refinements {
+    invariant voxels.is_halved(old voxels, done), write_newly_inside.calls.size == done
 
     finer = voxels.refined()
     write_newly_inside(voxels, finer, scale, add)
@@ -38,9 +54,43 @@ spec fn belongs(voxels: PartVoxels, cube: Cube, kind: Kind, part: Int) -> Bool {
   voxels.fill_of(cube).kind == kind and voxels.fill_of(cube).parts.has(part)
 }
 
+// The cube has a line for each part that it belongs to.
+spec fn is_listed(voxels: PartVoxels, cube: Cube) -> Bool {
+  every part in voxels.fill_of(cube).parts { write_line(cube: cube, part: part) called }
+}
+
+spec fn is_row_listed(voxels: PartVoxels, y: Int, z: Int, kind: Kind) -> Bool {
+  every cube: Cube {
+    if cube.y == y and cube.z == z and voxels.fill_of(cube).kind == kind { is_listed(voxels, cube) }
+  }
+}
+
+spec fn is_stretch_listed(voxels: PartVoxels, stretch: Stretch, y: Int, z: Int) -> Bool {
+  every cube: Cube {
+    if cube.y == y and cube.z == z and stretch.start <= cube.x < stretch.end {
+      is_listed(voxels, cube)
+    }
+  }
+}
+
 fn write_all(voxels: PartVoxels, kind: Kind, scale: Scale, add: fn([u8]) fails io.Error) {
-  for (y, z) in voxels.places() {
-    for stretch in voxels.stretches(y, z) {
+  require kind != :outside
+  claim if succeeds {
+    every cube: Cube {
+      if voxels.fill_of(cube).kind == kind { is_listed(voxels, cube) }
+    }
+  }
+
+  places = voxels.places()
+  for row, (y, z) in places {
+    invariant every done in 0..row { is_row_listed(voxels, places[done].0, places[done].1, kind) }
+
+    stretches = voxels.stretches(y, z)
+    for at, stretch in stretches {
+      invariant every done in 0..at {
+        if stretches[done].fill.kind == kind { is_stretch_listed(voxels, stretches[done], y, z) }
+      }
+
       if stretch.fill.kind == kind { write_stretch(voxels, stretch, y, z, scale, add) }
     }
   }
@@ -54,21 +104,103 @@ fn write_newly_inside(
   add: fn([u8]) fails io.Error,
 ) {
   // No cube that's listed here is within a larger inside cube.
-  claim before write_line(_, cube, _, _, _, _) { coarse.fill_of(parent_of(cube)).kind == :surface }
+  claim before write_line(listed, cube, kind, part, _, _) {
+    listed.is_halved(fine, 0)
+      and belongs(listed, cube, kind, part)
+      and coarse.fill_of(parent_of(cube)).kind == :surface
+  }
 
-  for (y, z) in fine.places() {
+  claim if succeeds {
+    every cube: Cube { is_listed_if_new(coarse, fine, cube) }
+  }
+
+  places = fine.places()
+  for row, (y, z) in places {
+    invariant every cube: Cube {
+      if places[..row].has((cube.y, cube.z)) { is_listed_if_new(coarse, fine, cube) }
+    }
+
     parents = coarse.stretches(y.floor_div(2), z.floor_div(2))
-    for stretch in fine.stretches(y, z) {
-      if stretch.fill.kind != :inside { continue }
-      first = parents.partition_point(parent => 2 * parent.end <= stretch.start)
-      for parent in parents[first..] {
-        if 2 * parent.start >= stretch.end { break }
-        if parent.fill.kind != :surface { continue }
-        (start, end) = (max(stretch.start, 2 * parent.start), min(stretch.end, 2 * parent.end))
-        write_stretch(fine, Stretch { ..stretch, start, end }, y, z, scale, add)
+    stretches = fine.stretches(y, z)
+    for at, stretch in stretches {
+      invariant every cube: Cube {
+        if cube.y == y and cube.z == z and walls.is_covered(stretches[..at], cube.x) {
+          is_listed_if_new(coarse, fine, cube)
+        }
+      }
+
+      if stretch.fill.kind == :inside {
+        write_new_cubes(fine, stretch, proof_only(coarse), parents, y, z, scale, add)
       }
     }
   }
+}
+
+// Lists the cubes of the stretch whose parents are surface, given the row that those are in.
+fn write_new_cubes(
+  fine: PartVoxels,
+  stretch: Stretch,
+  coarse: ProofOnly<PartVoxels>,
+  parents: [Stretch],
+  y: Int,
+  z: Int,
+  scale: Scale,
+  add: fn([u8]) fails io.Error,
+) {
+  proved require fine.has_stretch(stretch, y, z),
+    coarse.is_row(parents, y.floor_div(2), z.floor_div(2))
+  claim if succeeds {
+    every cube: Cube {
+      if cube.y == y and cube.z == z and stretch.start <= cube.x < stretch.end {
+        is_listed_if_new(coarse, fine, cube)
+      }
+    }
+  }
+
+  (first, last) = walls.find_between(parents, stretch.start.floor_div(2), stretch.end.ceil_div(2))
+  for at in first..last {
+    invariant every cube: Cube {
+      every done in first..at {
+        if cube.y == y
+            and cube.z == z
+            and stretch.start <= cube.x < stretch.end
+            and 2 * parents[done].start <= cube.x < 2 * parents[done].end {
+          is_listed_if_new(coarse, fine, cube)
+        }
+      }
+    }
+
+    parent = parents[at]
+    prove every cube: Cube {
+      if cube.y == y and cube.z == z and 2 * parent.start <= cube.x < 2 * parent.end {
+        coarse.fill_of(parent_of(cube)).kind == parent.fill.kind
+      }
+    }
+
+    if parent.fill.kind != :surface { continue }
+    (start, end) = (max(stretch.start, 2 * parent.start), min(stretch.end, 2 * parent.end))
+    write_stretch(fine, Stretch { ..stretch, start, end }, y, z, scale, add)
+  }
+
+  prove every cube: Cube {
+    if cube.y == y
+        and cube.z == z
+        and stretch.start <= cube.x < stretch.end
+        and coarse.fill_of(parent_of(cube)).kind == :surface {
+      is_listed_if_new(coarse, fine, cube)
+    }
+  } by {
+    prove walls.is_covered(parents, parent_of(cube).x)
+    if parents.find_where(parent => parent.start <= parent_of(cube).x < parent.end) is some(at) {
+      prove first <= at < last, 2 * parents[at].start <= cube.x < 2 * parents[at].end
+    }
+  }
+}
+
+spec fn is_listed_if_new(coarse: PartVoxels, fine: PartVoxels, cube: Cube) -> Bool {
+  fine.fill_of(cube).kind != :inside
+    or coarse.fill_of(parent_of(cube)).kind != :surface
+    or is_listed(fine, cube)
 }
 
 fn write_stretch(
@@ -79,8 +211,17 @@ fn write_stretch(
   scale: Scale,
   add: fn([u8]) fails io.Error,
 ) {
+  proved require voxels.has_stretch(stretch, y, z)
+  claim if succeeds { is_stretch_listed(voxels, stretch, y, z) }
+
   for x in stretch.start..stretch.end {
-    for part in stretch.fill.parts {
+    invariant every done in stretch.start..x { is_listed(voxels, Cube { x: done, y, z }) }
+
+    for at, part in stretch.fill.parts {
+      invariant every done in 0..at {
+        write_line(cube: Cube { x, y, z }, part: stretch.fill.parts[done]) called
+      }
+
       write_line(voxels, Cube { x, y, z }, stretch.fill.kind, part, scale, add)
     }
   }

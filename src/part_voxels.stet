@@ -24,6 +24,11 @@ pub spec fn PartVoxels.fill_of(self, cube: Cube) -> SpecFill {
   true_fill(@assembly.parts, cube, @side)
 }
 
+// Whether this is the same assembly, in cubes whose size has been halved this many times.
+pub spec fn PartVoxels.is_halved(self, first: PartVoxels, halvings: Size) -> Bool {
+  @assembly.parts == first.assembly.parts and @side * (1 << halvings) == first.side
+}
+
 spec fn fill_in(touched: Map<(Int, Int), Walls>, cube: Cube) -> SpecFill {
   if touched.get((cube.y, cube.z)) is some(row) { row.fill_of(cube.x) } else { empty_fill() }
 }

@@ -123,3 +123,18 @@ fn paint(edit fills: [Fill], cuts: [Int], start: Int, end: Int, part: Int, kind:
     fills[at].paint(part, kind)
   }
 }
+
+// Returns the range of the stretches that end after `start` and start before `end`.
+pub fn find_between(stretches: [Stretch], start: Int, end: Int) -> (Size, Size) {
+  proved require are_in_line(stretches)
+  claim result.1 <= stretches.size
+  claim every at, stretch in stretches {
+    (result.0 <= at < result.1) == (start < stretch.end and stretch.start < end)
+  }
+
+  proof line_is_in_order(stretches)
+  (
+    stretches.partition_point(stretch => stretch.end <= start),
+    stretches.partition_point(stretch => stretch.start < end),
+  )
+}

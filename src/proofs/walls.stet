@@ -88,6 +88,15 @@ proof fn empty_beyond_walls(walls: [Wall], x: Int) {
   if walls.size > 0 { empty_beyond_walls(walls[..walls.size - 1], x) }
 }
 
+proof fn line_is_in_order(stretches: [Stretch]) {
+  require are_in_line(stretches)
+  claim every at, stretch in stretches {
+    every earlier in 0..at { stretches[earlier].end <= stretch.start }
+  }
+
+  if stretches.size > 0 { line_is_in_order(stretches[..stretches.size - 1]) }
+}
+
 proof fn line_has_no_gaps(stretches: [Stretch], x: Int) {
   require are_in_line(stretches),
     stretches.size > 0,
