@@ -40,7 +40,6 @@ pub fn Assembly.new(take listed: Map<Name, List<Triangle>>) -> Assembly {
   if listed.is_empty() { fail BadModel.no_triangles }
   var parts = List<Part>()
   for name, triangles in take listed {
-    invariant parts.size <= entries.size
     invariant every at, part in parts {
       part.name == entries[at].key
         and part.model.triangles == entries[at].value

@@ -38,13 +38,6 @@ spec fn Listed.shows(self, tally: Tally, parts: [Part], owner: Int?) -> Bool {
   holds_solid(@cubes, parts, tally.side) and is_tally_among(tally, @cubes, parts, owner)
 }
 
-pub proof fn counting_solid_is_enough(tally: Tally, cubes: [Cube], parts: [Part], owner: Int?) {
-  require holds_solid(cubes, parts, tally.side), is_tally_among(tally, cubes, parts, owner)
-  claim is_true_tally(tally, parts, owner)
-
-  prove Listed { cubes }.shows(tally, parts, owner)
-}
-
 // Halving the cube size never loosens any table's bounds, even in a fresh run.
 pub proof fn halving_never_loosens(coarse: Tally, fine: Tally, parts: [Part], owner: Int?) {
   require is_true_tally(coarse, parts, owner), is_true_tally(fine, parts, owner)

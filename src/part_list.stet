@@ -181,20 +181,6 @@ fn write_new_cubes(
     (start, end) = (max(stretch.start, 2 * parent.start), min(stretch.end, 2 * parent.end))
     write_stretch(fine, Stretch { ..stretch, start, end }, y, z, scale, add)
   }
-
-  prove every cube: Cube {
-    if cube.y == y
-        and cube.z == z
-        and stretch.start <= cube.x < stretch.end
-        and coarse.fill_of(parent_of(cube)).kind == :surface {
-      is_listed_if_new(coarse, fine, cube)
-    }
-  } by {
-    prove walls.is_covered(parents, parent_of(cube).x)
-    if parents.find_where(parent => parent.start <= parent_of(cube).x < parent.end) is some(at) {
-      prove first <= at < last, 2 * parents[at].start <= cube.x < 2 * parents[at].end
-    }
-  }
 }
 
 spec fn is_listed_if_new(coarse: PartVoxels, fine: PartVoxels, cube: Cube) -> Bool {
@@ -215,8 +201,6 @@ fn write_stretch(
   claim if succeeds { is_stretch_listed(voxels, stretch, y, z) }
 
   for x in stretch.start..stretch.end {
-    invariant every done in stretch.start..x { is_listed(voxels, Cube { x: done, y, z }) }
-
     for at, part in stretch.fill.parts {
       invariant every done in 0..at {
         write_line(cube: Cube { x, y, z }, part: stretch.fill.parts[done]) called

@@ -55,6 +55,7 @@ pub proof fn halving_tightens(coarse: Tallies, fine: Tallies, parts: [Part], sid
   require coarse.are_true(parts, 2 * side), fine.are_true(parts, side)
   claim fine.tighten(coarse)
 
+  // One lemma covers the table of all parts, and each part's own.
   part_counts.halving_never_loosens(coarse.all, fine.all, parts, none)
   prove every at, tally in fine.by_part { tally.tightens(coarse.by_part[at]) } by {
     part_counts.halving_never_loosens(coarse.by_part[at], tally, parts, at)
@@ -143,11 +144,7 @@ pub fn PartVoxels.block(self) -> Block {
 
   first = @assembly.parts.first() else panic("an assembly has parts")
   var block = first.model.block(@side)
-  for at, part in @assembly.parts {
-    invariant every done in @assembly.parts[..at] { holds_surface(block, done, @side) }
-
-    block = block.joined(part.model.block(@side))
-  }
+  for part in @assembly.parts { block = block.joined(part.model.block(@side)) }
 
   proof block_holds_inside_too(self, block)
   block
@@ -164,7 +161,6 @@ pub fn PartVoxels.draw(self, first: Cube, last_x: Int) -> List<u8> {
   var symbols = List.filled(last_x - first.x + 1, Kind.outside.symbol)
   stretches = @stretches(first.y, first.z)
   for done, stretch in stretches {
-    invariant symbols.size == last_x - first.x + 1
     invariant every at, symbol in symbols {
       if walls.is_covered(stretches[..done], first.x + at) {
         @fill_of(Cube { ..first, x: first.x + at }).is_drawn_as(symbol)
@@ -219,7 +215,6 @@ fn Tallies.add(edit self, stretch: Stretch) {
 
   count(edit @all, stretch)
   for done, part in stretch.fill.parts {
-    invariant @by_part.size == old @by_part.size
     invariant every at, tally in @by_part {
       has_gained(
         tally,

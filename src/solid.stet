@@ -91,9 +91,6 @@ pub proof fn block_holds_inside(triangles: [Triangle], block: Block, cube: Cube,
     crossing.crossing_is_where_line_meets(triangle, cube.y, cube.z, side)
     crossing.crossed_cube_is_touched(triangle, cube, side)
     crossing.crossing_is_on_its_true_side(triangle, cube, side)
-    if crossing.crossing_x(triangle, cube.y, cube.z, side) is some(x) {
-      prove block.has(Cube { ..cube, x })
-    }
   }
 
   rows_end_outside(triangles, y, z)

@@ -46,6 +46,7 @@ pub fn Walls.add(edit self, part: u32, row: Row) {
 
   proof rows.ends_are_outside(row)
   for at, x in row.surface {
+    // The row has been added as far as the previous surface cube.
     invariant is_added(@walls, old @walls, part, row, at)
 
     spec before = @walls
@@ -72,7 +73,6 @@ pub fn Walls.stretches(self) -> List<Stretch> {
   cuts = @cuts()
   var fills = List.filled(cuts.size, Fill {})
   for at, wall in @walls {
-    invariant fills.size == cuts.size
     invariant every i in 0..cuts.size { fills[i].exact() == fill_at(@walls[..at], cuts[i]) }
 
     if wall.follows_inside {
@@ -85,9 +85,6 @@ pub fn Walls.stretches(self) -> List<Stretch> {
   var stretches = List<Stretch>()
   for at in 1..cuts.size {
     invariant stretches.size == at - 1
-    invariant every i, stretch in stretches {
-      stretch.start == cuts[i] and stretch.end == cuts[i + 1] and stretch.fill == fills[i]
-    }
 
     stretches.push(Stretch { start: cuts[at - 1], end: cuts[at], fill: fills[at - 1] })
   }
