@@ -35,7 +35,7 @@ With `--parts`, those rules hold for each part alone, and these for the assembly
 - A face has exactly three corners, all listed above it.
 - Each statement is on one line, which ends with LF, CR LF or CR. A backslash doesn't continue it.
 - Whatever follows a corner's three coordinates is ignored, since it's usually a weight or a color.
-- OBJ's textures, normals, colors, groups, materials, lines and points are ignored. Any other statement is refused.
+- OBJ's textures, normals, colors, groups, materials, lines and points are ignored, and so are objects without `--parts`. Any other statement is refused.
 - A part's name is compared and printed byte for byte, even if it isn't UTF-8. Only a refusal replaces such bytes, and escapes control characters.
 - `o unnamed` names the same part as the faces that have no name.
 - The layers cover the smallest block that holds all the surface cubes.
