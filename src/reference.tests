@@ -1,6 +1,5 @@
 // Slow, plain answers for the tests to compare with. They use other methods than the program does,
 // and call none of its code.
-import arrays
 import big { Integer }
 import ./rows { Kind }
 import ./space { Cube, Point, Triangle }
@@ -303,11 +302,10 @@ pub fn box(low: Int, high: Int) -> List<Triangle> {
 // The box between two opposite corners.
 pub fn brick(low: Point, high: Point) -> List<Triangle> {
   box(0, 1).map(triangle => {
-    [a, b, c] = arrays.map(
-      [triangle.a, triangle.b, triangle.c],
-      at => point([low.x, high.x][at.x], [low.y, high.y][at.y], [low.z, high.z][at.z]),
+    corners = [triangle.a, triangle.b, triangle.c].map(
+      at => point([low.x, high.x][at.x], [low.y, high.y][at.y], [low.z, high.z][at.z])
     )
-    Triangle { a, b, c }
+    Triangle { a: corners[0], b: corners[1], c: corners[2] }
   })
 }
 
