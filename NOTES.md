@@ -1,7 +1,7 @@
 # Notes
 
 ## Open questions about the spec
-None.
+- Should a flat face whose edges cross, like a bow tie, be refused? Neither diagonal is inside it, and its edges seldom cross at whole numbers. The ticket gives no refusal for it, so it's folded like any other face. Its triangles then overlap in one notch, which counts as surface and encloses nothing.
 
 ## Rules that must always hold
 1. Every cube that the surface touches is marked as surface, and no other cube is.
@@ -23,6 +23,13 @@ With `--parts`, those rules hold for each part alone, and these for the assembly
 14. Halving the size never loosens any table's bounds, and refining gives the same cubes, parts and counts as starting with the smaller cubes.
 15. An assembly is refused unless each part by itself is closed and has no doubled piece. Different parts may overlap, share faces or be exact copies.
 
+A face with four corners is cut into triangles as it's read, and all those rules hold for the triangles. These hold for the cut:
+
+16. It keeps the face's edges, so it never opens or closes a gap.
+17. A flat face whose edges don't cross is covered exactly, even if a corner points inward. So a box gets the same cubes and bounds whether each side is one face or two triangles.
+18. A face gives the same triangles whichever corner it starts at, and whichever way round it goes. So rule 7 holds for such faces, and solids that share a bent face still meet along all of it.
+19. A face with three corners is left as it is, so a model that has only triangles isn't affected.
+
 ## Other rules
 - A model is closed if every stretch of every edge borders an even number of triangles. So a long edge may meet two short ones, and solids may share an edge or a face. A shared face is still surface.
 - In a piece that isn't doubled, two copies of a face cancel: they close each other's edges, and enclose nothing. Rules 4 and 6 go by that, even for the doubling that rule 7 misses.
@@ -32,7 +39,7 @@ With `--parts`, those rules hold for each part alone, and these for the assembly
 - A triangle with no area is accepted, and the cubes that it touches are surface.
 - A model with no triangles is refused.
 - A coordinate may be written as `3.000`, but `3.5` and `3e0` are refused.
-- A face has exactly three corners, all listed above it.
+- A face has three or four corners, all listed above it. A wrong number of corners is reported ahead of one that isn't listed.
 - Each statement is on one line, which ends with LF, CR LF or CR. A backslash doesn't continue it.
 - Whatever follows a corner's three coordinates is ignored, since it's usually a weight or a color.
 - OBJ's textures, normals, colors, groups, materials, lines and points are ignored, and so are objects without `--parts`. Any other statement is refused.
