@@ -242,7 +242,7 @@ pub fn open_stretches(triangles: [Triangle]) -> List<(Point, Point)> {
   borders.keys().filter(stretch => borders[stretch] % 2 == 1)
 }
 
-fn corners_of(triangle: Triangle) -> Set<Point> { Set.of([triangle.a, triangle.b, triangle.c]) }
+pub fn corners_of(triangle: Triangle) -> Set<Point> { Set.of([triangle.a, triangle.b, triangle.c]) }
 
 // If it has a plane, a step along one of the axes leaves that plane.
 fn has_area(triangle: Triangle) -> Bool {
@@ -269,6 +269,31 @@ pub fn first_doubled(triangles: [Triangle]) -> Triangle? {
     face => piece_around(face, faces)
       .all(member => faces.count(other => corners_of(other) == corners_of(member)) % 2 == 0)
   )
+}
+
+// The eight ways to list a face with four corners: from each of them, in each direction.
+pub fn listings(corners: [Point]) -> List<List<Point>> {
+  [1, 3].flat_map(
+    step => List.filled_by(4, start => List.filled_by(4, at => corners[(start + step * at) % 4]))
+  )
+}
+
+fn largest_shadow(triangle: Triangle) -> i128 {
+  Point { x, y, z } = triangle.a
+  along_x = volume_to(triangle, x + 1, y, z).abs()
+  max(along_x, max(volume_to(triangle, x, y + 1, z).abs(), volume_to(triangle, x, y, z + 1).abs()))
+}
+
+// Tries a cut from each of a face's four corners, lowest first, and keeps the first that's best.
+pub fn cut_face(corners: [Point]) -> List<Triangle> {
+  var cuts = List<List<Triangle>>()
+  for listed in listings(corners).sorted_by(listed => (listed[0].x, listed[0].y, listed[0].z)) {
+    [a, b, c, d] = listed else panic("a face has four corners")
+    if c == d { return [Triangle { a, b, c }] }
+    cuts.push([Triangle { a, b, c }, Triangle { a, b: c, c: d }])
+  }
+
+  cuts.sorted_by(cut => max(largest_shadow(cut[0]), largest_shadow(cut[1])))[0]
 }
 
 // The box from `low` to `high` along all three axes.
