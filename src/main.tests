@@ -195,7 +195,7 @@ test "no layout hides a statement, or shifts a line's number" (
     expect expected.exit_code == 0
     expect run_command("- --size 2", input: text) == expected
     expect run_command("- --size 2", input: "{text}f 1 2")
-      == refused(1, "line {line_count + 1}: a face needs exactly three corners")
+      == refused(1, "line {line_count + 1}: a face needs three or four corners")
   })
 }
 
@@ -591,7 +591,7 @@ test "a bad part is reported after a bad line, and ahead of a size that's too fi
   with_models(() => {
     expect run_command(command, input: "o empty\n") == refused(1, "the model has no triangles")
     expect run_command(command, input: "{peg}o next\nf 1 2")
-      == refused(1, "line 35: a face needs exactly three corners")
+      == refused(1, "line 35: a face needs three or four corners")
     expect run_command(command, input: huge + peg) == refused(
       1,
       "part a peg: the model has a piece whose faces are all listed twice, at (20, 1, 2)",
@@ -611,5 +611,204 @@ test "a refined assembly ends as one that starts with the smaller cubes" (shapes
     expect direct.size > 0
     expect refined.filter(line => not line.starts_with("3 ") and not line.starts_with("1.5 "))
       == direct
+  })
+}
+
+const exported_cube = """
+  # Exported cube
+  mtllib cube.mtl
+  o Cube
+  v 4.000000 4.000000 -4.000000
+  v 4.000000 -4.000000 -4.000000
+  v 4.000000 4.000000 4.000000
+  v 4.000000 -4.000000 4.000000
+  v -4.000000 4.000000 -4.000000
+  v -4.000000 -4.000000 -4.000000
+  v -4.000000 4.000000 4.000000
+  v -4.000000 -4.000000 4.000000
+  vn 0.0000 1.0000 0.0000
+  vt 0.625000 0.500000
+  s 0
+  usemtl Material
+  f 1/1/1 5/1/1 7/1/1 3/1/1
+  f 4/1/1 3/1/1 7/1/1 8/1/1
+  f 8/1/1 7/1/1 5/1/1 6/1/1
+  f 6/1/1 2/1/1 4/1/1 8/1/1
+  f 2/1/1 1/1/1 3/1/1 4/1/1
+  f 6/1/1 5/1/1 1/1/1 2/1/1
+  """
+
+test "an exported cube's faces have four corners" with scenarios {
+  with_models(() => {
+    expect run_command("- --size 3", input: exported_cube) == printed("""
+      size 3: # surface, o inside, . outside
+      x -6 to 6, from left to right
+      y -6 to 6, from bottom to top
+
+      z -6 to -3
+      ####
+      ####
+      ####
+      ####
+
+      z -3 to 0
+      ####
+      #oo#
+      #oo#
+      ####
+
+      z 0 to 3
+      ####
+      #oo#
+      #oo#
+      ####
+
+      z 3 to 6
+      ####
+      ####
+      ####
+      ####
+
+      size  inside  surface  min volume  max volume
+      3          8       56         216        1728
+      """)
+  })
+}
+
+const pyramid_base = "v 1 11 1\nv 13 11 1\nv 13 1 1\nv 1 1 1\nv 7 6 14\nf -5 -4 -3 -2\n"
+
+test "a solid may mix faces of three and four corners" with scenarios {
+  input = "{pyramid_base}f -2 -3 -1\nf -3 -4 -1\nf -4 -5 -1\nf -5 -2 -1\n"
+  with_models(() => {
+    expect run_command("- --size 2 --refine 2 --show volume", input: input) == printed("""
+      size  inside  surface  min volume  max volume
+      2         14      132         112        1168
+      1        268      684         268         952
+      0.5     2996     2688       374.5       710.5
+      """)
+  })
+}
+
+// A line for each layer, and a word for each of its rows.
+const pyramid_cubes = """
+  ####### ####### ####### ####### ####### #######
+  ####### ####### ##ooo## ##ooo## ####### #######
+  ....... .#####. .#ooo#. .#ooo#. .#####. .......
+  ....... .#####. .##o##. .##o##. .#####. .......
+  ....... ..###.. ..###.. ..###.. ..###.. .......
+  ....... ....... ..###.. ..###.. ....... .......
+  ....... ....... ...#... ...#... ....... .......
+  ....... ....... ...#... ...#... ....... .......
+  """
+
+test "a face that names a corner twice in a row is a triangle" with scenarios {
+  input = "{pyramid_base}f -2 -3 -1 -1\nf -3 -3 -4 -1\nf -1 -4 -5 -1\nf -5 -2 -2 -1\n"
+  var inside = "", surface = ""
+  for z, layer in pyramid_cubes.lines() {
+    for y, row in layer.words().list() {
+      for x, symbol in row.bytes {
+        if symbol == 'o' { inside.add("{2 * x},{2 * y},{2 * z},2,inside\n") }
+        if symbol == '#' { surface.add("{2 * x},{2 * y},{2 * z},2,surface\n") }
+      }
+    }
+  }
+
+  with_models(() => {
+    expect run_command("- --size 4 --refine 1 --show cubes", input: input)
+      == CommandResult { stdout: "x,y,z,size,kind\n{inside}{surface}" }
+  })
+}
+
+// The bottom, the top, and then the sides, of a solid whose last four corners are over its first.
+const prism_faces = [
+  [-8, -7, -6, -5],
+  [-4, -1, -2, -3],
+  [-8, -5, -1, -4],
+  [-7, -3, -2, -6],
+  [-8, -4, -3, -7],
+  [-5, -6, -2, -1],
+]
+
+fn corner_lines(corners: [Point]) -> Text { corners.map(at => "v {at.x} {at.y} {at.z}\n").join("") }
+
+fn face_line(numbers: [Int]) -> Text { "f {numbers.map(number => "{number}").join(" ")}\n" }
+
+fn prism(corners: [Point]) -> Text {
+  corner_lines(corners) + prism_faces.map(face => face_line(face)).join("")
+}
+
+fn brick_corners(low: Point, high: Point) -> List<Point> {
+  outline = [(low.x, low.y), (low.x, high.y), (high.x, high.y), (high.x, low.y)]
+  [low.z, high.z].flat_map(z => outline.map(((x, y)) => point(x, y, z)))
+}
+
+test "a face that isn't flat is accepted" with scenarios {
+  var corners = brick_corners(point(1, 1, 1), point(10, 10, 10))
+  corners[6].z = 11
+  with_models(() => {
+    expect run_command("- --size 4", input: prism(corners)) == printed("""
+      size 4: # surface, o inside, . outside
+      x 0 to 12, from left to right
+      y 0 to 12, from bottom to top
+
+      z 0 to 4
+      ###
+      ###
+      ###
+
+      z 4 to 8
+      ###
+      #o#
+      ###
+
+      z 8 to 12
+      ###
+      ###
+      ###
+
+      size  inside  surface  min volume  max volume
+      4          1       26          64        1728
+      """)
+  })
+}
+
+test "parts may have faces with four corners" with scenarios {
+  block = prism(brick_corners(point(0, 0, 0), point(40, 40, 20)))
+  mixed = corner_lines(brick_corners(point(10, 10, 5), point(30, 30, 15)))
+    + prism_faces[..3].map(face => face_line(face)).join("")
+    + "f -7 -3 -2\nf -7 -2 -6\nf -8 -4 -3\nf -8 -3 -7\nf -5 -6 -2\nf -5 -2 -1\n"
+  input = "o resin\n{block}o chip\n{mixed}"
+  with_models(() => {
+    expect run_command("- --parts --size 4 --refine 1 --show volume", input: input) == printed("""
+      part A: resin
+      size  inside  surface  min volume  max volume
+      4         84      908        5376       63488
+      2       1728     3824       13824       44416
+
+      part B: chip
+      size  inside  surface  min volume  max volume
+      4         16       92        1024        6912
+      2        256      608        2048        6912
+
+      all parts
+      size  inside  surface  min volume  max volume
+      4        100      908        6400       64512
+      2       1984     3824       15872       46464
+      """)
+  })
+}
+
+test "a missing side, a fifth corner and an unlisted one are refused" with scenarios {
+  corners = corner_lines(brick_corners(point(0, 0, 0), point(4, 4, 4)))
+  five_sides = prism_faces[..5].map(face => face_line(face)).join("")
+  with_models(() => {
+    expect run_command("- --size 1", input: corners + five_sides) == refused(
+      1,
+      "the model isn't closed: there's a gap at (4, 0, 0), on the line through (4, 0, 4)",
+    )
+    expect run_command("- --size 1", input: "{corners}f 1 2 3 4 5\n")
+      == refused(1, "line 9: a face needs three or four corners")
+    expect run_command("- --size 1", input: "{corners}f 1 2 3 9\n")
+      == refused(1, "line 9: a face names a corner that isn't listed above it")
   })
 }

@@ -1,10 +1,11 @@
-// Reads the triangles of a Wavefront OBJ file.
+// Reads the faces of a Wavefront OBJ file, as triangles.
+import ./quad { Quad }
 import ./space { Coordinate, Point, Triangle }
 
 pub table Problem | message: Str {
   bad_corner      | "a corner needs three whole numbers"
   distant_corner  | "a coordinate is more than 1,000,000,000,000 from zero"
-  not_triangle    | "a face needs exactly three corners"
+  corner_count    | "a face needs three or four corners"
   unknown_corner  | "a face names a corner that isn't listed above it"
   unknown_keyword | "expected an OBJ corner (v) or face (f)"
 }
@@ -66,13 +67,23 @@ fn Parser.add_statement(edit self, words: [[u8]]) {
     [_, x, y, z, ..] = words else fail Problem.bad_corner
     @corners.push(Point { x: coordinate(x), y: coordinate(y), z: coordinate(z) })
   } else if keyword == "f" {
-    [_, a, b, c] = words else fail Problem.not_triangle
-    @triangles.push(Triangle { a: @corner(a), b: @corner(b), c: @corner(c) })
+    @add_face(words[1..])
   } else if keyword == "o" and @splits_parts {
     @store_triangles()
     @name = if words.size == 1 { unnamed } else { words[1..].join(" ") }
   } else if not ignored_keywords.any(ignored => keyword == ignored.bytes) {
     fail Problem.unknown_keyword
+  }
+}
+
+fn Parser.add_face(edit self, corners: [[u8]]) {
+  match corners {
+    [a, b, c] => @triangles.push(Triangle { a: @corner(a), b: @corner(b), c: @corner(c) })
+    [a, b, c, d] => {
+      face = Quad { a: @corner(a), b: @corner(b), c: @corner(c), d: @corner(d) }
+      @triangles.extend(face.triangles())
+    }
+    else => fail Problem.corner_count
   }
 }
 

@@ -27,6 +27,13 @@ test "any triangles read back as they were written" (triangles: List<Triangle>) 
   expect parse(reference.obj_text(triangles)) == triangles
 }
 
+test "a face's four corners are written as a triangle's are" {
+  (a, b, c, d) = (point(0, 0, 0), point(2, 0, 0), point(2, 3, 0), point(0, 3, 0))
+  face = each("f 1 2 3 4", "f -4 -3 -2 -1", "f 1/7 -3//2 3/1/1 -1/2/3 # 5")
+  expect parse("v 0 0 0\nv 2 0 0\nv 2 3 0\nv 0 3 0\n{face}")
+    == [Triangle { a, b, c }, Triangle { a, b: c, c: d }]
+}
+
 test "a bad line is refused with its number" {
   cases: List<(Text, Problem)> = [
     ("v 1 2", :bad_corner),
@@ -35,8 +42,12 @@ test "a bad line is refused with its number" {
     ("v 1 2 -", :bad_corner),
     ("v 1 2 1000000000001", :distant_corner),
     ("v -99999999999999999999 2 3", :distant_corner),
-    ("f 1 1", :not_triangle),
-    ("f 1 1 1 1", :not_triangle),
+    ("f", :corner_count),
+    ("f 1 1", :corner_count),
+    ("f 1 1 1 1 1", :corner_count),
+    ("f 1 2 3 4 5", :corner_count),
+    ("f 2 1 1 1", :unknown_corner),
+    ("f 1 1 1 2", :unknown_corner),
     ("f 1 1 0", :unknown_corner),
     ("f 1 1 2", :unknown_corner),
     ("f 1 1 -2", :unknown_corner),
