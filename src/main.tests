@@ -812,3 +812,87 @@ test "a missing side, a fifth corner and an unlisted one are refused" with scena
       == refused(1, "line 9: a face names a corner that isn't listed above it")
   })
 }
+
+// For each of a prism's faces, one of the eight ways to list it.
+type Listing = Int where 0 <= it < 8
+
+fn relisted_prism(corners: [Point], listings: [Listing; 6]) -> Text {
+  var text = ""
+  for at, face in prism_faces {
+    listed = reference.listings(face.map(number => corners[8 + number]))[listings[at]]
+    text.add("{corner_lines(listed)}f -4 -3 -2 -1\n")
+  }
+
+  text
+}
+
+test "a box is the same whether each side is one face or two triangles" (
+  reach: [reference.Reach; 6],
+  listings: [Listing; 6],
+  view: View,
+  has_parts: Bool,
+) with scenarios {
+  (low, high) = (point(-reach[0], -reach[1], -reach[2]), point(reach[3], reach[4], reach[5]))
+  command = "- --size 1.5 --refine 1 --show {view.name}{if has_parts { " --parts" } else { "" }}"
+  with_models(() => {
+    expected = run_command(command, input: reference.obj_text(reference.brick(low, high)))
+    expect expected.exit_code == 0
+    expect run_command(command, input: relisted_prism(brick_corners(low, high), listings))
+      == expected
+  })
+}
+
+test "an arrowhead's notch stays outside" (listings: [Listing; 6]) with scenarios {
+  outline = [(1, 1), (15, 9), (1, 17), (11, 9)]
+  corners = [1, 3].flat_map(z => outline.map(((x, y)) => point(x, y, z)))
+
+  // The ends are cut by hand, from the tip to the notch.
+  by_hand = corner_lines(corners)
+    + "f 2 4 1\nf 2 4 3\nf 6 8 5\nf 6 8 7\n"
+    + prism_faces[2..].map(face => face_line(face)).join("")
+  with_models(() => {
+    outcome = run_command("- --size 2", input: relisted_prism(corners, listings))
+    expect outcome.stdout.contains("\n....####\n")
+    expect outcome == run_command("- --size 2", input: by_hand)
+  })
+}
+
+// How far each of a box's corners is moved, which bends its faces.
+type Nudges = [reference.Corner; 8]
+
+fn bent_box(nudges: Nudges) -> List<Point> {
+  var corners = brick_corners(point(0, 0, 0), point(10, 10, 10))
+  for at, nudge in nudges {
+    Point { x, y, z } = corners[at]
+    corners[at] = point(x + nudge.x, y + nudge.y, z + nudge.z)
+  }
+
+  corners
+}
+
+test "a solid with bent faces is refused if it's doubled, however each copy is listed" (
+  nudges: Nudges,
+  front: [Listing; 6],
+  back: [Listing; 6],
+) with scenarios {
+  corners = bent_box(nudges)
+  first = reference.listings(corners[..4])[front[0]][0]
+  with_models(() => {
+    expect run_command("- --size 4", input: relisted_prism(corners, front)).exit_code == 0
+    input = relisted_prism(corners, front) + relisted_prism(corners, back)
+    expect run_command("- --size 4", input: input) == refused_as_doubled(first)
+  })
+}
+
+test "solids that share a bent face have no gap between them" (listings: [Listing; 6])
+    with scenarios {
+  var lower = brick_corners(point(0, 0, 0), point(12, 12, 6))
+  lower[6].z = 14
+  upper = lower[4..] + brick_corners(point(0, 0, 0), point(12, 12, 20))[4..]
+  input = prism(lower) + relisted_prism(upper, listings)
+  with_models(() => {
+    together = run_command("- --size 1", input: input).stdout
+    whole = run_command("- --size 1", input: prism(lower[..4] + upper[4..])).stdout
+    expect whole.has('#') and together.count(".") == whole.count(".")
+  })
+}
