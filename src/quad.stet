@@ -1,11 +1,37 @@
 // Cuts a face with four corners into triangles.
+import ./closed { Edge, Joint, count_at, ends_at }
+import ./piece { are_copies }
 import ./space { Point, Triangle }
+
+part proofs/quad
 
 // Its edges join the corners in order, and the last to the first. It needn't be flat.
 pub data Quad { a: Point, b: Point, c: Point, d: Point }
 
-// The first triangle starts at the face's first corner, which is the one that a refusal names.
+// How many of the face's edges lie on the joint's line and have an end at its corner.
+spec fn Quad.ends_at(self, joint: Joint) -> Int {
+  ends(@a, @b, joint) + ends(@b, @c, joint) + ends(@c, @d, joint) + ends(@d, @a, joint)
+}
+
+spec fn ends(one: Point, other: Point, joint: Joint) -> Int {
+  opaque
+  count_at([Edge { from: one, to: other }, Edge { from: other, to: one }], joint)
+}
+
 pub fn Quad.triangles(self) -> List<Triangle> {
+  claim never panics
+
+  // It's one triangle just if a corner comes twice in a row.
+  claim result.size == if @a == @b or @b == @c or @c == @d or @d == @a { 1 } else { 2 }
+
+  // The cut never opens or closes a gap: any edges that it adds pair up.
+  claim every joint: Joint { ends_at(result, joint) % 2 == @ends_at(joint) % 2 } by {
+    cuts_keep_edges(self, joint)
+  }
+
+  // That's the corner that a doubled piece's refusal names.
+  claim result[0].a == @a
+
   Quad { a, b, c, d } = self
   if a == b or b == c { return [Triangle { a, b: c, c: d }] }
   if c == d or d == a { return [Triangle { a, b, c }] }
@@ -32,4 +58,26 @@ fn size(triangle: Triangle) -> i128 {
 
 fn lower(one: Point, other: Point) -> (Int, Int, Int) {
   min((one.x, one.y, one.z), (other.x, other.y, other.z))
+}
+
+spec fn have_same_corners(one: Triangle, other: Triangle) -> Bool {
+  [one.a, one.b, one.c].all(corner => [other.a, other.b, other.c].has(corner))
+    and [other.a, other.b, other.c].all(corner => [one.a, one.b, one.c].has(corner))
+}
+
+// They're the same one or two triangles, in either order.
+spec fn are_same_cut(ones: [Triangle], others: [Triangle]) -> Bool {
+  match (ones, others) {
+    ([p], [r]) => have_same_corners(p, r)
+    ([p, q], [r, s]) =>
+      (are_copies(p, r) and are_copies(q, s)) or (are_copies(p, s) and are_copies(q, r))
+    else => false
+  }
+}
+
+// Starting at the next corner, or going the other way round, changes no triangle. Those two steps
+// lead to every other way of listing the face.
+pub proof fn listing_is_ignored(a: Point, b: Point, c: Point, d: Point) {
+  claim are_same_cut(Quad { a, b, c, d }.triangles(), Quad { a: b, b: c, c: d, d: a }.triangles())
+  claim are_same_cut(Quad { a, b, c, d }.triangles(), Quad { a, b: d, c, d: b }.triangles())
 }
