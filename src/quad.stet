@@ -1,5 +1,6 @@
 // Cuts a face with four corners into triangles.
 import ./closed { Edge, Joint, count_at, ends_at }
+import ./convex { SpecVector }
 import ./piece { are_copies }
 import ./space { Point, Triangle }
 
@@ -80,4 +81,35 @@ spec fn are_same_cut(ones: [Triangle], others: [Triangle]) -> Bool {
 pub proof fn listing_is_ignored(a: Point, b: Point, c: Point, d: Point) {
   claim are_same_cut(Quad { a, b, c, d }.triangles(), Quad { a: b, b: c, c: d, d: a }.triangles())
   claim are_same_cut(Quad { a, b, c, d }.triangles(), Quad { a, b: d, c, d: b }.triangles())
+}
+
+spec fn facing(a: Point, b: Point, c: Point) -> SpecVector {
+  start = SpecVector.of_point(a)
+  start.to(SpecVector.of_point(b)).cross(start.to(SpecVector.of_point(c)))
+}
+
+spec fn Quad.is_flat(self) -> Bool {
+  facing(@a, @b, @c).dot(SpecVector.of_point(@a).to(SpecVector.of_point(@d))) == 0
+}
+
+// In a flat face, the diagonal from a to c is outside if the other two corners are on the same side
+// of it. The two triangles then overlap, and take in points that aren't the face's.
+spec fn is_outside(a: Point, c: Point, b: Point, d: Point) -> Bool {
+  opaque
+  facing(a, c, b).dot(facing(a, c, d)) > 0
+}
+
+// A flat face is cut along a diagonal that's inside it. Only one whose edges cross has none.
+pub proof fn cut_stays_inside(a: Point, b: Point, c: Point, d: Point) {
+  spec face = Quad { a, b, c, d }
+
+  require face.is_flat(), not (is_outside(a, c, b, d) and is_outside(b, d, a, c))
+  require a != b, b != c, c != d, d != a
+
+  claim (face.triangles() == [Triangle { a, b, c }, Triangle { a, b: c, c: d }]
+      and not is_outside(a, c, b, d))
+    or (face.triangles() == [Triangle { a, b, c: d }, Triangle { a: b, b: c, c: d }]
+      and not is_outside(b, d, a, c))
+
+  outside_is_larger(a, b, c, d)
 }

@@ -34,3 +34,92 @@ proof fn cuts_keep_edges(face: Quad, joint: Joint) {
   edge_ends(b, d, joint)
   edge_ends(d, b, joint)
 }
+
+spec fn largest_part(v: SpecVector) -> Int { max(v.x.abs(), max(v.y.abs(), v.z.abs())) }
+
+spec fn are_in_line(u: SpecVector, v: SpecVector) -> Bool {
+  u.cross(v) == SpecVector { x: 0, y: 0, z: 0 }
+}
+
+// Both are zero, or their signs are opposite.
+spec fn oppose(u: Int, v: Int) -> Bool { (u > 0) == (v < 0) and (u < 0) == (v > 0) }
+
+spec fn agree(u: Int, v: Int) -> Bool { (u >= 0 and v >= 0) or (u <= 0 and v <= 0) }
+
+proof fn sign_follows(u: Int, v: Int, product: Int, square: Int) {
+  require square > 0, u * product == v * square
+  claim if product < 0 { oppose(u, v) } else { agree(u, v) }
+}
+
+proof fn parts_follow_direction(u: SpecVector, v: SpecVector) {
+  require are_in_line(u, v)
+  claim if u.dot(v) < 0 {
+    largest_part(u) > 0 and oppose(u.x, v.x) and oppose(u.y, v.y) and oppose(u.z, v.z)
+  } else {
+    agree(u.x, v.x) and agree(u.y, v.y) and agree(u.z, v.z)
+  }
+
+  if largest_part(u) > 0 {
+    prove u.dot(u) > 0
+    sign_follows(u.x, v.x, u.dot(v), u.dot(u))
+    sign_follows(u.y, v.y, u.dot(v), u.dot(u))
+    sign_follows(u.z, v.z, u.dot(v), u.dot(u))
+  }
+}
+
+// The two triangles of either cut add up to the face. Those of a cut that's inside it are each a
+// part of it, but one that's outside takes a triangle away from a larger one.
+proof fn opposed_are_larger(p: SpecVector, q: SpecVector, r: SpecVector, s: SpecVector) {
+  require p.x + q.x == r.x + s.x, p.y + q.y == r.y + s.y, p.z + q.z == r.z + s.z
+  require are_in_line(p, q), are_in_line(r, s)
+  claim if p.dot(q) < 0 <= r.dot(s) {
+    max(largest_part(p), largest_part(q)) > max(largest_part(r), largest_part(s))
+  }
+
+  parts_follow_direction(p, q)
+  parts_follow_direction(r, s)
+}
+
+proof fn size_follows_facing(a: Point, b: Point, c: Point) {
+  claim size(Triangle { a, b, c }) == largest_part(facing(a, b, c))
+
+  normal = Triangle { a, b, c }.normal()
+  prove facing(a, b, c) == SpecVector { x: normal.x, y: normal.y, z: normal.z }
+}
+
+proof fn reversing_negates(u: SpecVector, v: SpecVector) {
+  claim u.times(-1).dot(v) == -u.dot(v), u.dot(v.times(-1)) == -u.dot(v)
+}
+
+proof fn flat_faces_one_way(a: Point, b: Point, c: Point, d: Point) {
+  require Quad { a, b, c, d }.is_flat()
+  claim are_in_line(facing(a, b, c), facing(a, c, d)), are_in_line(facing(a, b, d), facing(b, c, d))
+
+  (at_a, at_b) = (SpecVector.of_point(a), SpecVector.of_point(b))
+  (at_c, at_d) = (SpecVector.of_point(c), SpecVector.of_point(d))
+  volume = facing(a, b, c).dot(at_a.to(at_d))
+  prove facing(a, b, c).cross(facing(a, c, d)) == at_a.to(at_c).times(volume)
+  prove facing(a, b, d).cross(facing(b, c, d)) == at_b.to(at_d).times(volume)
+}
+
+proof fn outside_is_larger(a: Point, b: Point, c: Point, d: Point) {
+  spec from_a = max(size(Triangle { a, b, c }), size(Triangle { a, b: c, c: d }))
+  spec from_b = max(size(Triangle { a, b, c: d }), size(Triangle { a: b, b: c, c: d }))
+
+  require Quad { a, b, c, d }.is_flat()
+
+  claim if is_outside(a, c, b, d) and not is_outside(b, d, a, c) { from_a > from_b }
+  claim if is_outside(b, d, a, c) and not is_outside(a, c, b, d) { from_b > from_a }
+
+  (p, q, r, s) = (facing(a, b, c), facing(a, c, d), facing(a, b, d), facing(b, c, d))
+  prove facing(a, c, b) == p.times(-1), facing(b, d, a) == r, facing(b, d, c) == s.times(-1)
+  prove is_outside(a, c, b, d) == (p.dot(q) < 0) by { reversing_negates(p, q) }
+  prove is_outside(b, d, a, c) == (r.dot(s) < 0) by { reversing_negates(r, s) }
+  flat_faces_one_way(a, b, c, d)
+  opposed_are_larger(p, q, r, s)
+  opposed_are_larger(r, s, p, q)
+  size_follows_facing(a, b, c)
+  size_follows_facing(a, c, d)
+  size_follows_facing(a, b, d)
+  size_follows_facing(b, c, d)
+}
