@@ -1,11 +1,6 @@
 // The steps behind quad.stet's claims.
 part of quad
 
-proof fn triangle_ends(a: Point, b: Point, c: Point, joint: Joint) {
-  claim count_at(closed.edges_of(Triangle { a, b, c }), joint)
-    == ends(a, b, joint) + ends(b, c, joint) + ends(c, a, joint)
-}
-
 proof fn edge_ends(one: Point, other: Point, joint: Joint) {
   claim ends(one, other, joint) == ends(other, one, joint), ends(one, one, joint) == 0
 }
@@ -25,10 +20,6 @@ proof fn cuts_keep_edges(face: Quad, joint: Joint) {
   claim ends_at([Triangle { a, b, c: d }, Triangle { a: b, b: c, c: d }], joint)
     == outline + 2 * ends(b, d, joint)
 
-  triangle_ends(a, b, c, joint)
-  triangle_ends(a, c, d, joint)
-  triangle_ends(a, b, d, joint)
-  triangle_ends(b, c, d, joint)
   edge_ends(a, c, joint)
   edge_ends(c, a, joint)
   edge_ends(b, d, joint)
@@ -60,7 +51,6 @@ proof fn parts_follow_direction(u: SpecVector, v: SpecVector) {
   }
 
   if largest_part(u) > 0 {
-    prove u.dot(u) > 0
     sign_follows(u.x, v.x, u.dot(v), u.dot(u))
     sign_follows(u.y, v.y, u.dot(v), u.dot(u))
     sign_follows(u.z, v.z, u.dot(v), u.dot(u))
@@ -112,12 +102,16 @@ proof fn outside_is_larger(a: Point, b: Point, c: Point, d: Point) {
   claim if is_outside(b, d, a, c) and not is_outside(a, c, b, d) { from_b > from_a }
 
   (p, q, r, s) = (facing(a, b, c), facing(a, c, d), facing(a, b, d), facing(b, c, d))
+
+  // For each diagonal, being outside means that its two triangles face opposite ways.
   prove facing(a, c, b) == p.times(-1), facing(b, d, a) == r, facing(b, d, c) == s.times(-1)
   prove is_outside(a, c, b, d) == (p.dot(q) < 0) by { reversing_negates(p, q) }
   prove is_outside(b, d, a, c) == (r.dot(s) < 0) by { reversing_negates(r, s) }
   flat_faces_one_way(a, b, c, d)
   opposed_are_larger(p, q, r, s)
   opposed_are_larger(r, s, p, q)
+
+  // That's what the code compares, for each of the four triangles.
   size_follows_facing(a, b, c)
   size_follows_facing(a, c, d)
   size_follows_facing(a, b, d)
