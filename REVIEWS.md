@@ -1,5 +1,44 @@
 # Reviews
 
+## 2027-01-07, second review, at e5092b2
+**No bug was found.** This review looked where the one below didn't, and that one's six cases are still open. The cases here also follow README.md and NOTES.md, but could hurt a user.
+
+### For the owner to decide, worst first
+Each exits with 0 and gives no warning. The options are `--size 1 --show volume`, unless a case says otherwise.
+
+1. **Should a face that's far from flat get a warning?** The ticket speaks of rounded corners, but any bend is accepted, and the fold then decides the solid. This block gets bounds of 271,842 and 329,858. Mirrored in x, or turned a quarter about z, it gets 169,971 and 231,868, so a left-hand part and its right-hand twin differ by half.
+
+       v 0 0 0
+       v 100 0 0
+       v 100 100 0
+       v 0 100 0
+       v 0 0 70
+       v 100 0 10
+       v 100 100 10
+       v 0 100 10
+       f 1 2 3 4
+       f 5 6 7 8
+       f 1 2 6 5
+       f 2 3 7 6
+       f 3 4 8 7
+       f 4 1 5 8
+
+   - It can open a void between parts. Mirror the block, and add a second part that fills the space above it up to z = 100. With `--parts`, `all parts` has a max volume of 1,061,208 if both give the shared face four corners. If the upper one has it as `f 5 6 7` and `f 5 7 8`, that falls to 979,926, where the two should fill 1,000,000.
+   - It can put inside cubes over an arrowhead's notch. Keep those faces, but stand the block on (0, 0), (100, 10), (0, 20), (60, 10), with its top corners at z = 10, 10, 10 and 31. `--show cubes` then has `30,10,15,1,inside`, which is beyond the block's walls. With 29 for 31, that cube is outside.
+2. **Should a part that ends up with no cubes get a warning?** With `--parts`, list a box from 10 to 90 as `o chip`, and then one from 0 to 100 as `o resin`. The chip's table is all zeros, and the list has no line for it. The order is often the exporter's choice, and not the user's.
+3. **Should two whole solids with one name be one part?** Name both of those boxes `o Body1`, as bodies from different components may be. The inner one is a void, and `all parts` has a max volume of 586,656.
+4. **Should a file that's cut short between solids be noticed?** With `--parts --size 4`, the first 22 to 31 lines of examples/potted.obj are accepted as resin with no chip. From line 23 on, the file has a part with no faces, and from line 24, corners that no face uses. So a warning for case 5 of the review below would catch most of these too.
+5. **Should a part's name be printed raw?** The file may be someone else's. A name with the bytes ESC `[8m` reaches the terminal as it is, and that code hides the text after it. `o =1+1` reaches the CSV list as `=1+1`, which a spreadsheet takes for a formula.
+
+### What was tried
+Most runs used the program that `stet release` writes. The timings used that of `stet build`.
+- **Refusals.** 6,000 drawn files against a separate exact check, with missing and repeated faces, long edges that meet short ones, shuffled parts and bad lines. All 3,851 refusals had the right exit code, and came in the order that NOTES.md gives. Each line number, part name and doubled corner was right, and each gap was a real one.
+- **Units.** 3,000 drawn sizes, with up to 45 halvings and coordinates at and just past the limit. The 1,401 within the limits printed every position, size and volume exactly, and the rest were refused.
+- **Many parts.** 150 assemblies of 20 to 60 overlapping boxes, with exact copies, odd names and up to three halvings. All three views matched a separate version line for line, including the letters past Z and the list's order.
+- **Old answers.** 500 models of triangles alone got the same bytes and exit codes as at d801e11, before faces with four corners were read.
+- **Input and output.** Repeated and malformed options, odd file names, closed and non-blocking streams, input that comes a byte at a time, and a CR LF at the edge of a buffer. A file that was replaced during a run gave the old file's answer, and one that was emptied was refused.
+- **Time and memory.** 250,000 parts, 20,001 copies of one, 79,507 blocks that share faces, corners at multiples of 2³², a chain of 200,000 solids in both orders, and rods and plates along different axes. None took over 13 s. A thousand overlapping rods, each 3,000 cubes long, took 55 s, which is README.md's cost of long, thin triangles. The 250,000 parts with `--refine 12` took 441 MB, against 199 MB without `--parts`, a little over README.md's "about twice".
+
 ## 2027-01-07, at 9276377
 **No bug was found.** The cases below all follow README.md, but could hurt a user.
 
