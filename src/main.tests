@@ -896,3 +896,52 @@ test "solids that share a bent face have no gap between them" (listings: [Listin
     expect whole.has('#') and together.count(".") == whole.count(".")
   })
 }
+
+fn box_part(name: Str, low: Int, high: Int) -> Text {
+  "o {name}\n{prism(brick_corners(point(low, low, low), point(high, high, high)))}"
+}
+
+test "names that differ after a # are two parts" with scenarios {
+  input = box_part("Body#1", 0, 100) + box_part("Body#2", 10, 90)
+  with_models(() => {
+    expect run_command("- --parts --size 8 --refine 1 --show volume", input: input) == printed("""
+      part A: Body#1
+      size  inside  surface  min volume  max volume
+      8          0     2015           0     1031680
+      4       2906     9918      185984      820736
+
+      part B: Body#2
+      size  inside  surface  min volume  max volume
+      8        729      602      373248      681472
+      4       6859     2402      438976      592704
+
+      all parts
+      size  inside  surface  min volume  max volume
+      8        729     2015      373248     1404928
+      4       9765     9918      624960     1259712
+      """)
+    expect run_command("- --parts --size 1 --show volume", input: input).stdout
+      .ends_with(" 1061208\n")
+  })
+}
+
+// A tetrahedron that starts at this x, with the same ending on each of its lines.
+fn peg_at(x: Int, ending: Str = "") -> Text {
+  corners = corner_lines([point(x, 1, 1), point(x, 3, 1), point(x + 2, 1, 1), point(x, 1, 3)])
+  "{corners}f -4 -3 -2\nf -4 -2 -1\nf -4 -1 -3\nf -2 -3 -1\n".replace("\n", "{ending}\n")
+}
+
+test "only a # by itself ends a name, but any # ends another line" with scenarios {
+  input = "#four pegs\no peg #1\n{peg_at(1)}o peg  #2 # spare #9\n{peg_at(3, "#note")}"
+    + "o #3\n{peg_at(9)}o # no name\n{peg_at(13)}"
+  with_models(() => {
+    expect run_command("- --parts --size 4 --show cubes", input: input) == printed("""
+      x,y,z,size,kind,part
+      0,0,0,4,surface,peg #1
+      0,0,0,4,surface,peg #2
+      4,0,0,4,surface,peg #2
+      8,0,0,4,surface,#3
+      12,0,0,4,surface,unnamed
+      """)
+  })
+}
