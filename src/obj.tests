@@ -97,3 +97,28 @@ test "names that aren't UTF-8 stay apart" {
   expect parts_in(concat(["o ", one, "\nf 1 1 1\no ", other, "\nf 2 1 1"]))
     == [named(one, [1]), named(other, [2])]
 }
+
+// Few bytes are drawn, so that names are often alike, and a # comes anywhere in a word.
+type Letter = u8 where it is 'a' | 'o' | '#' | '2' | 0xe4
+type Word = List<Letter> where 1 <= it.size <= 3 and it != ['#']
+data Heading { words: List<Word>, comment: List<Word>? } where words.size <= 3
+type Headings = List<Heading> where it.size <= 6
+
+fn joined(words: [Word], gap: Str) -> List<u8> {
+  words.map(word => word.map(letter => u8(letter))).join(gap)
+}
+
+test "any names read back whole, so faces share a part only if their names are the same" (
+  headings: Headings,
+) {
+  var text = List<u8>(), expected = Map<Name, List<Int>>()
+  for at, heading in headings {
+    text.append(concat([" o\t", joined(heading.words, " \t")]))
+    if heading.comment is some(words) { text.append(concat(["\t# ", joined(words, " ")])) }
+    text.extend("\nf {at + 1} 1 1#o x\n")
+    name = if heading.words.is_empty() { copy "unnamed".bytes } else { joined(heading.words, " ") }
+    expected.get_or_insert(name, []).push(at + 1)
+  }
+
+  expect parts_in(text) == expected.map((name, xs) => named(name, xs))
+}
