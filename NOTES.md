@@ -44,6 +44,7 @@ A face with four corners is cut into triangles as it's read, and all those rules
 - Whatever follows a corner's three coordinates is ignored, since it's usually a weight or a color.
 - OBJ's textures, normals, colors, groups, materials, lines and points are ignored, and so are objects without `--parts`. Any other statement is refused.
 - A part's name is compared and printed byte for byte, even if it isn't UTF-8. Only a refusal replaces such bytes, and escapes control characters.
+- Any `#` starts a comment, except among the words after `o`. So `o#lid` has no name.
 - `o unnamed` names the same part as the faces that have no name.
 - The layers cover the smallest block that holds all the surface cubes.
 - The table counts in cubes of each line's size, so an inside cube counts as eight on the next line.

@@ -54,10 +54,20 @@ pub fn Parser.add_lines(edit self, text: [u8]) {
 
 fn Parser.add_line(edit self, line: [u8]) {
   @line_number += 1
-  (before_comment, _) = line.cut('#')
-  @add_statement(before_comment.words().list()) catch problem {
+  @add_statement(words_before_comment(line)) catch problem {
     fail BadLine { number: @line_number, problem }
   }
+}
+
+// A name may have a # in it, so after `o` only one that's a word by itself starts a comment.
+fn words_before_comment(line: [u8]) -> List<[u8]> {
+  if line.words().first() is some(keyword) and keyword == "o" {
+    var words = line.words().list()
+    if words.find_where(word => word == "#") is some(at) { words.truncate(at) }
+    return words
+  }
+
+  line.cut('#').0.words().list()
 }
 
 fn Parser.add_statement(edit self, words: [[u8]]) {

@@ -77,8 +77,13 @@ fn parts_in(statements: [u8]) -> List<(Name, List<Int>)> {
 fn named(name: [u8], xs: List<Int>) -> (Name, List<Int>) { (copy name, xs) }
 
 test "a name is the line's other words, and its case matters" {
-  expect parts_in("o  heat \t sink # copper\nf 1 1 1\no Heat sink\nf 2 1 1\no heat sink#\nf 3 1 1")
+  expect parts_in("o  heat \t sink # copper\nf 1 1 1\no Heat sink\nf 2 1 1\no heat sink #\nf 3 1 1")
     == [named("heat sink", [1, 3]), named("Heat sink", [2])]
+}
+
+test "a # that's joined to a name is part of it, but one that's joined to the o is a comment" {
+  expect parts_in("o sink#\nf 1 1 1\no sink #copper\nf 2 1 1\no#lid 2\nf 3 1 1")
+    == [named("sink#", [1]), named("sink #copper", [2]), named("unnamed", [3])]
 }
 
 test "faces with no name are in one part" {
