@@ -945,3 +945,74 @@ test "only a # by itself ends a name, but any # ends another line" with scenario
       """)
   })
 }
+
+fn warned(outcome: CommandResult, warnings: [Text]) -> CommandResult {
+  CommandResult { ..outcome, stderr: warnings.map(text => "voxels: warning: {text}\n").join("") }
+}
+
+// A box whose faces count its corners from 1, as they do when it has a file to itself.
+fn box_file(name: Str, low: Int, high: Int) -> Text {
+  corners = corner_lines(brick_corners(point(low, low, low), point(high, high, high)))
+  faces = prism_faces.map(face => face_line(face.map(number => number + 9)))
+  "o {name}\n{corners}{faces.join("")}"
+}
+
+test "two files that each count from 1 get a warning when they're joined" with scenarios {
+  input = box_file("big", 0, 100) + box_file("small", 10, 90)
+  tables = printed("""
+    part A: big
+    size  inside  surface  min volume  max volume
+    8          0     1413           0      723456
+
+    part B: small
+    size  inside  surface  min volume  max volume
+    8       1331     1413      681472     1404928
+
+    all parts
+    size  inside  surface  min volume  max volume
+    8       1331     1413      681472     1404928
+    """)
+  with_models(() => {
+    expect run_command("- --parts --size 8 --show volume", input: input)
+      == warned(tables, ["no face uses corner 9"])
+  })
+}
+
+test "a file that's cut short among a part's corners gets a warning" with scenarios {
+  block = "o resin\n{prism(brick_corners(point(0, 0, 0), point(40, 40, 20)))}"
+  with_models(() => {
+    expect run_command("- --parts --size 4", input: "{block}o chip\nv 10 10 5\n")
+      == warned(run_command("- --parts --size 4", input: block), ["no face uses corner 9"])
+  })
+}
+
+test "the first unused corner is named, even if another has its position" with scenarios {
+  input = "v 1 1 1\nv 9 1 1\nv 9 1 1\nv 1 9 1\nv 1 1 9\nv 50 50 50\no a\u{1b}[8mb\n"
+    + "f 1 2 4\nf 1 2 5\nf 1 4 5\nf -5 -3 -2\n"
+  layers = printed("""
+    size 4: # surface, o inside, . outside
+    x 0 to 12, from left to right
+    y 0 to 12, from bottom to top
+
+    z 0 to 4
+    #..
+    ##.
+    ###
+
+    z 4 to 8
+    ...
+    #..
+    ##.
+
+    z 8 to 12
+    ...
+    ...
+    #..
+
+    size  inside  surface  min volume  max volume
+    4          0       10           0         640
+    """)
+  with_models(() => {
+    expect run_command("- --size 4", input: input) == warned(layers, ["no face uses corner 3"])
+  })
+}
