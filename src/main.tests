@@ -1016,3 +1016,67 @@ test "the first unused corner is named, even if another has its position" with s
     expect run_command("- --size 4", input: input) == warned(layers, ["no face uses corner 3"])
   })
 }
+
+// One of the corners above a face, and which end its number counts from.
+data Pick { at: u8, counts_back: Bool }
+type Statement = corner | name(Bool) | triangle([Pick; 3]) | quad([Pick; 4])
+type Statements = List<Statement> where it.size <= 12
+
+// All the corners are at one point, so any faces make a closed model, and only numbers tell the
+// corners apart.
+test "a run warns of the first corner that no face names, if there is one" (
+  statements: Statements,
+  view: View,
+  has_parts: Bool,
+) with scenarios {
+  var input = "v 1 1 1\n", count = 1, unused: List<Int> = [1], has_faces = false
+  for statement in statements {
+    picks: List<Pick> = match statement {
+      :corner => {
+        input.add("v 1 1 1\n")
+        count += 1
+        unused.push(count)
+        continue
+      }
+      :name(name) => {
+        input.add("o {name}\np 1\n")
+        continue
+      }
+      :triangle(three) => copy three[..]
+      :quad(four) => copy four[..]
+    }
+
+    input.add("f")
+    for pick in picks {
+      number = Int(pick.at) % count + 1
+      input.add(" {if pick.counts_back { number - count - 1 } else { number }}/{count}")
+      unused.retain(other => other != number)
+    }
+
+    input.add("\n")
+    has_faces = true
+  }
+
+  command = "- --size 2 --show {view.name}{if has_parts { " --parts" } else { "" }}"
+  with_models(() => {
+    outcome = run_command(command, input: input)
+    if has_faces {
+      expect outcome.exit_code == 0
+      expect outcome == warned(outcome, unused.first_items(1).map(at => "no face uses corner {at}"))
+    } else {
+      expect outcome == refused(1, "the model has no triangles")
+    }
+  })
+}
+
+test "a refused run has no warning" with scenarios {
+  options = each("", " --parts")
+  huge = reference.obj_text(reference.octahedron(1_000_000_000_000))
+  cases: List<(Text, u8)> = [("f 1 2", 1), ("{peg_at(1)}f -3 -2 -1", 1), (huge, 2)]
+  (input, exit_code) = cases[each(0..cases.size)]
+  with_models(() => {
+    outcome = run_command("- --size 400000000000.5{options}", input: "{input}\nv 0 0 0\n")
+    expect outcome.exit_code == exit_code
+    expect outcome == run_command("- --size 400000000000.5{options}", input: input)
+  })
+}
