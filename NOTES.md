@@ -2,6 +2,7 @@
 
 ## Open questions about the spec
 - Should a flat face whose edges cross, like a bow tie, be refused? Neither diagonal is inside it, and its edges seldom cross at whole numbers. The ticket gives no refusal for it, so it's folded like any other face. Its triangles then overlap in one notch, which counts as surface and encloses nothing.
+- Should a run that's cut off, as by `| head`, still warn? It doesn't. A run can be refused until its last byte is written, as on a full disk, so the warnings wait until then.
 
 ## Rules that must always hold
 1. Every cube that the surface touches is marked as surface, and no other cube is.
@@ -30,7 +31,12 @@ A face with four corners is cut into triangles as it's read, and all those rules
 18. A face gives the same triangles whichever corner it starts at, and whichever way round it goes. So rule 7 holds for such faces, and solids that share a bent face still meet along all of it.
 19. A face with three corners is left as it is, so a model that has only triangles isn't affected.
 
+For slips in a file:
+
+20. A run warns just when it isn't refused, and a corner is unused. A warning changes neither the output nor the exit code.
+
 ## Other rules
+- Only a face uses a corner. A line or a point that names it doesn't.
 - A model is closed if every stretch of every edge borders an even number of triangles. So a long edge may meet two short ones, and solids may share an edge or a face. A shared face is still surface.
 - In a piece that isn't doubled, two copies of a face cancel: they close each other's edges, and enclose nothing. Rules 4 and 6 go by that, even for the doubling that rule 7 misses.
 - A doubled piece is reported after a malformed line or a gap, and ahead of a size that's too fine for the model's coordinates.

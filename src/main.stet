@@ -34,16 +34,30 @@ Options is cli.Cli {
   parts as "--parts"
 }
 
-fn parse(file: cli.FileOrDash, splits_parts: Bool) -> obj.Parser {
+// A likely slip in the file, which doesn't stop it from being converted.
+type Warning = unused_corner(number: Int)
+
+Warning is Shown {
+  fn text(self) -> Text {
+    match self {
+      :unused_corner(number) => "no face uses corner {number}"
+    }
+  }
+}
+
+fn parse(file: cli.FileOrDash, splits_parts: Bool, edit warnings: List<Warning>) -> obj.Parser {
   var parser = obj.Parser(splits_parts)
   io.reader_or_stdin(file.path()).each_line(system.no_limit, text => parser.add_lines(text))
+  if parser.first_unused_corner() is some(number) { warnings.push(:unused_corner(number)) }
   parser
 }
 
-fn read_model(file: cli.FileOrDash) -> Model { Model(parse(file, splits_parts: false).triangles) }
+fn read_model(file: cli.FileOrDash, edit warnings: List<Warning>) -> Model {
+  Model(parse(file, splits_parts: false, edit warnings).triangles)
+}
 
-fn read_assembly(file: cli.FileOrDash) -> Assembly {
-  Assembly(parse(file, splits_parts: true).into_parts())
+fn read_assembly(file: cli.FileOrDash, edit warnings: List<Warning>) -> Assembly {
+  Assembly(parse(file, splits_parts: true, edit warnings).into_parts())
 }
 
 // Returns the finest voxels, and the tally at each size on the way to them.
@@ -66,9 +80,9 @@ fn refine(take voxels: Voxels, refinements: Size) -> (Voxels, List<Tally>) {
   (voxels, tallies)
 }
 
-fn convert(options: Options, add: fn([u8]) fails io.Error) {
+fn convert(options: Options, edit warnings: List<Warning>, add: fn([u8]) fails io.Error) {
   scale = options.size.with_room_to_halve(options.refine)
-  voxels = Voxels(read_model(options.model).in_steps(scale), scale.side)
+  voxels = Voxels(read_model(options.model, edit warnings).in_steps(scale), scale.side)
   match options.show {
     :layers => {
       (finest, tallies) = refine(voxels, options.refine)
@@ -106,9 +120,10 @@ fn refine_parts(take voxels: PartVoxels, refinements: Size) -> (PartVoxels, List
   (voxels, sizes)
 }
 
-fn convert_parts(options: Options, add: fn([u8]) fails io.Error) {
+fn convert_parts(options: Options, edit warnings: List<Warning>, add: fn([u8]) fails io.Error) {
   scale = options.size.with_room_to_halve(options.refine)
-  voxels = PartVoxels(Frozen.of(read_assembly(options.model).in_steps(scale)), scale.side)
+  assembly = Frozen.of(read_assembly(options.model, edit warnings).in_steps(scale))
+  voxels = PartVoxels(assembly, scale.side)
   match options.show {
     :layers | :volume => {
       (finest, sizes) = refine_parts(voxels, options.refine)
@@ -121,8 +136,13 @@ fn convert_parts(options: Options, add: fn([u8]) fails io.Error) {
 
 fn main() -> u8 {
   options = cli.read<Options>("voxels") catch e { return cli.report(e) }
+  var warnings = List<Warning>()
   io.with_stdout(add => {
-    if options.parts { convert_parts(options, add) } else { convert(options, add) }
+    if options.parts {
+      convert_parts(options, edit warnings, add)
+    } else {
+      convert(options, edit warnings, add)
+    }
   }) catch e {
     return match e {
       obj.BadLine(line) => refuse(1, "{line}")
@@ -133,8 +153,12 @@ fn main() -> u8 {
     }
   }
 
+  // These come last, since a run can be refused until all of its output is written.
+  for warning in warnings { warn("{warning}") }
   0
 }
+
+fn warn(message: Str) { Log.line("voxels: warning: {system.unquoted_line(message)}") }
 
 fn refuse(exit_code: u8, message: Str) -> u8 {
   io.report(exit_code, "voxels: {system.unquoted_line(message)}")

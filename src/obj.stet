@@ -27,6 +27,7 @@ const unnamed: Name = copy "unnamed".bytes
 pub type Parser {
   splits_parts: Bool,
   corners: List<Point> = [],
+  is_used: List<Bool> = [],                     // for each corner, whether a face has named it
   pub readonly triangles: List<Triangle> = [],  // those that haven't been moved to `parts`
   name: Name = unnamed,                         // the part that they're in
   parts: Map<Name, List<Triangle>> = Map(),
@@ -41,6 +42,9 @@ pub fn Parser.into_parts(take self) -> Map<Name, List<Triangle>> {
   @store_triangles()
   @parts
 }
+
+// Returns the number of the first corner that no face has named, counting from 1.
+pub fn Parser.first_unused_corner(self) -> Int? { @is_used.find(false).map(index => index + 1) }
 
 fn Parser.store_triangles(edit self) {
   if @triangles.is_empty() { return }
@@ -76,6 +80,7 @@ fn Parser.add_statement(edit self, words: [[u8]]) {
     // Some programs write a weight or a color after the position.
     [_, x, y, z, ..] = words else fail Problem.bad_corner
     @corners.push(Point { x: coordinate(x), y: coordinate(y), z: coordinate(z) })
+    @is_used.push(false)
   } else if keyword == "f" {
     @add_face(words[1..])
   } else if keyword == "o" and @splits_parts {
@@ -88,9 +93,12 @@ fn Parser.add_statement(edit self, words: [[u8]]) {
 
 fn Parser.add_face(edit self, corners: [[u8]]) {
   match corners {
-    [a, b, c] => @triangles.push(Triangle { a: @corner(a), b: @corner(b), c: @corner(c) })
+    [a, b, c] => {
+      face = Triangle { a: @use_corner(a), b: @use_corner(b), c: @use_corner(c) }
+      @triangles.push(face)
+    }
     [a, b, c, d] => {
-      face = Quad { a: @corner(a), b: @corner(b), c: @corner(c), d: @corner(d) }
+      face = Quad { a: @use_corner(a), b: @use_corner(b), c: @use_corner(c), d: @use_corner(d) }
       @triangles.extend(face.triangles())
     }
     else => fail Problem.corner_count
@@ -108,9 +116,11 @@ fn coordinate(word: [u8]) -> Coordinate {
 }
 
 // Corners count from 1, or back from -1. A texture and a normal may follow, as in 7/2/5.
-fn Parser.corner(self, word: [u8]) -> Point {
+fn Parser.use_corner(edit self, word: [u8]) -> Point {
   (digits, _) = word.cut('/')
   number = digits.to_int() else fail Problem.unknown_corner
   index = if number < 0 { @corners.size + number } else { number - 1 }
-  @corners.get(index) else fail Problem.unknown_corner
+  corner = @corners.get(index) else fail Problem.unknown_corner
+  @is_used[index] = true
+  corner
 }
