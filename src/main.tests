@@ -1080,3 +1080,29 @@ test "a refused run has no warning" with scenarios {
     expect outcome == run_command("- --size 400000000000.5{options}", input: input)
   })
 }
+
+test "a part that a later one swallows gets a warning, in every view" with scenarios {
+  input = box_part("chip", 3, 5) + box_part("resin", 1, 7)
+  var inside = "", surface = ""
+  for cube in reference.cubes_around(Cube { x: 2, y: 2, z: 2 }, 2) {
+    place = "{2 * cube.x},{2 * cube.y},{2 * cube.z},2"
+    if [cube.x, cube.y, cube.z].all(at => at is 1 | 2) {
+      inside.add("{place},inside,resin\n")
+    } else {
+      surface.add("{place},surface,resin\n")
+    }
+  }
+
+  view = each(View.all)
+  with_models(() => {
+    outcome = run_command("- --parts --size 4 --refine 1 --show {view.name}", input: input)
+    expect outcome.exit_code == 0
+    expect outcome == warned(outcome, ["later parts cover all of part chip"])
+    if view == :cubes {
+      expect outcome.stdout == "x,y,z,size,kind,part\n{inside}{surface}"
+    }
+
+    // At the first size, the chip shares the resin's surface cubes.
+    expect run_command("- --parts --size 4 --show {view.name}", input: input).stderr == ""
+  })
+}
