@@ -1106,3 +1106,57 @@ test "a part that a later one swallows gets a warning, in every view" with scena
     expect run_command("- --parts --size 4 --show {view.name}", input: input).stderr == ""
   })
 }
+
+// These boxes are nearly concentric, so one often covers another, or all but an end of it.
+data Nested { radius: reference.Reach, shift: reference.Small }
+
+fn Nested.corners(self) -> List<Point> {
+  reach = 3 * @radius - 2
+  brick_corners(point(@shift - reach, -reach, -reach), point(@shift + reach, reach, reach))
+}
+
+test "a run warns of just the parts that its list lacks, in order, after an unused corner" (
+  boxes: [Nested; 4],
+  view: View,
+  is_refined: Bool,
+  has_stray_corner: Bool,
+) with scenarios {
+  names = ["pin", "core", "shell", "case"]
+  input = List.filled_by(4, at => "o {names[at]}\n{prism(boxes[at].corners())}").join("")
+    + if has_stray_corner { "v 0 0 0\n" } else { "" }
+  size = if is_refined { "8 --refine 2" } else { "2" }
+  with_models(() => {
+    list = run_command("- --parts --size 2 --show cubes", input: input).stdout
+    var expected: List<Text> = if has_stray_corner { ["no face uses corner 33"] } else { [] }
+    for name in names {
+      if not list.contains(",{name}\n") { expected.push("later parts cover all of part {name}") }
+    }
+
+    outcome = run_command("- --parts --size {size} --show {view.name}", input: input)
+    expect outcome.exit_code == 0 and outcome == warned(outcome, expected)
+  })
+}
+
+test "two later parts may cover a part between them" with scenarios {
+  halves = [(-9, 3), (-3, 9)].map(((x, end)) => reference.brick(point(x, -9, -9), point(end, 9, 9)))
+  input = box_part("chip", -5, 5) + part("left", halves[0])
+  with_models(() => {
+    expect run_command("- --parts --size 2", input: input).stderr == ""
+    expect run_command("- --parts --size 2", input: input + part("right", halves[1])).stderr
+      == "voxels: warning: later parts cover all of part chip\n"
+  })
+}
+
+test "a warning shows a name as a refusal does" with scenarios {
+  // This has a comma, quotes, a byte that isn't UTF-8 and a mark that reverses the text after it.
+  heading = concat(["o a, \"b\" ", [0xe4], "\u{202e}{"c".repeat(2000)}\n"])
+  with_models(() => {
+    write_file("lid.obj", concat([heading, reference.obj_text(reference.box(3, 5)[1..])]))
+    write_file("chip.obj", concat([heading, peg_at(1), box_part("resin", -5, 9)]))
+    refusal = run_command("lid.obj --parts --size 2").stderr
+    named = refusal.trim_prefix("voxels: ").cut_text(": the model isn't closed").0
+    expect named.starts_with("part a, \"b\" ") and named.ends_with("c".repeat(2000))
+    expect run_command("chip.obj --parts --size 2").stderr
+      == "voxels: warning: later parts cover all of {named}\n"
+  })
+}
