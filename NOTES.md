@@ -33,9 +33,10 @@ A face with four corners is cut into triangles as it's read, and all those rules
 
 For slips in a file:
 
-20. A run warns just when it isn't refused, and a corner is unused. A warning changes neither the output nor the exit code.
+20. A run warns just when it isn't refused, and a corner is unused or a part has no cubes of the smallest size. A warning changes neither the output nor the exit code.
 
 ## Other rules
+- A part that shares even one surface cube with a later one, as an exact copy does, has cubes and gets no warning.
 - Only a face uses a corner. A line or a point that names it doesn't.
 - A model is closed if every stretch of every edge borders an even number of triangles. So a long edge may meet two short ones, and solids may share an edge or a face. A shared face is still surface.
 - In a piece that isn't doubled, two copies of a face cancel: they close each other's edges, and enclose nothing. Rules 4 and 6 go by that, even for the doubling that rule 7 misses.
@@ -49,7 +50,7 @@ For slips in a file:
 - Each statement is on one line, which ends with LF, CR LF or CR. A backslash doesn't continue it.
 - Whatever follows a corner's three coordinates is ignored, since it's usually a weight or a color.
 - OBJ's textures, normals, colors, groups, materials, lines and points are ignored, and so are objects without `--parts`. Any other statement is refused.
-- A part's name is compared and printed byte for byte, even if it isn't UTF-8. Only a refusal replaces such bytes, and escapes control characters.
+- A part's name is compared and printed byte for byte, even if it isn't UTF-8. Only a refusal or a warning replaces such bytes, and escapes control characters.
 - Any `#` starts a comment, except among the words after `o`. So `o#lid` has no name.
 - `o unnamed` names the same part as the faces that have no name.
 - The layers cover the smallest block that holds all the surface cubes.

@@ -35,12 +35,13 @@ Options is cli.Cli {
 }
 
 // A likely slip in the file, which doesn't stop it from being converted.
-type Warning = unused_corner(number: Int)
+type Warning = unused_corner(number: Int) | covered_part(name: obj.Name)
 
 Warning is Shown {
   fn text(self) -> Text {
     match self {
       :unused_corner(number) => "no face uses corner {number}"
+      :covered_part(name) => "later parts cover all of part {name.utf8_lossy()}"
     }
   }
 }
@@ -124,14 +125,17 @@ fn convert_parts(options: Options, edit warnings: List<Warning>, add: fn([u8]) f
   scale = options.size.with_room_to_halve(options.refine)
   assembly = Frozen.of(read_assembly(options.model, edit warnings).in_steps(scale))
   voxels = PartVoxels(assembly, scale.side)
-  match options.show {
+  covered = match options.show {
     :layers | :volume => {
       (finest, sizes) = refine_parts(voxels, options.refine)
       if options.show == :layers { report.write_part_layers(finest, scale, add) }
       add(report.part_tables(finest.assembly.parts, sizes, scale))
+      sizes[options.refine].parts_with_no_cubes()
     }
-    :cubes => part_list.write(voxels, options.refine, scale, add)
+    :cubes => part_list.write(voxels, options.refine, scale, add).tallies().parts_with_no_cubes()
   }
+
+  for at in covered { warnings.push(:covered_part(assembly.parts[at].name)) }
 }
 
 fn main() -> u8 {

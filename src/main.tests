@@ -483,7 +483,7 @@ test "the list has a line for each part that a cube belongs to" with scenarios {
 test "a part that's buried, or copied by a later one, still has a table" with scenarios {
   input = part("chip", chip()) + part("resin", resin()) + part("Resin", resin())
   with_models(() => {
-    expect run_command("- --parts --size 5 --refine 1 --show volume", input: input) == printed("""
+    tables = printed("""
       part A: chip
       size  inside  surface  min volume  max volume
       5          0       72           0        9000
@@ -504,6 +504,8 @@ test "a part that's buried, or copied by a later one, still has a table" with sc
       5         72      528        9000       75000
       2.5     1176     2064       18375       50625
       """)
+    expect run_command("- --parts --size 5 --refine 1 --show volume", input: input)
+      == warned(tables, ["later parts cover all of part chip"])
   })
 }
 

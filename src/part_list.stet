@@ -8,13 +8,15 @@ import ./space { Cube, parent_of }
 import ./walls { Stretch }
 
 // Lists the inside cubes, largest first, and then the surface cubes that remain after refining.
+// Returns the finest voxels.
 pub fn write(
   take voxels: PartVoxels,
   refinements: Size,
   scale: Scale,
   add: fn([u8]) fails io.Error,
-) {
+) -> PartVoxels {
   spec parts = (old voxels).assembly.parts
+  claim if succeeds { result.is_halved(old voxels, refinements) }
 
   // Each line gives its cube's true kind, and a part that the cube belongs to.
   claim before write_line(listed, cube, kind, part, _, _) {
@@ -48,6 +50,7 @@ pub fn write(
   }
 
   write_all(voxels, :surface, scale, add)
+  voxels
 }
 
 spec fn belongs(voxels: PartVoxels, cube: Cube, kind: Kind, part: Int) -> Bool {

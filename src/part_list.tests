@@ -6,7 +6,7 @@ fn list_of(parts: Map<List<u8>, List<Triangle>>, side: Int, refinements: Size) -
   scale = Scale.read("{side}") else panic("that's a cube size")
   var output = List<u8>()
   voxels = PartVoxels(Frozen.of(Assembly(parts)), side)
-  write(voxels, refinements, scale, bytes => output.extend(bytes))
+  _ = write(voxels, refinements, scale, bytes => output.extend(bytes))
   output
 }
 

@@ -36,6 +36,16 @@ spec fn fill_in(touched: Map<(Int, Int), Walls>, cube: Cube) -> SpecFill {
 // A cube counts for each part that it belongs to, and once in `all`.
 pub data Tallies { by_part: List<Tally>, all: Tally }
 
+// Returns their positions, in order.
+pub fn Tallies.parts_with_no_cubes(self) -> List<Int> {
+  var parts = List<Int>()
+  for at, tally in @by_part {
+    if tally.inside == 0 and tally.surface == 0 { parts.push(at) }
+  }
+
+  parts
+}
+
 // Every table has the assembly's true counts, for cubes of this side.
 pub spec fn Tallies.are_true(self, parts: [Part], side: Int) -> Bool {
   @by_part.size == parts.size
