@@ -1162,3 +1162,28 @@ test "a warning shows a name as a refusal does" with scenarios {
       == "voxels: warning: later parts cover all of {named}\n"
   })
 }
+
+test "a prism with a bow tie at each end is refused" with scenarios {
+  outline = [(0, 0), (40, 40), (40, 0), (0, 40)]
+  input = prism([1, 9].flat_map(z => outline.map(((x, y)) => point(x, y, z))))
+  options = each("", " --parts")
+  with_models(() => {
+    expect run_command("- --size 2 --show volume{options}", input: input)
+      == refused(1, "line 9: a face's edges cross")
+  })
+}
+
+test "a bow tie that's bent is still cut, and so is an arrowhead" with scenarios {
+  bent = "v 0 40 2\nv 40 0 1\nv 40 40 1\nv 0 0 1\nv 0 0 9\nv 40 40 9\nv 40 0 9\nv 0 40 10\n"
+  arrowhead =
+    "v 70 10 1\nv 50 20 1\nv 90 10 1\nv 50 0 1\nv 50 0 9\nv 90 10 9\nv 50 20 9\nv 70 10 9\n"
+  faces = "f -8 -7 -6 -5\nf -4 -3 -2 -1\nf -5 -6 -3 -4\n"
+    + "f -6 -7 -2 -3\nf -7 -8 -1 -2\nf -8 -5 -4 -1\n"
+  with_models(() => {
+    expect run_command("- --size 2 --show volume", input: "{bent}{faces}{arrowhead}{faces}")
+      == printed("""
+        size  inside  surface  min volume  max volume
+        2        372     1852        2976       17792
+        """)
+  })
+}
