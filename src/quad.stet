@@ -99,12 +99,11 @@ spec fn is_outside(a: Point, c: Point, b: Point, d: Point) -> Bool {
   facing(a, c, b).dot(facing(a, c, d)) > 0
 }
 
-// A flat face is cut along a diagonal that's inside it. Only one whose edges cross has none.
+// A flat face is cut along a diagonal that's inside it.
 pub proof fn cut_stays_inside(a: Point, b: Point, c: Point, d: Point) {
   spec face = Quad { a, b, c, d }
 
-  require face.is_flat(), not (is_outside(a, c, b, d) and is_outside(b, d, a, c))
-  require a != b, b != c, c != d, d != a
+  require face.is_flat(), a != b, b != c, c != d, d != a
 
   claim (face.triangles() == [Triangle { a, b, c }, Triangle { a, b: c, c: d }]
       and not is_outside(a, c, b, d))
