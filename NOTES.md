@@ -1,7 +1,6 @@
 # Notes
 
 ## Open questions about the spec
-- Should a flat face whose edges cross, like a bow tie, be refused? Neither diagonal is inside it, and its edges seldom cross at whole numbers. The ticket gives no refusal for it, so it's folded like any other face. Its triangles then overlap in one notch, which counts as surface and encloses nothing.
 - Should a run that's cut off, as by `| head`, still warn? It doesn't. A run can be refused until its last byte is written, as on a full disk, so the warnings wait until then.
 
 ## Rules that must always hold
@@ -27,8 +26,8 @@ With `--parts`, those rules hold for each part alone, and these for the assembly
 A face with four corners is cut into triangles as it's read, and all those rules hold for the triangles. These hold for the cut:
 
 16. It keeps the face's edges, so it never opens or closes a gap.
-17. A flat face whose edges don't cross is covered exactly, even if a corner points inward. So a box gets the same cubes and bounds whether each side is one face or two triangles.
-18. A face gives the same triangles whichever corner it starts at, and whichever way round it goes. So rule 7 holds for such faces, and solids that share a bent face still meet along all of it.
+17. A flat face is refused if two of its edges cross at a single point that isn't a corner. Any other is covered exactly, even if a corner points inward. So a box gets the same cubes and bounds whether each side is one face or two triangles.
+18. A face gives the same triangles, or the same refusal, whichever corner it starts at, and whichever way round it goes. So rule 7 holds for such faces, and solids that share a bent face still meet along all of it.
 19. A face with three corners is left as it is, so a model that has only triangles isn't affected.
 
 For slips in a file:
@@ -46,7 +45,7 @@ For slips in a file:
 - A triangle with no area is accepted, and the cubes that it touches are surface.
 - A model with no triangles is refused.
 - A coordinate may be written as `3.000`, but `3.5` and `3e0` are refused.
-- A face has three or four corners, all listed above it. A wrong number of corners is reported ahead of one that isn't listed.
+- A face has three or four corners, all listed above it. A wrong number of corners is reported ahead of one that isn't listed, and that ahead of edges that cross.
 - Each statement is on one line, which ends with LF, CR LF or CR. A backslash doesn't continue it.
 - Whatever follows a corner's three coordinates is ignored, since it's usually a weight or a color.
 - OBJ's textures, normals, colors, groups, materials, lines and points are ignored, and so are objects without `--parts`. Any other statement is refused.

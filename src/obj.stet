@@ -7,6 +7,7 @@ pub table Problem | message: Str {
   distant_corner  | "a coordinate is more than 1,000,000,000,000 from zero"
   corner_count    | "a face needs three or four corners"
   unknown_corner  | "a face names a corner that isn't listed above it"
+  crossed_edges   | "a face's edges cross"
   unknown_keyword | "expected an OBJ corner (v) or face (f)"
 }
 
@@ -99,7 +100,8 @@ fn Parser.add_face(edit self, corners: [[u8]]) {
     }
     [a, b, c, d] => {
       face = Quad { a: @use_corner(a), b: @use_corner(b), c: @use_corner(c), d: @use_corner(d) }
-      @triangles.extend(face.triangles())
+      triangles = face.triangles() else fail Problem.crossed_edges
+      @triangles.extend(triangles)
     }
     else => fail Problem.corner_count
   }

@@ -60,6 +60,12 @@ test "a bad line is refused with its number" {
   expect parse("v 0 0 0\n\n{line}\n") fails BadLine { number: 3, problem }
 }
 
+test "a face's unlisted corner is reported ahead of its crossed edges" {
+  corners = "v 0 0 0\nv 4 4 0\nv 4 0 0\nv 0 4 0\n"
+  expect parse("{corners}f 1 2 3 4") fails BadLine { number: 5, problem: :crossed_edges }
+  expect parse("{corners}f 1 2 3 5") fails BadLine { number: 5, problem: :unknown_corner }
+}
+
 test "a damaged file is read or refused, and never causes a panic" (position: u16, byte: u8) {
   var text = copy exported.bytes
   text[Int(position) % text.size] = byte

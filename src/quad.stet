@@ -19,20 +19,27 @@ spec fn ends(one: Point, other: Point, joint: Joint) -> Int {
   count_at([Edge { from: one, to: other }, Edge { from: other, to: one }], joint)
 }
 
-pub fn Quad.triangles(self) -> List<Triangle> {
+// Returns none if two of its edges cross, since no triangles between its corners cover just that.
+pub fn Quad.triangles(self) -> List<Triangle>? {
   claim never panics
+  claim (result is none) == @turns_both_ways()
 
   // It's one triangle just if a corner comes twice in a row.
-  claim result.size == if @a == @b or @b == @c or @c == @d or @d == @a { 1 } else { 2 }
+  claim if result is some(cut) {
+    cut.size == if @a == @b or @b == @c or @c == @d or @d == @a { 1 } else { 2 }
+  }
 
   // The cut never opens or closes a gap: any edges that it adds pair up.
-  claim every joint: Joint { ends_at(result, joint) % 2 == @ends_at(joint) % 2 } by {
+  claim if result is some(cut) {
+    every joint: Joint { ends_at(cut, joint) % 2 == @ends_at(joint) % 2 }
+  } by {
     cuts_keep_edges(self, joint)
   }
 
   // That's the corner that a doubled piece's refusal names.
-  claim result[0].a == @a
+  claim if result is some(cut) { cut[0].a == @a }
 
+  if @is_bow_tie() { return none }
   Quad { a, b, c, d } = self
   if a == b or b == c { return [Triangle { a, b: c, c: d }] }
   if c == d or d == a { return [Triangle { a, b, c }] }
@@ -47,6 +54,25 @@ pub fn Quad.triangles(self) -> List<Triangle> {
     from_b
   }
 }
+
+// A flat face's edges cross just if each diagonal cuts it into triangles that face opposite ways.
+// That shows in its shadow along some axis. The normals' dot products wouldn't fit in an i128.
+fn Quad.is_bow_tie(self) -> Bool {
+  claim result == @turns_both_ways()
+
+  Quad { a, b, c, d } = self
+  proof normals_follow_facing(a, b, c, d)
+  p = Triangle { a, b, c }.normal()
+  if p.dot(a.to(d)) != 0 { return false }
+  q = Triangle { a, b: c, c: d }.normal()
+  r = Triangle { a, b, c: d }.normal()
+  s = Triangle { a: b, b: c, c: d }.normal()
+  (are_opposed(p.x, q.x) and are_opposed(r.x, s.x))
+    or (are_opposed(p.y, q.y) and are_opposed(r.y, s.y))
+    or (are_opposed(p.z, q.z) and are_opposed(r.z, s.z))
+}
+
+fn are_opposed(one: i128, other: i128) -> Bool { one < 0 < other or other < 0 < one }
 
 fn larger_size(halves: [Triangle]) -> i128 { max(size(halves[0]), size(halves[1])) }
 
@@ -66,21 +92,24 @@ spec fn have_same_corners(one: Triangle, other: Triangle) -> Bool {
     and [other.a, other.b, other.c].all(corner => [one.a, one.b, one.c].has(corner))
 }
 
-// They're the same one or two triangles, in either order.
-spec fn are_same_cut(ones: [Triangle], others: [Triangle]) -> Bool {
+// Both are refused, or they're the same one or two triangles, in either order.
+spec fn are_same_cut(ones: List<Triangle>?, others: List<Triangle>?) -> Bool {
   match (ones, others) {
-    ([p], [r]) => have_same_corners(p, r)
-    ([p, q], [r, s]) =>
+    (none, none) => true
+    (some([p]), some([r])) => have_same_corners(p, r)
+    (some([p, q]), some([r, s])) =>
       (are_copies(p, r) and are_copies(q, s)) or (are_copies(p, s) and are_copies(q, r))
     else => false
   }
 }
 
-// Starting at the next corner, or going the other way round, changes no triangle. Those two steps
-// lead to every other way of listing the face.
+// Starting at the next corner, or going the other way round, changes no triangle and no refusal.
+// Those two steps lead to every other way of listing the face.
 pub proof fn listing_is_ignored(a: Point, b: Point, c: Point, d: Point) {
   claim are_same_cut(Quad { a, b, c, d }.triangles(), Quad { a: b, b: c, c: d, d: a }.triangles())
   claim are_same_cut(Quad { a, b, c, d }.triangles(), Quad { a, b: d, c, d: b }.triangles())
+
+  turns_ignore_listing(a, b, c, d)
 }
 
 spec fn facing(a: Point, b: Point, c: Point) -> SpecVector {
@@ -88,9 +117,12 @@ spec fn facing(a: Point, b: Point, c: Point) -> SpecVector {
   start.to(SpecVector.of_point(b)).cross(start.to(SpecVector.of_point(c)))
 }
 
-spec fn Quad.is_flat(self) -> Bool {
-  facing(@a, @b, @c).dot(SpecVector.of_point(@a).to(SpecVector.of_point(@d))) == 0
+// Six times the signed volume between four points.
+spec fn volume(a: Point, b: Point, c: Point, d: Point) -> Int {
+  facing(a, b, c).dot(SpecVector.of_point(a).to(SpecVector.of_point(d)))
 }
+
+spec fn Quad.is_flat(self) -> Bool { volume(@a, @b, @c, @d) == 0 }
 
 // In a flat face, the diagonal from a to c is outside if the other two corners are on the same side
 // of it. The two triangles then overlap, and take in points that aren't the face's.
@@ -99,16 +131,18 @@ spec fn is_outside(a: Point, c: Point, b: Point, d: Point) -> Bool {
   facing(a, c, b).dot(facing(a, c, d)) > 0
 }
 
-// A flat face is cut along a diagonal that's inside it.
+// A flat face is cut along a diagonal that's inside it, and is refused only if it has none.
 pub proof fn cut_stays_inside(a: Point, b: Point, c: Point, d: Point) {
   spec face = Quad { a, b, c, d }
 
   require face.is_flat(), a != b, b != c, c != d, d != a
 
-  claim (face.triangles() == [Triangle { a, b, c }, Triangle { a, b: c, c: d }]
+  claim (face.triangles() is none and is_outside(a, c, b, d) and is_outside(b, d, a, c))
+    or (face.triangles() == [Triangle { a, b, c }, Triangle { a, b: c, c: d }]
       and not is_outside(a, c, b, d))
     or (face.triangles() == [Triangle { a, b, c: d }, Triangle { a: b, b: c, c: d }]
       and not is_outside(b, d, a, c))
 
   outside_is_larger(a, b, c, d)
+  bow_tie_has_no_diagonal(a, b, c, d)
 }

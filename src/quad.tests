@@ -1,7 +1,7 @@
 import ./reference { Corner, point }
 import ./space { max_coordinate }
 
-fn cut(corners: [Point]) -> List<Triangle> {
+fn cut(corners: [Point]) -> List<Triangle>? {
   Quad { a: corners[0], b: corners[1], c: corners[2], d: corners[3] }.triangles()
 }
 
@@ -18,8 +18,20 @@ fn corner_sets(triangles: [Triangle]) -> List<Set<Point>> { triangles.map(refere
 // Every way to list the face gives these triangles.
 fn expect_cut(corners: [Point], expected: [Triangle]) {
   for listed in reference.listings(corners) {
-    triangles = cut(listed)
+    triangles = cut(listed) else panic("the face is refused")
     expect are_alike(triangles, expected) and triangles[0].a == listed[0]
+  }
+}
+
+fn expect_refused(corners: [Point]) {
+  for listed in reference.listings(corners) { expect cut(listed) is none }
+}
+
+fn expect_reference(corners: [Point]) {
+  if reference.has_crossed_edges(corners) {
+    expect_refused(corners)
+  } else {
+    expect_cut(corners, reference.cut_face(corners))
   }
 }
 
@@ -59,18 +71,39 @@ test "a face is cut from a corner that's on a straight edge, so both triangles h
   expect_cut([a, straight, c, d], [triangle(straight, d, a), triangle(straight, d, c)])
 }
 
-test "a bow tie is folded like any other face" {
-  (a, b, c, d) = (point(0, 0, 0), point(4, 4, 0), point(4, 0, 0), point(0, 4, 0))
+test "a flat bow tie is refused, and a bent one is folded like any other face" {
+  (a, b, c) = (point(0, 0, 0), point(4, 4, 0), point(4, 0, 0))
+  expect_refused([a, b, c, point(0, 4, 0)])
+  d = point(0, 4, each(-1, 1))
   expect_cut([a, b, c, d], [triangle(a, c, b), triangle(a, c, d)])
 }
 
+test "edges that cross by one step are found among the largest coordinates" {
+  far = max_coordinate
+  (a, b, c) = (point(-far, -far, -far), point(far, far, far), point(far, -far, far))
+  expect_refused([a, b, c, point(0, 1, 0)])
+
+  // These end on the other edge, stop short of it, and pass over it.
+  d = each(point(0, 0, 0), point(0, -1, 0), point(0, 1, 1))
+  expect_cut([a, b, c, d], reference.cut_face([a, b, c, d]))
+}
+
 test "any face is cut as the README says, however it's listed" (corners: [Point; 4]) {
-  expect_cut(corners, reference.cut_face(corners))
+  expect_reference(corners)
 }
 
 test "so is a small one, where ties and repeated corners are common" (corners: [Corner; 4]) {
-  points = corners.map(corner => point(corner.x, corner.y, corner.z))
-  expect_cut(points, reference.cut_face(points))
+  expect_reference(corners.map(corner => point(corner.x, corner.y, corner.z)))
+}
+
+test "so is a flat one in any plane, where crossed edges are common" (
+  u: Corner,
+  v: Corner,
+  places: [(reference.Small, reference.Small); 4],
+) {
+  expect_reference(
+    places.map(((i, j)) => point(i * u.x + j * v.x, i * u.y + j * v.y, i * u.z + j * v.z))
+  )
 }
 
 // Twice the signed area that the three points enclose.
@@ -85,14 +118,15 @@ fn edges_cross(a: (Int, Int), b: (Int, Int), c: (Int, Int), d: (Int, Int)) -> Bo
 }
 
 // Triangles with the face's edges cover all of it, so any that spill over have more area than it.
-test "every flat face on a small grid is covered exactly, unless its edges cross" {
+test "every flat face on a small grid is covered exactly, or refused if its edges cross" {
   (per_x, per_y) = each((0, 0), (3, -1), (-1, 2))
   grid = List.filled_by(16, at => (at % 4, at / 4))
   for number in 0..16.pow(4) {
     (a, b) = (grid[number % 16], grid[number / 16 % 16])
     (c, d) = (grid[number / 256 % 16], grid[number / 4096])
-    if edges_cross(a, b, c, d) or edges_cross(b, c, d, a) { continue }
-    triangles = cut([a, b, c, d].map(((x, y)) => point(x, y, per_x * x + per_y * y)))
+    outcome = cut([a, b, c, d].map(((x, y)) => point(x, y, per_x * x + per_y * y)))
+    expect (outcome is none) == (edges_cross(a, b, c, d) or edges_cross(b, c, d, a))
+    triangles = outcome else continue
     expect triangles.sum(half => shadow(half.a, half.b, half.c))
       == (turn(a, b, c) + turn(a, c, d)).abs()
   }

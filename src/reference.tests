@@ -284,6 +284,26 @@ fn largest_shadow(triangle: Triangle) -> i128 {
   max(along_x, max(volume_to(triangle, x, y + 1, z).abs(), volume_to(triangle, x, y, z + 1).abs()))
 }
 
+// Whether the line from a to b meets the one from c to d at one point, between the ends of both.
+// Cramer's rule gives how far along each that is, as a share of `whole`.
+fn lines_cross(a: Point, b: Point, c: Point, d: Point) -> Bool {
+  [one, other, gap] = [(a, b), (c, d), (a, c)].map(((from, to)) => [
+    to.x - from.x,
+    to.y - from.y,
+    to.z - from.z,
+  ]) else panic("there are three ways")
+  determinant(one, other, gap) == 0 and [[1, 0, 0], [0, 1, 0], [0, 0, 1]].any(axis => {
+    whole = determinant(one, other, axis)
+    [determinant(gap, other, axis), determinant(gap, one, axis)].all(
+      share => 0 < share < whole or whole < share < 0
+    )
+  })
+}
+
+pub fn has_crossed_edges(corners: [Point]) -> Bool {
+  listings(corners).any(listed => lines_cross(listed[0], listed[1], listed[2], listed[3]))
+}
+
 // Tries a cut from each of a face's four corners, lowest first, and keeps the first that's best.
 pub fn cut_face(corners: [Point]) -> List<Triangle> {
   var cuts = List<List<Triangle>>()
