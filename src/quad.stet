@@ -4,7 +4,7 @@ import ./convex { SpecVector }
 import ./piece { are_copies }
 import ./space { Point, Triangle }
 
-part proofs/quad
+part proofs/quad, proofs/bow_tie
 
 // Its edges join the corners in order, and the last to the first. It needn't be flat.
 pub data Quad { a: Point, b: Point, c: Point, d: Point }
@@ -19,10 +19,39 @@ spec fn ends(one: Point, other: Point, joint: Joint) -> Int {
   count_at([Edge { from: one, to: other }, Edge { from: other, to: one }], joint)
 }
 
+// A point of the edge from a to b, and one of the edge from c to d, as weighted averages.
+spec data Shares { a: Int, b: Int, c: Int, d: Int }
+
+// They're the same point, and it's no end of either edge.
+spec fn Shares.meet(self, a: Point, b: Point, c: Point, d: Point) -> Bool {
+  min(min(@a, @b), min(@c, @d)) > 0
+    and @a + @b == @c + @d
+    and @a * a.x + @b * b.x == @c * c.x + @d * d.x
+    and @a * a.y + @b * b.y == @c * c.y + @d * d.y
+    and @a * a.z + @b * b.z == @c * c.z + @d * d.z
+}
+
+// The edges from a to b and from c to d have just one point in common, and it isn't a corner. That
+// puts all four corners in one plane.
+spec fn edges_cross(a: Point, b: Point, c: Point, d: Point) -> Bool {
+  opaque
+  not are_in_line(way(a, b), way(c, d)) and any shares: Shares { shares.meet(a, b, c, d) }
+}
+
+spec fn way(from: Point, to: Point) -> SpecVector {
+  SpecVector.of_point(from).to(SpecVector.of_point(to))
+}
+
+spec fn are_in_line(u: SpecVector, v: SpecVector) -> Bool {
+  u.cross(v) == SpecVector { x: 0, y: 0, z: 0 }
+}
+
 // Returns none if two of its edges cross, since no triangles between its corners cover just that.
 pub fn Quad.triangles(self) -> List<Triangle>? {
   claim never panics
-  claim (result is none) == @turns_both_ways()
+  claim (result is none) == (edges_cross(@a, @b, @c, @d) or edges_cross(@b, @c, @d, @a)) by {
+    crossing_turns_both_ways(@a, @b, @c, @d)
+  }
 
   // It's one triangle just if a corner comes twice in a row.
   claim if result is some(cut) {
@@ -118,9 +147,7 @@ spec fn facing(a: Point, b: Point, c: Point) -> SpecVector {
 }
 
 // Six times the signed volume between four points.
-spec fn volume(a: Point, b: Point, c: Point, d: Point) -> Int {
-  facing(a, b, c).dot(SpecVector.of_point(a).to(SpecVector.of_point(d)))
-}
+spec fn volume(a: Point, b: Point, c: Point, d: Point) -> Int { facing(a, b, c).dot(way(a, d)) }
 
 spec fn Quad.is_flat(self) -> Bool { volume(@a, @b, @c, @d) == 0 }
 

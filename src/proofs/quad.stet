@@ -28,10 +28,6 @@ proof fn cuts_keep_edges(face: Quad, joint: Joint) {
 
 spec fn largest_part(v: SpecVector) -> Int { max(v.x.abs(), max(v.y.abs(), v.z.abs())) }
 
-spec fn are_in_line(u: SpecVector, v: SpecVector) -> Bool {
-  u.cross(v) == SpecVector { x: 0, y: 0, z: 0 }
-}
-
 // Both are zero, or their signs are opposite.
 spec fn oppose(u: Int, v: Int) -> Bool { (u > 0) == (v < 0) and (u < 0) == (v > 0) }
 
