@@ -1187,3 +1187,12 @@ test "a bow tie that's bent is still cut, and so is an arrowhead" with scenarios
         """)
   })
 }
+
+test "a name with a code that hides text is refused" with scenarios {
+  input = "o heat\tsink\n{peg_at(1)}o a\u{1b}[8mb\n{peg_at(9)}"
+  view = each(View.all)
+  with_models(() => {
+    expect run_command("- --parts --size 4 --show {view.name}", input: input)
+      == refused(1, "line 10: a part's name has a control character")
+  })
+}
