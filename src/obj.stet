@@ -21,7 +21,8 @@ pub BadLine is Shown {
 const ignored_keywords: List<Text> = ["vt", "vn", "g", "o", "s", "l", "p", "mtllib", "usemtl"]
 
 // A part's name is kept as bytes, so that two names in another encoding are never taken for one.
-pub type Name = List<u8>
+// It's printed as it is, so it has no control character for a terminal to act on.
+pub type Name = List<u8> where it.all(byte => byte >= 32 and byte != 127)
 
 const unnamed: Name = copy "unnamed".bytes
 

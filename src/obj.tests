@@ -133,3 +133,19 @@ test "any names read back whole, so faces share a part only if their names are t
 
   expect parts_in(text) == expected.map((name, xs) => named(name, xs))
 }
+
+test "a name is refused just if it has a control character, wherever that is" {
+  byte = u8(each(0..256))
+  if byte is '\n' | '\r' { return }
+  (before, after) = each(("", "id"), ("l", "d"), ("li", ""), ("my lid ", "2"))
+  line = concat(["o ", before, [byte], after])
+  if byte is 0..=8 | 11 | 14..=31 | 127 {
+    expect parts_in(line) fails BadLine { number: 10, .. }
+  } else {
+    expect parts_in(concat([line, "\nf 1 1 1"])).size == 1
+  }
+
+  // It's harmless in a comment, or where names are ignored.
+  expect parts_in(concat(["o lid # ", [byte], "\nf 1 1 1"])) == [named("lid", [1])]
+  expect parse(line).is_empty()
+}

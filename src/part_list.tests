@@ -1,8 +1,9 @@
 import ./assembly { Assembly }
+import ./obj { Name }
 import ./reference { Shapes }
 import ./space { Triangle }
 
-fn list_of(parts: Map<List<u8>, List<Triangle>>, side: Int, refinements: Size) -> List<u8> {
+fn list_of(parts: Map<Name, List<Triangle>>, side: Int, refinements: Size) -> List<u8> {
   scale = Scale.read("{side}") else panic("that's a cube size")
   var output = List<u8>()
   voxels = PartVoxels(Frozen.of(Assembly(parts)), side)
@@ -11,7 +12,7 @@ fn list_of(parts: Map<List<u8>, List<Triangle>>, side: Int, refinements: Size) -
 }
 
 test "a name with a comma or a quote is put in quotes, and any other is left as it is" {
-  cases: List<(List<u8>, List<u8>)> = [
+  cases: List<(Name, List<u8>)> = [
     (concat(["heat sink's"]), concat(["heat sink's"])),
     (concat(["a,b"]), concat([`"a,b"`])),
     (concat([`"2"`]), concat([`"""2"""`])),
