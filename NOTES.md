@@ -33,6 +33,7 @@ A face with four corners is cut into triangles as it's read, and all those rules
 For slips in a file:
 
 20. A run warns just when it isn't refused, and a corner is unused or a part has no cubes of the smallest size. A warning changes neither the output nor the exit code.
+21. No part's name has a byte below 32 or the byte 127, so none reaches the output.
 
 ## Other rules
 - A part that shares even one surface cube with a later one, as an exact copy does, has cubes and gets no warning.
@@ -49,7 +50,8 @@ For slips in a file:
 - Each statement is on one line, which ends with LF, CR LF or CR. A backslash doesn't continue it.
 - Whatever follows a corner's three coordinates is ignored, since it's usually a weight or a color.
 - OBJ's textures, normals, colors, groups, materials, lines and points are ignored, and so are objects without `--parts`. Any other statement is refused.
-- A part's name is compared and printed byte for byte, even if it isn't UTF-8. Only a refusal or a warning replaces such bytes, and escapes control characters.
+- A part's name is compared and printed byte for byte, even if it isn't UTF-8. Only a refusal or a warning replaces such bytes, and escapes Unicode's control characters and direction marks.
+- Spaces, tabs and form feeds separate words, so they never count as control characters in a name. Any other is refused even if its `o` line has no faces.
 - Any `#` starts a comment, except among the words after `o`. So `o#lid` has no name.
 - `o unnamed` names the same part as the faces that have no name.
 - The layers cover the smallest block that holds all the surface cubes.

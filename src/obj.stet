@@ -8,6 +8,7 @@ pub table Problem | message: Str {
   corner_count    | "a face needs three or four corners"
   unknown_corner  | "a face names a corner that isn't listed above it"
   crossed_edges   | "a face's edges cross"
+  control_in_name | "a part's name has a control character"
   unknown_keyword | "expected an OBJ corner (v) or face (f)"
 }
 
@@ -87,7 +88,7 @@ fn Parser.add_statement(edit self, words: [[u8]]) {
     @add_face(words[1..])
   } else if keyword == "o" and @splits_parts {
     @store_triangles()
-    @name = if words.size == 1 { unnamed } else { words[1..].join(" ") }
+    @name = part_name(words[1..])
   } else if not ignored_keywords.any(ignored => keyword == ignored.bytes) {
     fail Problem.unknown_keyword
   }
@@ -106,6 +107,11 @@ fn Parser.add_face(edit self, corners: [[u8]]) {
     }
     else => fail Problem.corner_count
   }
+}
+
+fn part_name(words: [[u8]]) -> Name {
+  if words.is_empty() { return unnamed }
+  Name.of(words.join(" ")) else fail Problem.control_in_name
 }
 
 // Most programs write 3 as 3.000000, so a fraction of zeros is allowed.

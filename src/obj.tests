@@ -140,7 +140,7 @@ test "a name is refused just if it has a control character, wherever that is" {
   (before, after) = each(("", "id"), ("l", "d"), ("li", ""), ("my lid ", "2"))
   line = concat(["o ", before, [byte], after])
   if byte is 0..=8 | 11 | 14..=31 | 127 {
-    expect parts_in(line) fails BadLine { number: 10, .. }
+    expect parts_in(line) fails BadLine { number: 10, problem: :control_in_name }
   } else {
     expect parts_in(concat([line, "\nf 1 1 1"])).size == 1
   }
