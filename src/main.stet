@@ -139,6 +139,9 @@ fn convert_parts(options: Options, edit warnings: List<Warning>, add: fn([u8]) f
 }
 
 fn main() -> u8 {
+  // A run that warns isn't refused.
+  claim if result != 0 { warn never called }
+
   options = cli.read<Options>("voxels") catch e { return cli.report(e) }
   var warnings = List<Warning>()
   io.with_stdout(add => {

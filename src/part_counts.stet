@@ -104,6 +104,43 @@ pub proof fn same_size_gives_same_counts(
   }
 }
 
+// Each cube that's in the part or on its surface is wholly inside a later one.
+pub spec fn is_covered(parts: [Part], at: Int, side: Int) -> Bool {
+  require 0 <= at < parts.size
+
+  every cube: Cube {
+    fill.kind_alone(parts[at], cube, side) == :outside
+      or any later in at + 1..parts.size { fill.kind_alone(parts[later], cube, side) == :inside }
+  }
+}
+
+pub proof fn empty_tally_means_covered(tally: Tally, parts: [Part], at: Int) {
+  require 0 <= at < parts.size, is_true_tally(tally, parts, at)
+  claim (tally.inside == 0 and tally.surface == 0) == is_covered(parts, at, tally.side)
+
+  prove every cube: Cube {
+    (true_kind(parts, at, cube, tally.side) == :outside)
+      == (fill.kind_alone(parts[at], cube, tally.side) == :outside
+        or any later in at + 1..parts.size {
+          fill.kind_alone(parts[later], cube, tally.side) == :inside
+        })
+  } by {
+    fill.later_parts_win(parts, cube, tally.side)
+  }
+
+  prove every listed: Listed {
+    if listed.shows(tally, parts, at) {
+      (tally.inside == 0 and tally.surface == 0)
+        == every cube: Cube { true_kind(parts, at, cube, tally.side) == :outside }
+    }
+  } by {
+    inside = chosen(listed.cubes, parts, at, tally.side, :inside)
+    surface = chosen(listed.cubes, parts, at, tally.side, :surface)
+    prove if inside.size > 0 { true_kind(parts, at, inside[0], tally.side) == :inside }
+    prove if surface.size > 0 { true_kind(parts, at, surface[0], tally.side) == :surface }
+  }
+}
+
 // The cubes that a table counts as this kind.
 spec fn chosen(cubes: [Cube], parts: [Part], owner: Int?, side: Int, kind: Kind) -> [Cube] {
   opaque

@@ -38,6 +38,9 @@ pub data Tallies { by_part: List<Tally>, all: Tally }
 
 // Returns their positions, in order.
 pub fn Tallies.parts_with_no_cubes(self) -> List<Int> {
+  claim result.strictly_sorted((a, b) => a < b), every at in result { 0 <= at < @by_part.size }
+  claim every at, tally in @by_part { result.has(at) == (tally.inside == 0 and tally.surface == 0) }
+
   var parts = List<Int>()
   for at, tally in @by_part {
     if tally.inside == 0 and tally.surface == 0 { parts.push(at) }
@@ -70,6 +73,14 @@ pub proof fn halving_tightens(coarse: Tallies, fine: Tallies, parts: [Part], sid
   prove every at, tally in fine.by_part { tally.tightens(coarse.by_part[at]) } by {
     part_counts.halving_never_loosens(coarse.by_part[at], tally, parts, at)
   }
+}
+
+// The parts that are found to have no cubes are just those that later parts cover.
+pub proof fn no_cubes_means_covered(tallies: Tallies, parts: [Part], side: Int, at: Int) {
+  require tallies.are_true(parts, side), 0 <= at < parts.size
+  claim tallies.parts_with_no_cubes().has(at) == part_counts.is_covered(parts, at, side)
+
+  part_counts.empty_tally_means_covered(tallies.by_part[at], parts, at)
 }
 
 pub fn PartVoxels.new(take assembly: Frozen<Assembly>, side: Side) -> PartVoxels {
