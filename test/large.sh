@@ -16,9 +16,13 @@ BEGIN {
   }
 }' > ring.obj
 
-"$PROGRAM" ring.obj --size 5000 > layers
-"$PROGRAM" - --size 10000 --refine 1 --show volume < ring.obj > refined
+"$PROGRAM" ring.obj --size 5000 > layers 2> quiet
+echo "v 0 0 0" | cat ring.obj - | "$PROGRAM" - --size 10000 --refine 1 --show volume > refined 2> err
 set -- $(tail -n 1 layers)
+
+echo "The only warning is for the stray corner after the ring's 501,264."
+[ ! -s quiet ]
+[ "$(cat err)" = "voxels: warning: no face uses corner 501265" ]
 
 echo "Refining ends with the same counts and bounds."
 [ "$*" = "$(echo $(tail -n 1 refined))" ]
