@@ -133,11 +133,6 @@ pub proof fn empty_tally_means_covered(tally: Tally, parts: [Part], at: Int) {
       (tally.inside == 0 and tally.surface == 0)
         == every cube: Cube { true_kind(parts, at, cube, tally.side) == :outside }
     }
-  } by {
-    inside = chosen(listed.cubes, parts, at, tally.side, :inside)
-    surface = chosen(listed.cubes, parts, at, tally.side, :surface)
-    prove if inside.size > 0 { true_kind(parts, at, inside[0], tally.side) == :inside }
-    prove if surface.size > 0 { true_kind(parts, at, surface[0], tally.side) == :surface }
   }
 }
 

@@ -79,6 +79,8 @@ proof fn meeting_weighs_facings(shares: Shares, a: Point, b: Point, c: Point, d:
 
   prove way(a, d).times(shares.d) == way(a, c).times(shares.c).to(way(a, b).times(shares.b))
   prove way(c, a).times(shares.a) == way(c, b).times(shares.b).to(way(c, d).times(shares.d))
+
+  // For each edge, that gives one triangle on it in terms of the other.
   prove facing(a, b, d).times(shares.d) == way(a, b).cross(way(a, d).times(shares.d))
   prove facing(a, c, d).times(shares.a) == way(c, d).cross(way(c, a).times(shares.a))
   prove volume(a, b, c, d) * shares.d == facing(a, b, c).dot(way(a, d).times(shares.d))
@@ -88,8 +90,6 @@ proof fn weighed_straddle(shares: Shares, p: Int, q: Int, r: Int, s: Int) {
   require min(min(shares.a, shares.b), min(shares.c, shares.d)) > 0
   require p * shares.c == r * -shares.d, q * shares.a == s * -shares.b, r - p == q - s
   claim p == r or straddle(p, q, r, s)
-
-  prove oppose(p, r), oppose(q, s)
 }
 
 proof fn crossing_straddles(a: Point, b: Point, c: Point, d: Point) {
@@ -118,6 +118,7 @@ proof fn crossing_turns_both_ways(a: Point, b: Point, c: Point, d: Point) {
   prove split_along_an_axis(facing(a, b, c), facing(a, c, d), facing(a, b, d), facing(b, c, d))
     == (first_edges_straddle(a, b, c, d) or first_edges_straddle(b, c, d, a))
 
+  // Each direction is shown for both pairs of opposite edges.
   if edges_cross(a, b, c, d) { crossing_straddles(a, b, c, d) }
   if edges_cross(b, c, d, a) { crossing_straddles(b, c, d, a) }
   if volume(a, b, c, d) == 0 {

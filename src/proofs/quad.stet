@@ -1,10 +1,6 @@
 // The steps behind quad.stet's claims.
 part of quad
 
-proof fn edge_ends(one: Point, other: Point, joint: Joint) {
-  claim ends(one, other, joint) == ends(other, one, joint), ends(one, one, joint) == 0
-}
-
 // Both triangles have the diagonal as an edge, and an edge with no length has no ends.
 proof fn cuts_keep_edges(face: Quad, joint: Joint) {
   spec a = face.a
@@ -19,11 +15,6 @@ proof fn cuts_keep_edges(face: Quad, joint: Joint) {
     == outline + 2 * ends(a, c, joint)
   claim ends_at([Triangle { a, b, c: d }, Triangle { a: b, b: c, c: d }], joint)
     == outline + 2 * ends(b, d, joint)
-
-  edge_ends(a, c, joint)
-  edge_ends(c, a, joint)
-  edge_ends(b, d, joint)
-  edge_ends(d, b, joint)
 }
 
 spec fn largest_part(v: SpecVector) -> Int { max(v.x.abs(), max(v.y.abs(), v.z.abs())) }
@@ -73,10 +64,6 @@ proof fn size_follows_facing(a: Point, b: Point, c: Point) {
   prove facing(a, b, c) == SpecVector { x: normal.x, y: normal.y, z: normal.z }
 }
 
-proof fn reversing_negates(u: SpecVector, v: SpecVector) {
-  claim u.times(-1).dot(v) == -u.dot(v), u.dot(v.times(-1)) == -u.dot(v)
-}
-
 proof fn flat_faces_one_way(a: Point, b: Point, c: Point, d: Point) {
   require Quad { a, b, c, d }.is_flat()
   claim are_in_line(facing(a, b, c), facing(a, c, d)), are_in_line(facing(a, b, d), facing(b, c, d))
@@ -96,8 +83,6 @@ proof fn outside_means_opposed(a: Point, b: Point, c: Point, d: Point) {
 
   (p, q, r, s) = (facing(a, b, c), facing(a, c, d), facing(a, b, d), facing(b, c, d))
   prove facing(a, c, b) == p.times(-1), facing(b, d, a) == r, facing(b, d, c) == s.times(-1)
-  reversing_negates(p, q)
-  reversing_negates(r, s)
 }
 
 proof fn outside_is_larger(a: Point, b: Point, c: Point, d: Point) {
@@ -155,7 +140,6 @@ proof fn normals_follow_facing(a: Point, b: Point, c: Point, d: Point) {
 
   prove exact(p) == facing(a, b, c), exact(q) == facing(a, c, d)
   prove exact(r) == facing(a, b, d), exact(s) == facing(b, c, d)
-  prove p.dot(a.to(d)) == volume(a, b, c, d)
 }
 
 proof fn turns_ignore_listing(a: Point, b: Point, c: Point, d: Point) {
@@ -165,6 +149,8 @@ proof fn turns_ignore_listing(a: Point, b: Point, c: Point, d: Point) {
   (p, q, r, s) = (facing(a, b, c), facing(a, c, d), facing(a, b, d), facing(b, c, d))
   prove volume(b, c, d, a) == -volume(a, b, c, d), volume(a, d, c, b) == -volume(a, b, c, d)
   prove facing(b, d, a) == r, facing(b, c, a) == p, facing(c, d, a) == q
+
+  // Going the other way round turns all four triangles over.
   prove facing(a, d, c) == q.times(-1), facing(a, c, b) == p.times(-1)
   prove facing(a, d, b) == r.times(-1), facing(d, c, b) == s.times(-1)
   split_ignores_order(p, q, r, s)
