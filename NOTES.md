@@ -2,6 +2,7 @@
 
 ## Open questions about the spec
 - Should a run that's cut off, as by `| head`, still warn? It doesn't. A run can be refused until its last byte is written, as on a full disk, so the warnings wait until then.
+- Should a name also be refused for one of Unicode's control characters, such as U+009B, which some terminals take for ESC `[`? The ticket names only the bytes below 32 and 127, so such a name is printed as it is in the tables and the list.
 
 ## Rules that must always hold
 1. Every cube that the surface touches is marked as surface, and no other cube is.
