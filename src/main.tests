@@ -3,14 +3,9 @@ import server/scenarios { CommandResult, run_command, write_file }
 import ./reference { SmallSide, SoundTetrahedra, point }
 import ./space { Cube, Point, Triangle }
 
-fn with_models(scene: fn()) {
-  scenarios.run(main, autostart: false, () => {
-    write_file("box.obj", reference.obj_text(reference.box(0, 8)))
-    write_file("open.obj", reference.obj_text(reference.box(0, 8)[1..]))
-    write_file("huge.obj", reference.obj_text(reference.octahedron(1_000_000_000_000)))
-    scene()
-  })
-}
+// The machine starts with no files. Keep all of a test's runs in one scene, since `--thorough` only
+// damages the inputs of the first.
+fn on_machine(scene: fn()) { scenarios.run(main, autostart: false, scene) }
 
 fn printed(lines: Str) -> CommandResult { CommandResult { stdout: "{lines}\n" } }
 
@@ -19,7 +14,8 @@ fn refused(exit_code: u8, message: Str) -> CommandResult {
 }
 
 test "the volume bounds are printed exactly" with scenarios {
-  with_models(() => {
+  on_machine(() => {
+    write_file("box.obj", reference.obj_text(reference.box(0, 8)))
     expect run_command("box.obj --size 1.5 --show volume") == printed("""
       size  inside  surface  min volume  max volume
       1.5       64      279         216    1157.625
@@ -28,7 +24,8 @@ test "the volume bounds are printed exactly" with scenarios {
 }
 
 test "each refinement adds a line of bounds, even past whole-number sizes" with scenarios {
-  with_models(() => {
+  on_machine(() => {
+    write_file("box.obj", reference.obj_text(reference.box(0, 8)))
     expect run_command("box.obj --size 2 --refine 2 --show volume") == printed("""
       size  inside  surface  min volume  max volume
       2          8      208          64        1728
@@ -50,7 +47,7 @@ const wedge = """
   """
 
 test "layers go upward, with x to the right and y toward the top" with scenarios {
-  with_models(() => {
+  on_machine(() => {
     expect run_command("- --size 2", input: wedge) == printed("""
       size 2: # surface, o inside, . outside
       x 0 to 12, from left to right
@@ -75,7 +72,7 @@ test "layers go upward, with x to the right and y toward the top" with scenarios
 }
 
 test "refined layers are those of the smallest cubes" with scenarios {
-  with_models(() => {
+  on_machine(() => {
     refined = run_command("- --size 3 --refine 2", input: wedge).stdout
     direct = run_command("- --size 0.75", input: wedge).stdout
     expect refined.starts_with("size 0.75: ")
@@ -105,7 +102,7 @@ test "the layers match the reference, cube for cube" (tetrahedra: SoundTetrahedr
     expected.add("\n")
   }
 
-  with_models(() => {
+  on_machine(() => {
     outcome = run_command("- --size {side}", input: reference.obj_text(triangles))
     expect outcome.exit_code == 0 and outcome.stdout.contains("top\n\n{expected}size ")
   })
@@ -121,7 +118,7 @@ fn quarters(text: Str) -> Int {
 test "the table, the layers and the list agree at a fractional size" (tetrahedra: SoundTetrahedra)
     with scenarios {
   input = reference.obj_text(reference.triangles_of(tetrahedra) + reference.box(-5, 5))
-  with_models(() => {
+  on_machine(() => {
     layers = run_command("- --size 1.5 --refine 1", input: input).stdout
     drawn = layers.lines().filter(line => not line.has(' ')).join("")
     (inside, surface) = (drawn.count("o"), drawn.count("#"))
@@ -142,7 +139,7 @@ test "the table, the layers and the list agree at a fractional size" (tetrahedra
 }
 
 test "the list of cubes gives each one's lowest corner" with scenarios {
-  with_models(() => {
+  on_machine(() => {
     input = reference.obj_text(reference.box(-2, -1))
     expect run_command("- --size 2.5 --show cubes", input: input)
       == printed("x,y,z,size,kind\n-2.5,-2.5,-2.5,2.5,surface")
@@ -152,7 +149,7 @@ test "the list of cubes gives each one's lowest corner" with scenarios {
 test "a part whose lines end in a lone carriage return is read" with scenarios {
   first = reference.obj_text(reference.box(1, 2))
   second = reference.obj_text(reference.box(4, 5)).replace("\n", "\r")
-  with_models(() => {
+  on_machine(() => {
     expect run_command("- --size 3 --show volume", input: first + second) == printed("""
       size  inside  surface  min volume  max volume
       3          0        2           0          54
@@ -190,7 +187,7 @@ test "no layout hides a statement, or shifts a line's number" (
   plain = reference.obj_text(reference.triangles_of(tetrahedra))
   text = laid_out(plain.lines(), layouts)
   line_count = text.count("\n") + text.count("\r") - text.count("\r\n")
-  with_models(() => {
+  on_machine(() => {
     expected = run_command("- --size 2", input: plain)
     expect expected.exit_code == 0
     expect run_command("- --size 2", input: text) == expected
@@ -200,7 +197,8 @@ test "no layout hides a statement, or shifts a line's number" (
 }
 
 test "a bad model is refused with exit code 1" with scenarios {
-  with_models(() => {
+  on_machine(() => {
+    write_file("open.obj", reference.obj_text(reference.box(0, 8)[1..]))
     expect run_command("open.obj --size 0.5") == refused(
       1,
       "the model isn't closed: there's a gap at (0, 8, 8), on the line through (0, 0, 0)",
@@ -234,7 +232,7 @@ const diamond = """
 
 test "a file that's joined to itself is refused, in every view" with scenarios {
   view = each(View.all)
-  with_models(() => {
+  on_machine(() => {
     write_file("joined.obj", "{diamond}\n{diamond}\n")
     expect run_command("joined.obj --size 2 --refine 4 --show {view.name}")
       == refused_as_doubled(point(7, 0, 0))
@@ -247,7 +245,7 @@ fn two_sided(triangles: [Triangle]) -> List<Triangle> {
 
 test "a two-sided export with a hole is refused" with scenarios {
   input = reference.obj_text(two_sided(reference.octahedron(7)[..7]))
-  with_models(() => {
+  on_machine(() => {
     expect run_command("- --size 2", input: input) == refused_as_doubled(point(-7, 0, 0))
   })
 }
@@ -260,7 +258,7 @@ fn distant_tetrahedron() -> List<Triangle> {
 
 test "a doubled piece beside a sound one is refused, in the file's own units" with scenarios {
   input = reference.obj_text(reference.box(1, 9) + two_sided(distant_tetrahedron()))
-  with_models(() => {
+  on_machine(() => {
     expect run_command("- --size 0.5 --show cubes", input: input)
       == refused_as_doubled(point(20, 1, 2))
   })
@@ -275,14 +273,14 @@ test "a triangle with no area links no pieces" with scenarios {
   var triangles = reference.box(1, 9)
   triangles.push(Triangle { a: point(9, 9, 9), b: point(9, 9, 9), c: point(26, 1, 2) })
   for _ in 0..4 { triangles.append(distant_tetrahedron()) }
-  with_models(() => {
+  on_machine(() => {
     expect run_volume(triangles) == refused_as_doubled(point(20, 1, 2))
   })
 }
 
 test "a triangle with no area may be listed twice" with scenarios {
   flat = Triangle { a: point(21, 1, 1), b: point(23, 1, 1), c: point(25, 1, 1) }
-  with_models(() => {
+  on_machine(() => {
     expect run_volume(reference.box(1, 9) + [flat, flat]) == printed("""
       size  inside  surface  min volume  max volume
       2         27      101         216        1024
@@ -291,7 +289,7 @@ test "a triangle with no area may be listed twice" with scenarios {
 }
 
 test "a gap is reported ahead of a doubled piece" with scenarios {
-  with_models(() => {
+  on_machine(() => {
     expect run_volume(two_sided(distant_tetrahedron()) + reference.box(1, 9)[1..]) == refused(
       1,
       "the model isn't closed: there's a gap at (1, 9, 9), on the line through (1, 1, 1)",
@@ -301,7 +299,7 @@ test "a gap is reported ahead of a doubled piece" with scenarios {
 
 test "a doubled piece is reported ahead of a size that's too fine for its corners" with scenarios {
   input = reference.obj_text(two_sided(reference.octahedron(1_000_000_000_000)))
-  with_models(() => {
+  on_machine(() => {
     expect run_command("- --size 400000000000.5", input: input)
       == refused_as_doubled(point(-1_000_000_000_000, 0, 0))
   })
@@ -314,7 +312,7 @@ test "solids may share a face" with scenarios {
     Triangle { a: corners[0], b: corners[1], c: corners[2] }
   })
 
-  with_models(() => {
+  on_machine(() => {
     expect run_volume(box + neighbor, refinements: 1) == printed("""
       size  inside  surface  min volume  max volume
       2         54      171         432        1800
@@ -325,7 +323,7 @@ test "solids may share a face" with scenarios {
 
 test "a solid may be listed three times" with scenarios {
   solid = reference.octahedron(7)
-  with_models(() => {
+  on_machine(() => {
     expect run_volume(solid + solid + solid, refinements: 1) == printed("""
       size  inside  surface  min volume  max volume
       2          8      152          64        1280
@@ -335,7 +333,9 @@ test "a solid may be listed three times" with scenarios {
 }
 
 test "a bad command line or a missing file is refused with exit code 2" with scenarios {
-  with_models(() => {
+  on_machine(() => {
+    write_file("box.obj", reference.obj_text(reference.box(0, 8)))
+    write_file("huge.obj", reference.obj_text(reference.octahedron(1_000_000_000_000)))
     expect run_command("none.obj --size 1") == refused(2, "\"none.obj\": no such file or folder")
     expect run_command("huge.obj --size 400000000000.5") == refused(2, "{scale.TooFine {}}")
     expect run_command("box.obj --size 1 --refine 1000000") == refused(2, "{scale.TooFine {}}")
@@ -352,7 +352,7 @@ fn resin() -> List<Triangle> { reference.brick(point(0, 0, 0), point(40, 40, 20)
 fn chip() -> List<Triangle> { reference.brick(point(10, 10, 5), point(30, 30, 15)) }
 
 test "a chip that's set in resin has its own table" with scenarios {
-  with_models(() => {
+  on_machine(() => {
     write_file("potted.obj", part("resin", resin()) + part("chip", chip()))
     expect run_command("potted.obj --parts --size 4 --refine 2 --show volume") == printed("""
       part A: resin
@@ -377,7 +377,7 @@ test "a chip that's set in resin has its own table" with scenarios {
 }
 
 test "without --parts, names are ignored and the chip is a void" with scenarios {
-  with_models(() => {
+  on_machine(() => {
     named = run_command("- --size 4", input: part("resin", resin()) + part("chip", chip()))
     expect named.exit_code == 0
     expect named == run_command("- --size 4", input: reference.obj_text(resin() + chip()))
@@ -387,7 +387,7 @@ test "without --parts, names are ignored and the chip is a void" with scenarios 
 test "the layers show an inside cube by its part's letter" with scenarios {
   input = part("pin", reference.brick(point(5, 5, 3), point(21, 11, 7)))
     + part("wall", reference.brick(point(1, 1, 1), point(13, 15, 9)))
-  with_models(() => {
+  on_machine(() => {
     expect run_command("- --parts --size 2", input: input) == printed("""
       size 2: # surface, letters inside, . outside
       x 0 to 22, from left to right
@@ -474,7 +474,7 @@ test "the list has a line for each part that a cube belongs to" with scenarios {
     }
   }
 
-  with_models(() => {
+  on_machine(() => {
     expect run_command("- --parts --size 4 --refine 1 --show cubes", input: input)
       == CommandResult { stdout: expected }
   })
@@ -482,7 +482,7 @@ test "the list has a line for each part that a cube belongs to" with scenarios {
 
 test "a part that's buried, or copied by a later one, still has a table" with scenarios {
   input = part("chip", chip()) + part("resin", resin()) + part("Resin", resin())
-  with_models(() => {
+  on_machine(() => {
     tables = printed("""
       part A: chip
       size  inside  surface  min volume  max volume
@@ -520,7 +520,7 @@ test "a name that comes again continues its part" with scenarios {
     part("heat sink\ng bottom", sink[5..]),
     part("", reference.brick(point(21, 1, 1), point(22, 2, 2))),
   ].join("")
-  with_models(() => {
+  on_machine(() => {
     expect run_command("- --parts --size 1.5 --refine 1 --show volume", input: input) == printed("""
       part A: unnamed
       size  inside  surface  min volume  max volume
@@ -548,7 +548,7 @@ test "a name that comes again continues its part" with scenarios {
 test "a core may exactly fill a later part's hollow" with scenarios {
   core = reference.box(3, 9)
   input = part("core", core) + part("case", reference.box(0, 12) + core)
-  with_models(() => {
+  on_machine(() => {
     expect run_command("- --parts --size 2 --refine 1 --show volume", input: input) == printed("""
       part A: core
       size  inside  surface  min volume  max volume
@@ -574,7 +574,7 @@ test "the first bad part is refused, by name" with scenarios {
   peg = part("peg", distant_tetrahedron())
   view = each(View.all)
   command = "- --parts --size 2 --show {view.name}"
-  with_models(() => {
+  on_machine(() => {
     expect run_command(command, input: "{diamond}\n{lid}{peg}{peg}{tray}") == refused(
       1,
       "part lid: the model isn't closed: there's a gap at (1, 1, 1), on the line through (1, 9, 9)",
@@ -590,7 +590,7 @@ test "a bad part is reported after a bad line, and ahead of a size that's too fi
   huge = part("huge", reference.octahedron(1_000_000_000_000))
   peg = part("a peg", two_sided(distant_tetrahedron()))
   command = "- --parts --size 400000000000.5"
-  with_models(() => {
+  on_machine(() => {
     expect run_command(command, input: "o empty\n") == refused(1, "the model has no triangles")
     expect run_command(command, input: "{peg}o next\nf 1 2")
       == refused(1, "line 35: a face needs three or four corners")
@@ -607,7 +607,7 @@ fn unpadded(output: Str) -> List<Text> { output.lines().map(line => line.words()
 test "a refined assembly ends as one that starts with the smaller cubes" (shapes: reference.Shapes)
     with scenarios {
   input = List.filled_by(shapes.size, at => part("{at}", shapes[at].triangles())).join("")
-  with_models(() => {
+  on_machine(() => {
     refined = unpadded(run_command("- --parts --size 3 --refine 2", input: input).stdout)
     direct = unpadded(run_command("- --parts --size 0.75", input: input).stdout)
     expect direct.size > 0
@@ -641,7 +641,7 @@ const exported_cube = """
   """
 
 test "an exported cube's faces have four corners" with scenarios {
-  with_models(() => {
+  on_machine(() => {
     expect run_command("- --size 3", input: exported_cube) == printed("""
       size 3: # surface, o inside, . outside
       x -6 to 6, from left to right
@@ -681,7 +681,7 @@ const pyramid_base = "v 1 11 1\nv 13 11 1\nv 13 1 1\nv 1 1 1\nv 7 6 14\nf -5 -4 
 
 test "a solid may mix faces of three and four corners" with scenarios {
   input = "{pyramid_base}f -2 -3 -1\nf -3 -4 -1\nf -4 -5 -1\nf -5 -2 -1\n"
-  with_models(() => {
+  on_machine(() => {
     expect run_command("- --size 2 --refine 2 --show volume", input: input) == printed("""
       size  inside  surface  min volume  max volume
       2         14      132         112        1168
@@ -715,7 +715,7 @@ test "a face that names a corner twice in a row is a triangle" with scenarios {
     }
   }
 
-  with_models(() => {
+  on_machine(() => {
     expect run_command("- --size 4 --refine 1 --show cubes", input: input)
       == CommandResult { stdout: "x,y,z,size,kind\n{inside}{surface}" }
   })
@@ -747,7 +747,7 @@ fn brick_corners(low: Point, high: Point) -> List<Point> {
 test "a face that isn't flat is accepted" with scenarios {
   var corners = brick_corners(point(1, 1, 1), point(10, 10, 10))
   corners[6].z = 11
-  with_models(() => {
+  on_machine(() => {
     expect run_command("- --size 4", input: prism(corners)) == printed("""
       size 4: # surface, o inside, . outside
       x 0 to 12, from left to right
@@ -780,7 +780,7 @@ test "parts may have faces with four corners" with scenarios {
     + prism_faces[..3].map(face => face_line(face)).join("")
     + "f -7 -3 -2\nf -7 -2 -6\nf -8 -4 -3\nf -8 -3 -7\nf -5 -6 -2\nf -5 -2 -1\n"
   input = "o resin\n{block}o chip\n{mixed}"
-  with_models(() => {
+  on_machine(() => {
     expect run_command("- --parts --size 4 --refine 1 --show volume", input: input) == printed("""
       part A: resin
       size  inside  surface  min volume  max volume
@@ -803,7 +803,7 @@ test "parts may have faces with four corners" with scenarios {
 test "a missing side, a fifth corner and an unlisted one are refused" with scenarios {
   corners = corner_lines(brick_corners(point(0, 0, 0), point(4, 4, 4)))
   five_sides = prism_faces[..5].map(face => face_line(face)).join("")
-  with_models(() => {
+  on_machine(() => {
     expect run_command("- --size 1", input: corners + five_sides) == refused(
       1,
       "the model isn't closed: there's a gap at (4, 0, 0), on the line through (4, 0, 4)",
@@ -836,7 +836,7 @@ test "a box is the same whether each side is one face or two triangles" (
 ) with scenarios {
   (low, high) = (point(-reach[0], -reach[1], -reach[2]), point(reach[3], reach[4], reach[5]))
   command = "- --size 1.5 --refine 1 --show {view.name}{if has_parts { " --parts" } else { "" }}"
-  with_models(() => {
+  on_machine(() => {
     expected = run_command(command, input: reference.obj_text(reference.brick(low, high)))
     expect expected.exit_code == 0
     expect run_command(command, input: relisted_prism(brick_corners(low, high), listings))
@@ -852,7 +852,7 @@ test "an arrowhead's notch stays outside" (listings: [Listing; 6]) with scenario
   by_hand = corner_lines(corners)
     + "f 2 4 1\nf 2 4 3\nf 6 8 5\nf 6 8 7\n"
     + prism_faces[2..].map(face => face_line(face)).join("")
-  with_models(() => {
+  on_machine(() => {
     outcome = run_command("- --size 2", input: relisted_prism(corners, listings))
     expect outcome.stdout.contains("\n....####\n")
     expect outcome == run_command("- --size 2", input: by_hand)
@@ -879,7 +879,7 @@ test "a solid with bent faces is refused if it's doubled, however each copy is l
 ) with scenarios {
   corners = bent_box(nudges)
   first = reference.listings(corners[..4])[front[0]][0]
-  with_models(() => {
+  on_machine(() => {
     expect run_command("- --size 4", input: relisted_prism(corners, front)).exit_code == 0
     input = relisted_prism(corners, front) + relisted_prism(corners, back)
     expect run_command("- --size 4", input: input) == refused_as_doubled(first)
@@ -892,7 +892,7 @@ test "solids that share a bent face have no gap between them" (listings: [Listin
   lower[6].z = 14
   upper = lower[4..] + brick_corners(point(0, 0, 0), point(12, 12, 20))[4..]
   input = prism(lower) + relisted_prism(upper, listings)
-  with_models(() => {
+  on_machine(() => {
     together = run_command("- --size 1", input: input).stdout
     whole = run_command("- --size 1", input: prism(lower[..4] + upper[4..])).stdout
     expect whole.has('#') and together.count(".") == whole.count(".")
@@ -905,7 +905,7 @@ fn box_part(name: Str, low: Int, high: Int) -> Text {
 
 test "names that differ after a # are two parts" with scenarios {
   input = box_part("Body#1", 0, 100) + box_part("Body#2", 10, 90)
-  with_models(() => {
+  on_machine(() => {
     expect run_command("- --parts --size 8 --refine 1 --show volume", input: input) == printed("""
       part A: Body#1
       size  inside  surface  min volume  max volume
@@ -936,7 +936,7 @@ fn peg_at(x: Int, ending: Str = "") -> Text {
 test "only a # by itself ends a name, but any # ends another line" with scenarios {
   input = "#four pegs\no peg #1\n{peg_at(1)}o peg  #2 # spare #9\n{peg_at(3, "#note")}"
     + "o #3\n{peg_at(9)}o # no name\n{peg_at(13)}"
-  with_models(() => {
+  on_machine(() => {
     expect run_command("- --parts --size 4 --show cubes", input: input) == printed("""
       x,y,z,size,kind,part
       0,0,0,4,surface,peg #1
@@ -974,7 +974,7 @@ test "two files that each count from 1 get a warning when they're joined" with s
     size  inside  surface  min volume  max volume
     8       1331     1413      681472     1404928
     """)
-  with_models(() => {
+  on_machine(() => {
     expect run_command("- --parts --size 8 --show volume", input: input)
       == warned(tables, ["no face uses corner 9"])
   })
@@ -982,7 +982,7 @@ test "two files that each count from 1 get a warning when they're joined" with s
 
 test "a file that's cut short among a part's corners gets a warning" with scenarios {
   block = "o resin\n{prism(brick_corners(point(0, 0, 0), point(40, 40, 20)))}"
-  with_models(() => {
+  on_machine(() => {
     expect run_command("- --parts --size 4", input: "{block}o chip\nv 10 10 5\n")
       == warned(run_command("- --parts --size 4", input: block), ["no face uses corner 9"])
   })
@@ -1014,7 +1014,7 @@ test "the first unused corner is named, even if another has its position" with s
     size  inside  surface  min volume  max volume
     4          0       10           0         640
     """)
-  with_models(() => {
+  on_machine(() => {
     expect run_command("- --size 4", input: input) == warned(layers, ["no face uses corner 3"])
   })
 }
@@ -1060,7 +1060,7 @@ test "a run warns of the first corner that no face names, if there is one" (
   }
 
   command = "- --size 2 --show {view.name}{if has_parts { " --parts" } else { "" }}"
-  with_models(() => {
+  on_machine(() => {
     outcome = run_command(command, input: input)
     if has_faces {
       expect outcome.exit_code == 0
@@ -1076,7 +1076,7 @@ test "a refused run has no warning" with scenarios {
   huge = reference.obj_text(reference.octahedron(1_000_000_000_000))
   cases: List<(Text, u8)> = [("f 1 2", 1), ("{peg_at(1)}f -3 -2 -1", 1), (huge, 2)]
   (input, exit_code) = cases[each(0..cases.size)]
-  with_models(() => {
+  on_machine(() => {
     outcome = run_command("- --size 400000000000.5{options}", input: "{input}\nv 0 0 0\n")
     expect outcome.exit_code == exit_code
     expect outcome == run_command("- --size 400000000000.5{options}", input: input)
@@ -1096,7 +1096,7 @@ test "a part that a later one swallows gets a warning, in every view" with scena
   }
 
   view = each(View.all)
-  with_models(() => {
+  on_machine(() => {
     outcome = run_command("- --parts --size 4 --refine 1 --show {view.name}", input: input)
     expect outcome.exit_code == 0
     expect outcome == warned(outcome, ["later parts cover all of part chip"])
@@ -1127,7 +1127,7 @@ test "a run warns of just the parts that its list lacks, in order, after an unus
   input = List.filled_by(4, at => "o {names[at]}\n{prism(boxes[at].corners())}").join("")
     + if has_stray_corner { "v 0 0 0\n" } else { "" }
   size = if is_refined { "8 --refine 2" } else { "2" }
-  with_models(() => {
+  on_machine(() => {
     list = run_command("- --parts --size 2 --show cubes", input: input).stdout
     var expected: List<Text> = if has_stray_corner { ["no face uses corner 33"] } else { [] }
     for name in names {
@@ -1142,7 +1142,7 @@ test "a run warns of just the parts that its list lacks, in order, after an unus
 test "two later parts may cover a part between them" with scenarios {
   halves = [(-9, 3), (-3, 9)].map(((x, end)) => reference.brick(point(x, -9, -9), point(end, 9, 9)))
   input = box_part("chip", -5, 5) + part("left", halves[0])
-  with_models(() => {
+  on_machine(() => {
     expect run_command("- --parts --size 2", input: input).stderr == ""
     expect run_command("- --parts --size 2", input: input + part("right", halves[1])).stderr
       == "voxels: warning: later parts cover all of part chip\n"
@@ -1152,7 +1152,7 @@ test "two later parts may cover a part between them" with scenarios {
 test "a warning shows a name as a refusal does" with scenarios {
   // This has a comma, quotes, a byte that isn't UTF-8 and a mark that reverses the text after it.
   heading = concat(["o a, \"b\" ", [0xe4], "\u{202e}{"c".repeat(2000)}\n"])
-  with_models(() => {
+  on_machine(() => {
     write_file("lid.obj", concat([heading, reference.obj_text(reference.box(3, 5)[1..])]))
     write_file("chip.obj", concat([heading, peg_at(1), box_part("resin", -5, 9)]))
     refusal = run_command("lid.obj --parts --size 2").stderr
@@ -1167,7 +1167,7 @@ test "a prism with a bow tie at each end is refused" with scenarios {
   outline = [(0, 0), (40, 40), (40, 0), (0, 40)]
   input = prism([1, 9].flat_map(z => outline.map(((x, y)) => point(x, y, z))))
   options = each("", " --parts")
-  with_models(() => {
+  on_machine(() => {
     expect run_command("- --size 2 --show volume{options}", input: input)
       == refused(1, "line 9: a face's edges cross")
   })
@@ -1179,7 +1179,7 @@ test "a bow tie that's bent is still cut, and so is an arrowhead" with scenarios
     "v 70 10 1\nv 50 20 1\nv 90 10 1\nv 50 0 1\nv 50 0 9\nv 90 10 9\nv 50 20 9\nv 70 10 9\n"
   faces = "f -8 -7 -6 -5\nf -4 -3 -2 -1\nf -5 -6 -3 -4\n"
     + "f -6 -7 -2 -3\nf -7 -8 -1 -2\nf -8 -5 -4 -1\n"
-  with_models(() => {
+  on_machine(() => {
     expect run_command("- --size 2 --show volume", input: "{bent}{faces}{arrowhead}{faces}")
       == printed("""
         size  inside  surface  min volume  max volume
@@ -1191,7 +1191,7 @@ test "a bow tie that's bent is still cut, and so is an arrowhead" with scenarios
 test "a name with a code that hides text is refused" with scenarios {
   input = "o heat\tsink\n{peg_at(1)}o a\u{1b}[8mb\n{peg_at(9)}"
   view = each(View.all)
-  with_models(() => {
+  on_machine(() => {
     expect run_command("- --parts --size 4 --show {view.name}", input: input)
       == refused(1, "line 10: a part's name has a control character")
   })
