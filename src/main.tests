@@ -1,6 +1,10 @@
 // These tests run the real main on a simulated machine.
 import server/scenarios { CommandResult, run_command, write_file }
-import ./reference { SmallSide, SoundTetrahedra, point }
+import ./reference { SmallSide, SoundTetrahedra, obj_text, point }
+import ./samples {
+  Brick, box, brick, chip, corner_lines, diamond, distant_tetrahedron, face_lines, part, peg_at,
+  prism, prism_faces, resin, two_sided,
+}
 import ./space { Cube, Point, Triangle }
 
 // The machine starts with no files. Keep all of a test's runs in one scene, since `--thorough` only
@@ -15,7 +19,7 @@ fn refused(exit_code: u8, message: Str) -> CommandResult {
 
 test "the volume bounds are printed exactly" with scenarios {
   on_machine(() => {
-    write_file("box.obj", reference.obj_text(reference.box(0, 8)))
+    write_file("box.obj", obj_text(reference.box(0, 8)))
     expect run_command("box.obj --size 1.5 --show volume") == printed("""
       size  inside  surface  min volume  max volume
       1.5       64      279         216    1157.625
@@ -25,7 +29,7 @@ test "the volume bounds are printed exactly" with scenarios {
 
 test "each refinement adds a line of bounds, even past whole-number sizes" with scenarios {
   on_machine(() => {
-    write_file("box.obj", reference.obj_text(reference.box(0, 8)))
+    write_file("box.obj", obj_text(reference.box(0, 8)))
     expect run_command("box.obj --size 2 --refine 2 --show volume") == printed("""
       size  inside  surface  min volume  max volume
       2          8      208          64        1728
@@ -103,7 +107,7 @@ test "the layers match the reference, cube for cube" (tetrahedra: SoundTetrahedr
   }
 
   on_machine(() => {
-    outcome = run_command("- --size {side}", input: reference.obj_text(triangles))
+    outcome = run_command("- --size {side}", input: obj_text(triangles))
     expect outcome.exit_code == 0 and outcome.stdout.contains("top\n\n{expected}size ")
   })
 }
@@ -117,7 +121,7 @@ fn quarters(text: Str) -> Int {
 
 test "the table, the layers and the list agree at a fractional size" (tetrahedra: SoundTetrahedra)
     with scenarios {
-  input = reference.obj_text(reference.triangles_of(tetrahedra) + reference.box(-5, 5))
+  input = obj_text(reference.triangles_of(tetrahedra) + reference.box(-5, 5))
   on_machine(() => {
     layers = run_command("- --size 1.5 --refine 1", input: input).stdout
     drawn = layers.lines().filter(line => not line.has(' ')).join("")
@@ -140,15 +144,15 @@ test "the table, the layers and the list agree at a fractional size" (tetrahedra
 
 test "the list of cubes gives each one's lowest corner" with scenarios {
   on_machine(() => {
-    input = reference.obj_text(reference.box(-2, -1))
+    input = obj_text(reference.box(-2, -1))
     expect run_command("- --size 2.5 --show cubes", input: input)
       == printed("x,y,z,size,kind\n-2.5,-2.5,-2.5,2.5,surface")
   })
 }
 
 test "a part whose lines end in a lone carriage return is read" with scenarios {
-  first = reference.obj_text(reference.box(1, 2))
-  second = reference.obj_text(reference.box(4, 5)).replace("\n", "\r")
+  first = obj_text(reference.box(1, 2))
+  second = obj_text(reference.box(4, 5)).replace("\n", "\r")
   on_machine(() => {
     expect run_command("- --size 3 --show volume", input: first + second) == printed("""
       size  inside  surface  min volume  max volume
@@ -184,7 +188,7 @@ test "no layout hides a statement, or shifts a line's number" (
   tetrahedra: SoundTetrahedra,
   layouts: Layouts,
 ) with scenarios {
-  plain = reference.obj_text(reference.triangles_of(tetrahedra))
+  plain = obj_text(reference.triangles_of(tetrahedra))
   text = laid_out(plain.lines(), layouts)
   line_count = text.count("\n") + text.count("\r") - text.count("\r\n")
   on_machine(() => {
@@ -198,7 +202,7 @@ test "no layout hides a statement, or shifts a line's number" (
 
 test "a bad model is refused with exit code 1" with scenarios {
   on_machine(() => {
-    write_file("open.obj", reference.obj_text(reference.box(0, 8)[1..]))
+    write_file("open.obj", obj_text(reference.box(0, 8)[1..]))
     expect run_command("open.obj --size 0.5") == refused(
       1,
       "the model isn't closed: there's a gap at (0, 8, 8), on the line through (0, 0, 0)",
@@ -213,23 +217,6 @@ fn refused_as_doubled(at: Point) -> CommandResult {
   refused(1, "the model has a piece whose faces are all listed twice, at ({at.x}, {at.y}, {at.z})")
 }
 
-const diamond = """
-  v 7 0 0
-  v -7 0 0
-  v 0 7 0
-  v 0 -7 0
-  v 0 0 7
-  v 0 0 -7
-  f 1 3 5
-  f 3 2 5
-  f 2 4 5
-  f 4 1 5
-  f 3 1 6
-  f 2 3 6
-  f 4 2 6
-  f 1 4 6
-  """
-
 test "a file that's joined to itself is refused, in every view" with scenarios {
   view = each(View.all)
   on_machine(() => {
@@ -239,25 +226,15 @@ test "a file that's joined to itself is refused, in every view" with scenarios {
   })
 }
 
-fn two_sided(triangles: [Triangle]) -> List<Triangle> {
-  triangles.flat_map(front => [front, Triangle { a: front.c, b: front.b, c: front.a }])
-}
-
 test "a two-sided export with a hole is refused" with scenarios {
-  input = reference.obj_text(two_sided(reference.octahedron(7)[..7]))
+  input = obj_text(two_sided(reference.octahedron(7)[..7]))
   on_machine(() => {
     expect run_command("- --size 2", input: input) == refused_as_doubled(point(-7, 0, 0))
   })
 }
 
-// It touches none of the boxes that it's tested with.
-fn distant_tetrahedron() -> List<Triangle> {
-  corners = [point(20, 1, 8), point(20, 1, 2), point(20, 7, 2), point(26, 1, 2)]
-  List.filled_by(4, at => reference.face_opposite(corners, at))
-}
-
 test "a doubled piece beside a sound one is refused, in the file's own units" with scenarios {
-  input = reference.obj_text(reference.box(1, 9) + two_sided(distant_tetrahedron()))
+  input = obj_text(reference.box(1, 9) + two_sided(distant_tetrahedron()))
   on_machine(() => {
     expect run_command("- --size 0.5 --show cubes", input: input)
       == refused_as_doubled(point(20, 1, 2))
@@ -265,7 +242,7 @@ test "a doubled piece beside a sound one is refused, in the file's own units" wi
 }
 
 fn run_volume(triangles: [Triangle], refinements: Int = 0) -> CommandResult {
-  input = reference.obj_text(triangles)
+  input = obj_text(triangles)
   run_command("- --size 2 --refine {refinements} --show volume", input: input)
 }
 
@@ -298,7 +275,7 @@ test "a gap is reported ahead of a doubled piece" with scenarios {
 }
 
 test "a doubled piece is reported ahead of a size that's too fine for its corners" with scenarios {
-  input = reference.obj_text(two_sided(reference.octahedron(1_000_000_000_000)))
+  input = obj_text(two_sided(reference.octahedron(1_000_000_000_000)))
   on_machine(() => {
     expect run_command("- --size 400000000000.5", input: input)
       == refused_as_doubled(point(-1_000_000_000_000, 0, 0))
@@ -306,14 +283,14 @@ test "a doubled piece is reported ahead of a size that's too fine for its corner
 }
 
 test "solids may share a face" with scenarios {
-  box = reference.box(1, 9)
-  neighbor = box.map(triangle => {
+  solid = reference.box(1, 9)
+  neighbor = solid.map(triangle => {
     corners = [triangle.a, triangle.b, triangle.c].map(at => point(at.x + 8, at.y, at.z))
     Triangle { a: corners[0], b: corners[1], c: corners[2] }
   })
 
   on_machine(() => {
-    expect run_volume(box + neighbor, refinements: 1) == printed("""
+    expect run_volume(solid + neighbor, refinements: 1) == printed("""
       size  inside  surface  min volume  max volume
       2         54      171         432        1800
       1        432     1368         432        1800
@@ -334,8 +311,8 @@ test "a solid may be listed three times" with scenarios {
 
 test "a bad command line or a missing file is refused with exit code 2" with scenarios {
   on_machine(() => {
-    write_file("box.obj", reference.obj_text(reference.box(0, 8)))
-    write_file("huge.obj", reference.obj_text(reference.octahedron(1_000_000_000_000)))
+    write_file("box.obj", obj_text(reference.box(0, 8)))
+    write_file("huge.obj", obj_text(reference.octahedron(1_000_000_000_000)))
     expect run_command("none.obj --size 1") == refused(2, "\"none.obj\": no such file or folder")
     expect run_command("huge.obj --size 400000000000.5") == refused(2, "{scale.TooFine {}}")
     expect run_command("box.obj --size 1 --refine 1000000") == refused(2, "{scale.TooFine {}}")
@@ -346,14 +323,12 @@ test "a bad command line or a missing file is refused with exit code 2" with sce
   })
 }
 
-fn part(name: Str, triangles: [Triangle]) -> Text { "o {name}\n{reference.obj_text(triangles)}" }
-
-fn resin() -> List<Triangle> { reference.brick(point(0, 0, 0), point(40, 40, 20)) }
-fn chip() -> List<Triangle> { reference.brick(point(10, 10, 5), point(30, 30, 15)) }
-
 test "a chip that's set in resin has its own table" with scenarios {
   on_machine(() => {
-    write_file("potted.obj", part("resin", resin()) + part("chip", chip()))
+    write_file(
+      "potted.obj",
+      part("resin", resin.as_triangles()) + part("chip", chip.as_triangles()),
+    )
     expect run_command("potted.obj --parts --size 4 --refine 2 --show volume") == printed("""
       part A: resin
       size  inside  surface  min volume  max volume
@@ -378,15 +353,18 @@ test "a chip that's set in resin has its own table" with scenarios {
 
 test "without --parts, names are ignored and the chip is a void" with scenarios {
   on_machine(() => {
-    named = run_command("- --size 4", input: part("resin", resin()) + part("chip", chip()))
+    named = run_command(
+      "- --size 4",
+      input: part("resin", resin.as_triangles()) + part("chip", chip.as_triangles()),
+    )
     expect named.exit_code == 0
-    expect named == run_command("- --size 4", input: reference.obj_text(resin() + chip()))
+    expect named == run_command("- --size 4", input: resin.as_triangles() + chip.as_triangles())
   })
 }
 
 test "the layers show an inside cube by its part's letter" with scenarios {
-  input = part("pin", reference.brick(point(5, 5, 3), point(21, 11, 7)))
-    + part("wall", reference.brick(point(1, 1, 1), point(13, 15, 9)))
+  input = part("pin", brick(point(5, 5, 3), point(21, 11, 7)).as_triangles())
+    + part("wall", brick(point(1, 1, 1), point(13, 15, 9)).as_triangles())
   on_machine(() => {
     expect run_command("- --parts --size 2", input: input) == printed("""
       size 2: # surface, letters inside, . outside
@@ -459,8 +437,8 @@ test "the layers show an inside cube by its part's letter" with scenarios {
 }
 
 test "the list has a line for each part that a cube belongs to" with scenarios {
-  input = part(`bolt, 2" long`, reference.brick(point(1, 1, 1), point(9, 5, 5)))
-    + part("nut", reference.brick(point(5, 1, 1), point(11, 5, 5)))
+  input = part(`bolt, 2" long`, brick(point(1, 1, 1), point(9, 5, 5)).as_triangles())
+    + part("nut", brick(point(5, 1, 1), point(11, 5, 5)).as_triangles())
   bolt = `"bolt, 2"" long"`
   var expected =
     "x,y,z,size,kind,part\n2,2,2,2,inside,{bolt}\n6,2,2,2,inside,nut\n8,2,2,2,inside,nut\n"
@@ -481,7 +459,9 @@ test "the list has a line for each part that a cube belongs to" with scenarios {
 }
 
 test "a part that's buried, or copied by a later one, still has a table" with scenarios {
-  input = part("chip", chip()) + part("resin", resin()) + part("Resin", resin())
+  input = part("chip", chip.as_triangles())
+    + part("resin", resin.as_triangles())
+    + part("Resin", resin.as_triangles())
   on_machine(() => {
     tables = printed("""
       part A: chip
@@ -513,12 +493,15 @@ test "a name that comes again continues its part" with scenarios {
   sink = reference.brick(point(2, -3, -3), point(12, 3, 3))
   corners = [point(20, 0, 0), point(20, 9, 0), point(29, 0, 0), point(20, 0, 9)]
   input = [
-    reference.obj_text(reference.octahedron(7)),
+    obj_text(reference.octahedron(7)),
     "o spare\no empty\n",
-    part("  heat \t sink  # copper\ng top", sink[..5]),
-    part("spare\nusemtl steel", List.filled_by(4, at => reference.face_opposite(corners, at))),
-    part("heat sink\ng bottom", sink[5..]),
-    part("", reference.brick(point(21, 1, 1), point(22, 2, 2))),
+    part("  heat \t sink  # copper\ng top", obj_text(sink[..5])),
+    part(
+      "spare\nusemtl steel",
+      obj_text(List.filled_by(4, at => reference.face_opposite(corners, at))),
+    ),
+    part("heat sink\ng bottom", obj_text(sink[5..])),
+    part("", brick(point(21, 1, 1), point(22, 2, 2)).as_triangles()),
   ].join("")
   on_machine(() => {
     expect run_command("- --parts --size 1.5 --refine 1 --show volume", input: input) == printed("""
@@ -547,7 +530,7 @@ test "a name that comes again continues its part" with scenarios {
 
 test "a core may exactly fill a later part's hollow" with scenarios {
   core = reference.box(3, 9)
-  input = part("core", core) + part("case", reference.box(0, 12) + core)
+  input = part("core", obj_text(core)) + part("case", obj_text(reference.box(0, 12) + core))
   on_machine(() => {
     expect run_command("- --parts --size 2 --refine 1 --show volume", input: input) == printed("""
       part A: core
@@ -569,9 +552,10 @@ test "a core may exactly fill a later part's hollow" with scenarios {
 }
 
 test "the first bad part is refused, by name" with scenarios {
-  box = reference.box(1, 9)
-  (lid, tray) = (part("lid", box[..1]), part("tray", box[1..]))
-  peg = part("peg", distant_tetrahedron())
+  sides = reference.box(1, 9)
+  lid = part("lid", obj_text(sides[..1]))
+  tray = part("tray", obj_text(sides[1..]))
+  peg = part("peg", obj_text(distant_tetrahedron()))
   view = each(View.all)
   command = "- --parts --size 2 --show {view.name}"
   on_machine(() => {
@@ -587,8 +571,8 @@ test "the first bad part is refused, by name" with scenarios {
 }
 
 test "a bad part is reported after a bad line, and ahead of a size that's too fine" with scenarios {
-  huge = part("huge", reference.octahedron(1_000_000_000_000))
-  peg = part("a peg", two_sided(distant_tetrahedron()))
+  huge = part("huge", obj_text(reference.octahedron(1_000_000_000_000)))
+  peg = part("a peg", obj_text(two_sided(distant_tetrahedron())))
   command = "- --parts --size 400000000000.5"
   on_machine(() => {
     expect run_command(command, input: "o empty\n") == refused(1, "the model has no triangles")
@@ -606,7 +590,7 @@ fn unpadded(output: Str) -> List<Text> { output.lines().map(line => line.words()
 
 test "a refined assembly ends as one that starts with the smaller cubes" (shapes: reference.Shapes)
     with scenarios {
-  input = List.filled_by(shapes.size, at => part("{at}", shapes[at].triangles())).join("")
+  input = List.filled_by(shapes.size, at => part("{at}", obj_text(shapes[at].triangles()))).join("")
   on_machine(() => {
     refined = unpadded(run_command("- --parts --size 3 --refine 2", input: input).stdout)
     direct = unpadded(run_command("- --parts --size 0.75", input: input).stdout)
@@ -721,31 +705,8 @@ test "a face that names a corner twice in a row is a triangle" with scenarios {
   })
 }
 
-// The bottom, the top, and then the sides, of a solid whose last four corners are over its first.
-const prism_faces = [
-  [-8, -7, -6, -5],
-  [-4, -1, -2, -3],
-  [-8, -5, -1, -4],
-  [-7, -3, -2, -6],
-  [-8, -4, -3, -7],
-  [-5, -6, -2, -1],
-]
-
-fn corner_lines(corners: [Point]) -> Text { corners.map(at => "v {at.x} {at.y} {at.z}\n").join("") }
-
-fn face_line(numbers: [Int]) -> Text { "f {numbers.map(number => "{number}").join(" ")}\n" }
-
-fn prism(corners: [Point]) -> Text {
-  corner_lines(corners) + prism_faces.map(face => face_line(face)).join("")
-}
-
-fn brick_corners(low: Point, high: Point) -> List<Point> {
-  outline = [(low.x, low.y), (low.x, high.y), (high.x, high.y), (high.x, low.y)]
-  [low.z, high.z].flat_map(z => outline.map(((x, y)) => point(x, y, z)))
-}
-
 test "a face that isn't flat is accepted" with scenarios {
-  var corners = brick_corners(point(1, 1, 1), point(10, 10, 10))
+  var corners = box(1, 10).corners()
   corners[6].z = 11
   on_machine(() => {
     expect run_command("- --size 4", input: prism(corners)) == printed("""
@@ -775,11 +736,10 @@ test "a face that isn't flat is accepted" with scenarios {
 }
 
 test "parts may have faces with four corners" with scenarios {
-  block = prism(brick_corners(point(0, 0, 0), point(40, 40, 20)))
-  mixed = corner_lines(brick_corners(point(10, 10, 5), point(30, 30, 15)))
-    + prism_faces[..3].map(face => face_line(face)).join("")
+  mixed = corner_lines(chip.corners())
+    + face_lines(prism_faces[..3])
     + "f -7 -3 -2\nf -7 -2 -6\nf -8 -4 -3\nf -8 -3 -7\nf -5 -6 -2\nf -5 -2 -1\n"
-  input = "o resin\n{block}o chip\n{mixed}"
+  input = part("resin", resin.as_quads()) + part("chip", mixed)
   on_machine(() => {
     expect run_command("- --parts --size 4 --refine 1 --show volume", input: input) == printed("""
       part A: resin
@@ -801,8 +761,8 @@ test "parts may have faces with four corners" with scenarios {
 }
 
 test "a missing side, a fifth corner and an unlisted one are refused" with scenarios {
-  corners = corner_lines(brick_corners(point(0, 0, 0), point(4, 4, 4)))
-  five_sides = prism_faces[..5].map(face => face_line(face)).join("")
+  corners = corner_lines(box(0, 4).corners())
+  five_sides = face_lines(prism_faces[..5])
   on_machine(() => {
     expect run_command("- --size 1", input: corners + five_sides) == refused(
       1,
@@ -837,9 +797,9 @@ test "a box is the same whether each side is one face or two triangles" (
   (low, high) = (point(-reach[0], -reach[1], -reach[2]), point(reach[3], reach[4], reach[5]))
   command = "- --size 1.5 --refine 1 --show {view.name}{if has_parts { " --parts" } else { "" }}"
   on_machine(() => {
-    expected = run_command(command, input: reference.obj_text(reference.brick(low, high)))
+    expected = run_command(command, input: brick(low, high).as_triangles())
     expect expected.exit_code == 0
-    expect run_command(command, input: relisted_prism(brick_corners(low, high), listings))
+    expect run_command(command, input: relisted_prism(brick(low, high).corners(), listings))
       == expected
   })
 }
@@ -849,9 +809,8 @@ test "an arrowhead's notch stays outside" (listings: [Listing; 6]) with scenario
   corners = [1, 3].flat_map(z => outline.map(((x, y)) => point(x, y, z)))
 
   // The ends are cut by hand, from the tip to the notch.
-  by_hand = corner_lines(corners)
-    + "f 2 4 1\nf 2 4 3\nf 6 8 5\nf 6 8 7\n"
-    + prism_faces[2..].map(face => face_line(face)).join("")
+  by_hand =
+    corner_lines(corners) + "f 2 4 1\nf 2 4 3\nf 6 8 5\nf 6 8 7\n" + face_lines(prism_faces[2..])
   on_machine(() => {
     outcome = run_command("- --size 2", input: relisted_prism(corners, listings))
     expect outcome.stdout.contains("\n....####\n")
@@ -863,7 +822,7 @@ test "an arrowhead's notch stays outside" (listings: [Listing; 6]) with scenario
 type Nudges = [reference.Corner; 8]
 
 fn bent_box(nudges: Nudges) -> List<Point> {
-  var corners = brick_corners(point(0, 0, 0), point(10, 10, 10))
+  var corners = box(0, 10).corners()
   for at, nudge in nudges {
     Point { x, y, z } = corners[at]
     corners[at] = point(x + nudge.x, y + nudge.y, z + nudge.z)
@@ -888,9 +847,9 @@ test "a solid with bent faces is refused if it's doubled, however each copy is l
 
 test "solids that share a bent face have no gap between them" (listings: [Listing; 6])
     with scenarios {
-  var lower = brick_corners(point(0, 0, 0), point(12, 12, 6))
+  var lower = brick(point(0, 0, 0), point(12, 12, 6)).corners()
   lower[6].z = 14
-  upper = lower[4..] + brick_corners(point(0, 0, 0), point(12, 12, 20))[4..]
+  upper = lower[4..] + brick(point(0, 0, 0), point(12, 12, 20)).corners()[4..]
   input = prism(lower) + relisted_prism(upper, listings)
   on_machine(() => {
     together = run_command("- --size 1", input: input).stdout
@@ -899,12 +858,8 @@ test "solids that share a bent face have no gap between them" (listings: [Listin
   })
 }
 
-fn box_part(name: Str, low: Int, high: Int) -> Text {
-  "o {name}\n{prism(brick_corners(point(low, low, low), point(high, high, high)))}"
-}
-
 test "names that differ after a # are two parts" with scenarios {
-  input = box_part("Body#1", 0, 100) + box_part("Body#2", 10, 90)
+  input = part("Body#1", box(0, 100).as_quads()) + part("Body#2", box(10, 90).as_quads())
   on_machine(() => {
     expect run_command("- --parts --size 8 --refine 1 --show volume", input: input) == printed("""
       part A: Body#1
@@ -927,12 +882,6 @@ test "names that differ after a # are two parts" with scenarios {
   })
 }
 
-// A tetrahedron that starts at this x, with the same ending on each of its lines.
-fn peg_at(x: Int, ending: Str = "") -> Text {
-  corners = corner_lines([point(x, 1, 1), point(x, 3, 1), point(x + 2, 1, 1), point(x, 1, 3)])
-  "{corners}f -4 -3 -2\nf -4 -2 -1\nf -4 -1 -3\nf -2 -3 -1\n".replace("\n", "{ending}\n")
-}
-
 test "only a # by itself ends a name, but any # ends another line" with scenarios {
   input = "#four pegs\no peg #1\n{peg_at(1)}o peg  #2 # spare #9\n{peg_at(3, "#note")}"
     + "o #3\n{peg_at(9)}o # no name\n{peg_at(13)}"
@@ -952,15 +901,9 @@ fn warned(outcome: CommandResult, warnings: [Text]) -> CommandResult {
   CommandResult { ..outcome, stderr: warnings.map(text => "voxels: warning: {text}\n").join("") }
 }
 
-// A box whose faces count its corners from 1, as they do when it has a file to itself.
-fn box_file(name: Str, low: Int, high: Int) -> Text {
-  corners = corner_lines(brick_corners(point(low, low, low), point(high, high, high)))
-  faces = prism_faces.map(face => face_line(face.map(number => number + 9)))
-  "o {name}\n{corners}{faces.join("")}"
-}
-
 test "two files that each count from 1 get a warning when they're joined" with scenarios {
-  input = box_file("big", 0, 100) + box_file("small", 10, 90)
+  input = part("big", prism(box(0, 100).corners(), first: 1))
+    + part("small", prism(box(10, 90).corners(), first: 1))
   tables = printed("""
     part A: big
     size  inside  surface  min volume  max volume
@@ -981,7 +924,7 @@ test "two files that each count from 1 get a warning when they're joined" with s
 }
 
 test "a file that's cut short among a part's corners gets a warning" with scenarios {
-  block = "o resin\n{prism(brick_corners(point(0, 0, 0), point(40, 40, 20)))}"
+  block = part("resin", resin.as_quads())
   on_machine(() => {
     expect run_command("- --parts --size 4", input: "{block}o chip\nv 10 10 5\n")
       == warned(run_command("- --parts --size 4", input: block), ["no face uses corner 9"])
@@ -1073,7 +1016,7 @@ test "a run warns of the first corner that no face names, if there is one" (
 
 test "a refused run has no warning" with scenarios {
   options = each("", " --parts")
-  huge = reference.obj_text(reference.octahedron(1_000_000_000_000))
+  huge = obj_text(reference.octahedron(1_000_000_000_000))
   cases: List<(Text, u8)> = [("f 1 2", 1), ("{peg_at(1)}f -3 -2 -1", 1), (huge, 2)]
   (input, exit_code) = cases[each(0..cases.size)]
   on_machine(() => {
@@ -1084,7 +1027,7 @@ test "a refused run has no warning" with scenarios {
 }
 
 test "a part that a later one swallows gets a warning, in every view" with scenarios {
-  input = box_part("chip", 3, 5) + box_part("resin", 1, 7)
+  input = part("chip", box(3, 5).as_quads()) + part("resin", box(1, 7).as_quads())
   var inside = "", surface = ""
   for cube in reference.cubes_around(Cube { x: 2, y: 2, z: 2 }, 2) {
     place = "{2 * cube.x},{2 * cube.y},{2 * cube.z},2"
@@ -1112,9 +1055,9 @@ test "a part that a later one swallows gets a warning, in every view" with scena
 // These boxes are nearly concentric, so one often covers another, or all but an end of it.
 data Nested { radius: reference.Reach, shift: reference.Small }
 
-fn Nested.corners(self) -> List<Point> {
+fn Nested.brick(self) -> Brick {
   reach = 3 * @radius - 2
-  brick_corners(point(@shift - reach, -reach, -reach), point(@shift + reach, reach, reach))
+  brick(point(@shift - reach, -reach, -reach), point(@shift + reach, reach, reach))
 }
 
 test "a run warns of just the parts that its list lacks, in order, after an unused corner" (
@@ -1124,7 +1067,7 @@ test "a run warns of just the parts that its list lacks, in order, after an unus
   has_stray_corner: Bool,
 ) with scenarios {
   names = ["pin", "core", "shell", "case"]
-  input = List.filled_by(4, at => "o {names[at]}\n{prism(boxes[at].corners())}").join("")
+  input = List.filled_by(4, at => part(names[at], boxes[at].brick().as_quads())).join("")
     + if has_stray_corner { "v 0 0 0\n" } else { "" }
   size = if is_refined { "8 --refine 2" } else { "2" }
   on_machine(() => {
@@ -1140,12 +1083,14 @@ test "a run warns of just the parts that its list lacks, in order, after an unus
 }
 
 test "two later parts may cover a part between them" with scenarios {
-  halves = [(-9, 3), (-3, 9)].map(((x, end)) => reference.brick(point(x, -9, -9), point(end, 9, 9)))
-  input = box_part("chip", -5, 5) + part("left", halves[0])
+  halves = [(-9, 3), (-3, 9)].map(((x, end)) => brick(point(x, -9, -9), point(end, 9, 9)))
+  input = part("chip", box(-5, 5).as_quads()) + part("left", halves[0].as_triangles())
   on_machine(() => {
     expect run_command("- --parts --size 2", input: input).stderr == ""
-    expect run_command("- --parts --size 2", input: input + part("right", halves[1])).stderr
-      == "voxels: warning: later parts cover all of part chip\n"
+    expect run_command(
+      "- --parts --size 2",
+      input: input + part("right", halves[1].as_triangles()),
+    ).stderr == "voxels: warning: later parts cover all of part chip\n"
   })
 }
 
@@ -1153,8 +1098,8 @@ test "a warning shows a name as a refusal does" with scenarios {
   // This has a comma, quotes, a byte that isn't UTF-8 and a mark that reverses the text after it.
   heading = concat(["o a, \"b\" ", [0xe4], "\u{202e}{"c".repeat(2000)}\n"])
   on_machine(() => {
-    write_file("lid.obj", concat([heading, reference.obj_text(reference.box(3, 5)[1..])]))
-    write_file("chip.obj", concat([heading, peg_at(1), box_part("resin", -5, 9)]))
+    write_file("lid.obj", concat([heading, obj_text(reference.box(3, 5)[1..])]))
+    write_file("chip.obj", concat([heading, peg_at(1), part("resin", box(-5, 9).as_quads())]))
     refusal = run_command("lid.obj --parts --size 2").stderr
     named = refusal.trim_prefix("voxels: ").cut_text(": the model isn't closed").0
     expect named.starts_with("part a, \"b\" ") and named.ends_with("c".repeat(2000))
