@@ -21,7 +21,7 @@ data Options {
   parts: Bool,            // treat each "o NAME" as a part; later parts win where they overlap
 }
 
-type View =
+pub type View =
   | layers  // a picture of each layer, and then the volume bounds
   | volume  // only the volume bounds
   | cubes   // a CSV list of the inside and surface cubes
