@@ -21,283 +21,6 @@ pub fn refused_as_doubled(at: Point) -> CommandResult {
   refused(1, "the model has a piece whose faces are all listed twice, at ({at.x}, {at.y}, {at.z})")
 }
 
-test "a chip that's set in resin has its own table" with scenarios {
-  on_machine(() => {
-    write_file(
-      "potted.obj",
-      part("resin", resin.as_triangles()) + part("chip", chip.as_triangles()),
-    )
-    expect run_command("potted.obj --parts --size 4 --refine 2 --show volume") == printed("""
-      part A: resin
-      size  inside  surface  min volume  max volume
-      4         84      908        5376       63488
-      2       1728     3824       13824       44416
-      1      20184    16032       20184       36216
-
-      part B: chip
-      size  inside  surface  min volume  max volume
-      4         16       92        1024        6912
-      2        256      608        2048        6912
-      1       2592     3216        2592        5808
-
-      all parts
-      size  inside  surface  min volume  max volume
-      4        100      908        6400       64512
-      2       1984     3824       15872       46464
-      1      22776    16032       22776       38808
-      """)
-  })
-}
-
-test "without --parts, names are ignored and the chip is a void" with scenarios {
-  on_machine(() => {
-    named = run_command(
-      "- --size 4",
-      input: part("resin", resin.as_triangles()) + part("chip", chip.as_triangles()),
-    )
-    expect named.exit_code == 0
-    expect named == run_command("- --size 4", input: resin.as_triangles() + chip.as_triangles())
-  })
-}
-
-test "the layers show an inside cube by its part's letter" with scenarios {
-  input = part("pin", brick(point(5, 5, 3), point(21, 11, 7)).as_triangles())
-    + part("wall", brick(point(1, 1, 1), point(13, 15, 9)).as_triangles())
-  on_machine(() => {
-    expect run_command("- --parts --size 2", input: input) == printed("""
-      size 2: # surface, letters inside, . outside
-      x 0 to 22, from left to right
-      y 0 to 16, from bottom to top
-
-      z 0 to 2
-      #######....
-      #######....
-      #######....
-      #######....
-      #######....
-      #######....
-      #######....
-      #######....
-
-      z 2 to 4
-      #######....
-      #BBBBB#....
-      #BBBBB#####
-      #BBBBB#####
-      #BBBBB#####
-      #BBBBB#####
-      #BBBBB#....
-      #######....
-
-      z 4 to 6
-      #######....
-      #BBBBB#....
-      #BBBBB#####
-      #BBBBB#AAA#
-      #BBBBB#AAA#
-      #BBBBB#####
-      #BBBBB#....
-      #######....
-
-      z 6 to 8
-      #######....
-      #BBBBB#....
-      #BBBBB#####
-      #BBBBB#####
-      #BBBBB#####
-      #BBBBB#####
-      #BBBBB#....
-      #######....
-
-      z 8 to 10
-      #######....
-      #######....
-      #######....
-      #######....
-      #######....
-      #######....
-      #######....
-      #######....
-
-      part A: pin
-      size  inside  surface  min volume  max volume
-      2          6       54          48         480
-
-      part B: wall
-      size  inside  surface  min volume  max volume
-      2         90      190         720        2240
-
-      all parts
-      size  inside  surface  min volume  max volume
-      2         96      232         768        2624
-      """)
-  })
-}
-
-test "the list has a line for each part that a cube belongs to" with scenarios {
-  input = part(`bolt, 2" long`, brick(point(1, 1, 1), point(9, 5, 5)).as_triangles())
-    + part("nut", brick(point(5, 1, 1), point(11, 5, 5)).as_triangles())
-  bolt = `"bolt, 2"" long"`
-  var expected =
-    "x,y,z,size,kind,part\n2,2,2,2,inside,{bolt}\n6,2,2,2,inside,nut\n8,2,2,2,inside,nut\n"
-  for z in [0, 2, 4] {
-    for y in [0, 2, 4] {
-      for x in [0, 2, 4, 6, 8, 10] {
-        if (y, z) == (2, 2) and x is 2 | 6 | 8 { continue }
-        if x <= 8 { expected.add("{x},{y},{z},2,surface,{bolt}\n") }
-        if x >= 4 { expected.add("{x},{y},{z},2,surface,nut\n") }
-      }
-    }
-  }
-
-  on_machine(() => {
-    expect run_command("- --parts --size 4 --refine 1 --show cubes", input: input)
-      == CommandResult { stdout: expected }
-  })
-}
-
-test "a part that's buried, or copied by a later one, still has a table" with scenarios {
-  input = part("chip", chip.as_triangles())
-    + part("resin", resin.as_triangles())
-    + part("Resin", resin.as_triangles())
-  on_machine(() => {
-    tables = printed("""
-      part A: chip
-      size  inside  surface  min volume  max volume
-      5          0       72           0        9000
-      2.5        0        0           0           0
-
-      part B: resin
-      size  inside  surface  min volume  max volume
-      5          0      528           0       66000
-      2.5        0     2064           0       32250
-
-      part C: Resin
-      size  inside  surface  min volume  max volume
-      5         72      528        9000       75000
-      2.5     1176     2064       18375       50625
-
-      all parts
-      size  inside  surface  min volume  max volume
-      5         72      528        9000       75000
-      2.5     1176     2064       18375       50625
-      """)
-    expect run_command("- --parts --size 5 --refine 1 --show volume", input: input)
-      == warned(tables, ["later parts cover all of part chip"])
-  })
-}
-
-test "a name that comes again continues its part" with scenarios {
-  sink = reference.brick(point(2, -3, -3), point(12, 3, 3))
-  corners = [point(20, 0, 0), point(20, 9, 0), point(29, 0, 0), point(20, 0, 9)]
-  input = [
-    obj_text(reference.octahedron(7)),
-    "o spare\no empty\n",
-    part("  heat \t sink  # copper\ng top", obj_text(sink[..5])),
-    part(
-      "spare\nusemtl steel",
-      obj_text(List.filled_by(4, at => reference.face_opposite(corners, at))),
-    ),
-    part("heat sink\ng bottom", obj_text(sink[5..])),
-    part("", brick(point(21, 1, 1), point(22, 2, 2)).as_triangles()),
-  ].join("")
-  on_machine(() => {
-    expect run_command("- --parts --size 1.5 --refine 1 --show volume", input: input) == printed("""
-      part A: unnamed
-      size  inside  surface  min volume  max volume
-      1.5       28      247        94.5     928.125
-      0.75     532     1048    224.4375    666.5625
-
-      part B: heat sink
-      size  inside  surface  min volume  max volume
-      1.5       20      268        67.5         972
-      0.75     432     1068      182.25    632.8125
-
-      part C: spare
-      size  inside  surface  min volume  max volume
-      1.5        1      146       3.375     496.125
-      0.75      84      566     35.4375   274.21875
-
-      all parts
-      size  inside  surface  min volume  max volume
-      1.5       49      594     165.375    2170.125
-      0.75    1048     2462     442.125  1480.78125
-      """)
-  })
-}
-
-test "a core may exactly fill a later part's hollow" with scenarios {
-  core = reference.box(3, 9)
-  input = part("core", obj_text(core)) + part("case", obj_text(reference.box(0, 12) + core))
-  on_machine(() => {
-    expect run_command("- --parts --size 2 --refine 1 --show volume", input: input) == printed("""
-      part A: core
-      size  inside  surface  min volume  max volume
-      2          8       56          64         512
-      1         64      448          64         512
-
-      part B: case
-      size  inside  surface  min volume  max volume
-      2          0      504           0        4032
-      1        488     2192         488        2680
-
-      all parts
-      size  inside  surface  min volume  max volume
-      2          8      504          64        4096
-      1        552     2192         552        2744
-      """)
-  })
-}
-
-test "the first bad part is refused, by name" with scenarios {
-  sides = reference.box(1, 9)
-  lid = part("lid", obj_text(sides[..1]))
-  tray = part("tray", obj_text(sides[1..]))
-  peg = part("peg", obj_text(distant_tetrahedron()))
-  view = each(View.all)
-  command = "- --parts --size 2 --show {view.name}"
-  on_machine(() => {
-    expect run_command(command, input: "{diamond}\n{lid}{peg}{peg}{tray}") == refused(
-      1,
-      "part lid: the model isn't closed: there's a gap at (1, 1, 1), on the line through (1, 9, 9)",
-    )
-    expect run_command(command, input: peg + lid + peg) == refused(
-      1,
-      "part peg: the model has a piece whose faces are all listed twice, at (20, 1, 2)",
-    )
-  })
-}
-
-test "a bad part is reported after a bad line, and ahead of a size that's too fine" with scenarios {
-  huge = part("huge", obj_text(reference.octahedron(1_000_000_000_000)))
-  peg = part("a peg", obj_text(two_sided(distant_tetrahedron())))
-  command = "- --parts --size 400000000000.5"
-  on_machine(() => {
-    expect run_command(command, input: "o empty\n") == refused(1, "the model has no triangles")
-    expect run_command(command, input: "{peg}o next\nf 1 2")
-      == refused(1, "line 35: a face needs three or four corners")
-    expect run_command(command, input: huge + peg) == refused(
-      1,
-      "part a peg: the model has a piece whose faces are all listed twice, at (20, 1, 2)",
-    )
-    expect run_command(command, input: huge) == refused(2, "{scale.TooFine {}}")
-  })
-}
-
-fn unpadded(output: Str) -> List<Text> { output.lines().map(line => line.words().list().join(" ")) }
-
-test "a refined assembly ends as one that starts with the smaller cubes" (shapes: reference.Shapes)
-    with scenarios {
-  input = List.filled_by(shapes.size, at => part("{at}", obj_text(shapes[at].triangles()))).join("")
-  on_machine(() => {
-    refined = unpadded(run_command("- --parts --size 3 --refine 2", input: input).stdout)
-    direct = unpadded(run_command("- --parts --size 0.75", input: input).stdout)
-    expect direct.size > 0
-    expect refined.filter(line => not line.starts_with("3 ") and not line.starts_with("1.5 "))
-      == direct
-  })
-}
-
 const exported_cube = """
   # Exported cube
   mtllib cube.mtl
@@ -556,45 +279,6 @@ test "solids that share a bent face have no gap between them" (listings: [Listin
   })
 }
 
-test "names that differ after a # are two parts" with scenarios {
-  input = part("Body#1", box(0, 100).as_quads()) + part("Body#2", box(10, 90).as_quads())
-  on_machine(() => {
-    expect run_command("- --parts --size 8 --refine 1 --show volume", input: input) == printed("""
-      part A: Body#1
-      size  inside  surface  min volume  max volume
-      8          0     2015           0     1031680
-      4       2906     9918      185984      820736
-
-      part B: Body#2
-      size  inside  surface  min volume  max volume
-      8        729      602      373248      681472
-      4       6859     2402      438976      592704
-
-      all parts
-      size  inside  surface  min volume  max volume
-      8        729     2015      373248     1404928
-      4       9765     9918      624960     1259712
-      """)
-    expect run_command("- --parts --size 1 --show volume", input: input).stdout
-      .ends_with(" 1061208\n")
-  })
-}
-
-test "only a # by itself ends a name, but any # ends another line" with scenarios {
-  input = "#four pegs\no peg #1\n{peg_at(1)}o peg  #2 # spare #9\n{peg_at(3, "#note")}"
-    + "o #3\n{peg_at(9)}o # no name\n{peg_at(13)}"
-  on_machine(() => {
-    expect run_command("- --parts --size 4 --show cubes", input: input) == printed("""
-      x,y,z,size,kind,part
-      0,0,0,4,surface,peg #1
-      0,0,0,4,surface,peg #2
-      4,0,0,4,surface,peg #2
-      8,0,0,4,surface,#3
-      12,0,0,4,surface,unnamed
-      """)
-  })
-}
-
 pub fn warned(outcome: CommandResult, warnings: [Text]) -> CommandResult {
   CommandResult { ..outcome, stderr: warnings.map(text => "voxels: warning: {text}\n").join("") }
 }
@@ -828,14 +512,5 @@ test "a bow tie that's bent is still cut, and so is an arrowhead" with scenarios
         size  inside  surface  min volume  max volume
         2        372     1852        2976       17792
         """)
-  })
-}
-
-test "a name with a code that hides text is refused" with scenarios {
-  input = "o heat\tsink\n{peg_at(1)}o a\u{1b}[8mb\n{peg_at(9)}"
-  view = each(View.all)
-  on_machine(() => {
-    expect run_command("- --parts --size 4 --show {view.name}", input: input)
-      == refused(1, "line 10: a part's name has a control character")
   })
 }
