@@ -1,7 +1,7 @@
 // Faces with four corners: how they're cut, and which are refused.
 import server/scenarios { CommandResult, run_command }
 import ../main { View, on_machine, printed, refused, refused_as_doubled }
-import ../reference { point }
+import ../reference { obj_text, point }
 import ../samples { box, brick, chip, corner_lines, face_lines, part, prism, prism_faces, resin }
 import ../space { Cube, Point }
 
