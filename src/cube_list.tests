@@ -1,5 +1,6 @@
 import ./model { Model }
 import ./reference { SoundTetrahedra }
+import ./scale { scale_of }
 import ./space { Triangle }
 
 data Listed { x: Int, y: Int, z: Int, size: Int, kind: Kind }
@@ -8,9 +9,8 @@ fn number(text: Str) -> Int { text.to_int() else panic("these sizes are whole nu
 
 // Lists cubes of size 4, refined twice.
 fn listed(triangles: [Triangle]) -> List<Listed> {
-  scale = Scale.read("4") else panic("that's a cube size")
   var output = List<u8>()
-  write(Voxels(Model(triangles), 4), 2, scale, bytes => output.extend(bytes))
+  write(Voxels(Model(triangles), 4), 2, scale_of("4"), bytes => output.extend(bytes))
   output.utf8_lossy().lines()[1..].map(line => {
     [x, y, z, size, name] = line.split(',').list() else panic("a line has five cells")
     kind = Kind.from_name(name) else panic("that's a kind")

@@ -1,5 +1,5 @@
 import random { Rng }
-import ./reference { Corner, Tetrahedra, point }
+import ./reference { Corner, Tetrahedra, point, stretched }
 
 fn refusal_of(triangles: [Triangle]) -> BadModel {
   _ = Model(triangles) catch refusal { return refusal }
@@ -51,13 +51,6 @@ type Change = remove | double | turn | split(sixths: Sixths) | move(to: Corner) 
 type Sixths = Int where 0 <= it <= 6
 type Changes = List<(u8, Change)> where it.size <= 4
 
-fn stretched(triangles: [Triangle], x: Int, y: Int, z: Int) -> List<Triangle> {
-  triangles.map(triangle => {
-    corners = [triangle.a, triangle.b, triangle.c].map(at => point(at.x * x, at.y * y, at.z * z))
-    Triangle { a: corners[0], b: corners[1], c: corners[2] }
-  })
-}
-
 fn apply(edit triangles: List<Triangle>, at: Size, change: Change) {
   Triangle { a, b, c } = triangles[at]
   match change {
@@ -98,13 +91,13 @@ test "a changed model has a gap just if some stretch of an edge is open" (
   tetrahedra: Tetrahedra,
   changes: Changes,
 ) {
-  var triangles = stretched(reference.triangles_of(tetrahedra) + reference.box(0, 1), 6, 6, 6)
+  var triangles = stretched(reference.triangles_of(tetrahedra) + reference.box(0, 1), [6; 3])
   for (at, change) in changes {
     apply(edit triangles, Int(at) % triangles.size, change)
     expect_judged_rightly(triangles)
 
     // Stretching it to near the limit opens no gap, and closes none.
-    huge = stretched(triangles, 35_000_000_001, -34_999_999_999, 35_000_000_003)
+    huge = stretched(triangles, [35_000_000_001, -34_999_999_999, 35_000_000_003])
     if reference.open_stretches(triangles).is_empty() {
       expect_accepted_unless_doubled(huge)
     } else {

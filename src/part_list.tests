@@ -1,13 +1,13 @@
 import ./assembly { Assembly }
 import ./obj { Name }
 import ./reference { Shapes }
+import ./scale { scale_of }
 import ./space { Triangle }
 
 fn list_of(parts: Map<Name, List<Triangle>>, side: Int, refinements: Size) -> List<u8> {
-  scale = Scale.read("{side}") else panic("that's a cube size")
   var output = List<u8>()
   voxels = PartVoxels(Frozen.of(Assembly(parts)), side)
-  _ = write(voxels, refinements, scale, bytes => output.extend(bytes))
+  _ = write(voxels, refinements, scale_of("{side}"), bytes => output.extend(bytes))
   output
 }
 

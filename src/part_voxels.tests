@@ -4,7 +4,7 @@ import ./reference { Shapes, SmallSide, point }
 import ./space { Cube, Point, Triangle }
 import ./voxels { Voxels }
 
-fn voxels_of(parts: [List<Triangle>], side: Side) -> PartVoxels {
+pub fn voxels_of(parts: [List<Triangle>], side: Side) -> PartVoxels {
   PartVoxels(Frozen.of(Assembly(reference.numbered(parts))), side)
 }
 

@@ -347,12 +347,23 @@ pub fn box(low: Int, high: Int) -> List<Triangle> {
 
 // The box between two opposite corners.
 pub fn brick(low: Point, high: Point) -> List<Triangle> {
-  box(0, 1).map(triangle => {
-    corners = [triangle.a, triangle.b, triangle.c].map(
-      at => point([low.x, high.x][at.x], [low.y, high.y][at.y], [low.z, high.z][at.z])
-    )
-    Triangle { a: corners[0], b: corners[1], c: corners[2] }
-  })
+  with_corners(
+    box(0, 1),
+    at => point([low.x, high.x][at.x], [low.y, high.y][at.y], [low.z, high.z][at.z]),
+  )
+}
+
+// Each of these takes a number for x, y and z.
+pub fn stretched(triangles: [Triangle], factors: [Int; 3]) -> List<Triangle> {
+  with_corners(triangles, at => point(at.x * factors[0], at.y * factors[1], at.z * factors[2]))
+}
+
+pub fn shifted(triangles: [Triangle], way: [Int; 3]) -> List<Triangle> {
+  with_corners(triangles, at => point(at.x + way[0], at.y + way[1], at.z + way[2]))
+}
+
+fn with_corners(triangles: [Triangle], place: fn(Point) -> Point) -> List<Triangle> {
+  triangles.map(face => Triangle { a: place(face.a), b: place(face.b), c: place(face.c) })
 }
 
 // Small tetrahedra seldom have a cube inside them, so parts are also drawn as boxes.

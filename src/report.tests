@@ -1,16 +1,10 @@
-import ./assembly { Assembly }
+import ./part_voxels { voxels_of }
 import ./reference { Shapes, SmallSide, point }
-import ./space { Triangle }
-
-fn voxels_of(parts: [List<Triangle>], side: Int) -> PartVoxels {
-  PartVoxels(Frozen.of(Assembly(reference.numbered(parts))), side)
-}
-
-fn scale_of(side: Int) -> Scale { Scale.read("{side}") else panic("that's a cube size") }
+import ./scale { scale_of }
 
 fn layers_of(voxels: PartVoxels) -> Text {
   var output = List<u8>()
-  write_part_layers(voxels, scale_of(voxels.side), bytes => output.extend(bytes))
+  write_part_layers(voxels, scale_of("{voxels.side}"), bytes => output.extend(bytes))
   output.utf8_lossy()
 }
 
@@ -21,14 +15,14 @@ test "every part after the 26th has the letter o" {
   letters = "ABCDEFGHIJKLMNOPQRSTUVWXYZoo".char_list()
   expect layers_of(voxels).lines().has(letters.map(letter => "#{letter}#").join(""))
 
-  tables = part_tables(voxels.assembly.parts, [voxels.tallies()], scale_of(2)).utf8_lossy()
+  tables = part_tables(voxels.assembly.parts, [voxels.tallies()], scale_of("2")).utf8_lossy()
   expect tables.lines().filter(line => line.starts_with("part ")).join(";")
     == List.filled_by(28, at => "part {letters[at]}: {at}").join(";")
 }
 
 test "each table has its own column widths" {
   voxels = voxels_of([reference.box(1, 2), reference.box(10_000, 20_000)], 10_000)
-  expect part_tables(voxels.assembly.parts, [voxels.tallies()], scale_of(10_000)).utf8_lossy()
+  expect part_tables(voxels.assembly.parts, [voxels.tallies()], scale_of("10000")).utf8_lossy()
     == """
       part A: 0
       size   inside  surface  min volume     max volume

@@ -1,6 +1,6 @@
 import ./reference { point }
 
-fn scale_of(text: Str) -> Scale { Scale.read(text) else panic("that's a cube size") }
+pub fn scale_of(text: Str) -> Scale { Scale.read(text) else panic("that's a cube size") }
 
 expect scale_of("12") == Scale { side: 12, steps_per_unit: 1 }
 expect scale_of("2.50") == Scale { side: 5, steps_per_unit: 2 }

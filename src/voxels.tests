@@ -1,23 +1,10 @@
 import random
 import tasks
 import ./near_miss
-import ./reference { SmallSide, SoundCorners, SoundTetrahedra, point }
+import ./reference { SmallSide, SoundCorners, SoundTetrahedra, point, shifted, stretched }
 import ./space { Point }
 
 fn tally_of(triangles: [Triangle], side: Side) -> Tally { Voxels(Model(triangles), side).tally }
-
-// Stretches a model, and then moves it by the same distance along each axis.
-fn moved(triangles: [Triangle], factor: Int, shift: Int = 0) -> List<Triangle> {
-  triangles.map(triangle => Triangle {
-    a: moved_point(triangle.a, factor, shift),
-    b: moved_point(triangle.b, factor, shift),
-    c: moved_point(triangle.c, factor, shift),
-  })
-}
-
-fn moved_point(corner: Point, factor: Int, shift: Int) -> Point {
-  point(corner.x * factor + shift, corner.y * factor + shift, corner.z * factor + shift)
-}
 
 test "a face between two cubes makes both of them surface" {
   voxels = Voxels(Model(reference.box(0, 8)), 2)
@@ -35,12 +22,12 @@ test "the true volume is between the bounds" (corners: SoundCorners, side: Small
   [a, b, c, d] = corners
   edges = [b, c, d].map(end => [end.x - a.x, end.y - a.y, end.z - a.z])
   six_volumes = 5.pow(3) * reference.determinant(edges[0], edges[1], edges[2]).abs()
-  tally = tally_of(moved(reference.tetrahedron(a, b, c, d), 5), side)
+  tally = tally_of(stretched(reference.tetrahedron(a, b, c, d), [5; 3]), side)
   expect 6 * tally.lower_bound() <= six_volumes <= 6 * tally.upper_bound()
 }
 
 test "half the cube size never gives looser bounds" (tetrahedra: SoundTetrahedra, side: SmallSide) {
-  triangles = moved(reference.triangles_of(tetrahedra), 3)
+  triangles = stretched(reference.triangles_of(tetrahedra), [3; 3])
   coarse = tally_of(triangles, 2 * side)
   fine = tally_of(triangles, side)
   expect coarse.lower_bound() <= fine.lower_bound() <= fine.upper_bound() <= coarse.upper_bound()
@@ -53,19 +40,21 @@ test "the largest numbers give the same cubes as small ones" (
   triangles = reference.triangles_of(tetrahedra)
   small = tally_of(triangles, side)
   factor = space.max_coordinate / 4
-  large = tally_of(moved(triangles, factor), side * factor)
+  large = tally_of(stretched(triangles, [factor; 3]), side * factor)
   expect large == Tally { ..small, side: side * factor }
   expect large.upper_bound() == small.upper_bound() * factor * factor * factor
 
   far = (space.max_coordinate - 4) / side * side
-  for shift in [far, -far] { expect tally_of(moved(triangles, 1, shift), side) == small }
+  for shift in [far, -far] {
+    expect tally_of(shifted(triangles, [shift; 3]), side) == small
+  }
 }
 
 test "refining gives what starting with the smaller cubes does" (
   tetrahedra: SoundTetrahedra,
   side: SmallSide,
 ) {
-  model = Model(moved(reference.triangles_of(tetrahedra), 3))
+  model = Model(stretched(reference.triangles_of(tetrahedra), [3; 3]))
   var voxels = Voxels(model, 4 * side)
   for smaller in [2 * side, side] {
     voxels = voxels.refined().0
@@ -81,7 +70,7 @@ test "a face that's split along a neighbor's edge gives the same cubes" (
   side: SmallSide,
 ) {
   [p, q, r, s] = corners
-  whole = moved(reference.tetrahedron(p, q, r, s), 2)
+  whole = stretched(reference.tetrahedron(p, q, r, s), [2; 3])
   Triangle { a, b, c } = whole[0]
   middle = point((a.x + b.x) / 2, (a.y + b.y) / 2, (a.z + b.z) / 2)
   var split = copy whole[1..]
@@ -139,7 +128,7 @@ test "however a model is cut into triangles, memory follows the cubes and the tr
   seed: u64,
 ) {
   var rng = random.new(seed), triangles = List<Triangle>()
-  whole = moved(reference.triangles_of(tetrahedra), 240)
+  whole = stretched(reference.triangles_of(tetrahedra), [240; 3])
   for triangle in whole {
     count = rng.choice([1, 8, 60, 240]) else panic("there are counts")
     triangles.append(fan(triangle, count))

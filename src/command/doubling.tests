@@ -72,11 +72,7 @@ test "a triangle with no area may be listed twice" with scenarios {
 
 test "solids may share a face" with scenarios {
   solid = reference.box(1, 9)
-  neighbor = solid.map(triangle => {
-    corners = [triangle.a, triangle.b, triangle.c].map(at => point(at.x + 8, at.y, at.z))
-    Triangle { a: corners[0], b: corners[1], c: corners[2] }
-  })
-
+  neighbor = reference.shifted(solid, [8, 0, 0])
   on_machine(() => {
     expect run_volume(solid + neighbor, refinements: 1) == printed("""
       size  inside  surface  min volume  max volume
