@@ -68,10 +68,13 @@ pub const diamond = """
   f 1 4 6
   """
 
+// The last four corners, as a tetrahedron.
+pub const tetrahedron_faces = "f -4 -3 -2\nf -4 -2 -1\nf -4 -1 -3\nf -2 -3 -1\n"
+
 // A tetrahedron that starts at this x, with the same ending on each of its lines.
 pub fn peg_at(x: Int, ending: Str = "") -> Text {
   corners = corner_lines([point(x, 1, 1), point(x, 3, 1), point(x + 2, 1, 1), point(x, 1, 3)])
-  "{corners}f -4 -3 -2\nf -4 -2 -1\nf -4 -1 -3\nf -2 -3 -1\n".replace("\n", "{ending}\n")
+  "{corners}{tetrahedron_faces}".replace("\n", "{ending}\n")
 }
 
 // It touches none of the boxes that it's tested with.

@@ -43,6 +43,21 @@ test "a name that comes again continues its part" with scenarios {
   })
 }
 
+test "solids with one name cancel where they overlap" with scenarios {
+  input = part("Body", box(1, 19).as_quads()) + part("Body", box(5, 15).as_quads())
+  on_machine(() => {
+    expect run_command("- --parts --size 2 --show volume", input: input) == printed("""
+      part A: Body
+      size  inside  surface  min volume  max volume
+      2        296      640        2368        7488
+
+      all parts
+      size  inside  surface  min volume  max volume
+      2        296      640        2368        7488
+      """)
+  })
+}
+
 test "names that differ after a # are two parts" with scenarios {
   input = part("Body#1", box(0, 100).as_quads()) + part("Body#2", box(10, 90).as_quads())
   on_machine(() => {
@@ -88,5 +103,18 @@ test "a name with a code that hides text is refused" with scenarios {
   on_machine(() => {
     expect run_command("- --parts --size 4 --show {view.name}", input: input)
       == refused(1, "line 10: a part's name has a control character")
+  })
+}
+
+test "a name with a Unicode control character, or a formula, is printed as it is" with scenarios {
+  input = part("a\u{9b}b", box(1, 2).as_quads())
+    + part("=1+1", brick(point(2, 1, 1), point(5, 2, 2)).as_quads())
+  on_machine(() => {
+    expect run_command("- --parts --size 4 --show cubes", input: input) == printed("""
+      x,y,z,size,kind,part
+      0,0,0,4,surface,a\u{9b}b
+      0,0,0,4,surface,=1+1
+      4,0,0,4,surface,=1+1
+      """)
   })
 }

@@ -2,6 +2,7 @@
 import server/scenarios { run_command, write_file }
 import ../main { on_machine, printed, refused }
 import ../reference { SoundTetrahedra, obj_text }
+import ../samples { box }
 import ../scale
 
 test "a solid whose lines end in a lone carriage return is read" with scenarios {
@@ -12,6 +13,14 @@ test "a solid whose lines end in a lone carriage return is read" with scenarios 
       size  inside  surface  min volume  max volume
       3          0        2           0          54
       """)
+  })
+}
+
+test "a line's number counts every kind of ending" with scenarios {
+  input = "o lid\rv 0 0 0\r\n\nv 1.000 2 3\rv 1 2 3.5\n"
+  on_machine(() => {
+    expect run_command("- --parts --size 1", input: input)
+      == refused(1, "line 5: a corner needs three whole numbers")
   })
 }
 
@@ -78,5 +87,13 @@ test "a bad command line or a missing file is refused with exit code 2" with sce
       outcome = run_command(arguments)
       expect outcome.exit_code == 2 and outcome.stdout == "" and outcome.stderr.contains("--size")
     }
+  })
+}
+
+test "a size that's too fine for the corners is refused, with no warning" with scenarios {
+  input = "{box(0, 1_000_000_000_000).as_quads()}v 0 0 0\n"
+  on_machine(() => {
+    expect run_command("- --size 400000000000.5 --show volume", input: input)
+      == refused(2, "{scale.TooFine {}}")
   })
 }

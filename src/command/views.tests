@@ -1,7 +1,8 @@
 // The table, the layers and the list of a model that isn't in parts.
 import server/scenarios { run_command, write_file }
 import ../main { on_machine, printed }
-import ../reference { SmallSide, SoundTetrahedra, obj_text }
+import ../reference { SmallSide, SoundTetrahedra, obj_text, point }
+import ../samples { box, corner_lines, tetrahedron_faces }
 import ../space { Cube }
 
 test "the volume bounds are printed exactly" with scenarios {
@@ -22,6 +23,19 @@ test "each refinement adds a line of bounds, even past whole-number sizes" with 
       2          8      208          64        1728
       1        216      784         216        1000
       0.5     2744     3088         343         729
+      """)
+  })
+}
+
+test "the largest model's bounds are printed exactly" with scenarios {
+  input = box(0, 1_000_000_000_000).as_quads()
+  on_machine(() => {
+    outcome = run_command("- --size 1000000000000 --refine 2 --show volume", input: input)
+    expect outcome == printed("""
+      size           inside  surface                            min volume                              max volume
+      1000000000000       0       27                                     0  27000000000000000000000000000000000000
+      500000000000        0       64                                     0   8000000000000000000000000000000000000
+      250000000000        8      208  125000000000000000000000000000000000   3375000000000000000000000000000000000
       """)
   })
 }
@@ -71,6 +85,69 @@ test "refined layers are those of the smallest cubes" with scenarios {
   })
 }
 
+test "refined layers may start below zero, at a fraction" with scenarios {
+  input = "v -4 -4 -2\nv -4 4 -2\nv 5 -4 -2\nv -4 -4 5\n{tetrahedron_faces}"
+  on_machine(() => {
+    expect run_command("- -s 3 -r 1", input: input) == printed("""
+      size 1.5: # surface, o inside, . outside
+      x -4.5 to 6, from left to right
+      y -4.5 to 4.5, from bottom to top
+
+      z -3 to -1.5
+      ##.....
+      ###....
+      ####...
+      #####..
+      ######.
+      #######
+
+      z -1.5 to 0
+      #......
+      ##.....
+      ###....
+      #####..
+      #o####.
+      ######.
+
+      z 0 to 1.5
+      .......
+      #......
+      ##.....
+      ###....
+      ####...
+      #####..
+
+      z 1.5 to 3
+      .......
+      .......
+      #......
+      ##.....
+      ###....
+      ####...
+
+      z 3 to 4.5
+      .......
+      .......
+      .......
+      .......
+      ##.....
+      ###....
+
+      z 4.5 to 6
+      .......
+      .......
+      .......
+      .......
+      .......
+      #......
+
+      size  inside  surface  min volume  max volume
+      3          0       25           0         675
+      1.5        1       80       3.375     273.375
+      """)
+  })
+}
+
 // The box fixes the grid's extent, and makes hollows of the tetrahedra.
 test "the layers match the reference, cube for cube" (tetrahedra: SoundTetrahedra, side: SmallSide)
     with scenarios {
@@ -104,6 +181,37 @@ test "the list of cubes gives each one's lowest corner" with scenarios {
     input = obj_text(reference.box(-2, -1))
     expect run_command("- --size 2.5 --show cubes", input: input)
       == printed("x,y,z,size,kind\n-2.5,-2.5,-2.5,2.5,surface")
+  })
+}
+
+test "a refined list has the large inside cubes, the small ones, and then the surface"
+    with scenarios {
+  corners = [point(3, 3, 3), point(3, 19, 3), point(19, 3, 3), point(3, 3, 19)]
+  var expected = """
+    x,y,z,size,kind
+    4,4,4,4,inside
+    8,4,4,2,inside
+    10,4,4,2,inside
+    8,6,4,2,inside
+    4,8,4,2,inside
+    6,8,4,2,inside
+    4,10,4,2,inside
+    8,4,6,2,inside
+    4,8,6,2,inside
+    4,4,8,2,inside
+    6,4,8,2,inside
+    4,6,8,2,inside
+    4,4,10,2,inside
+    """
+  for cube in reference.cubes_around(Cube { x: 5, y: 5, z: 5 }, 5) {
+    if reference.kind_in_tetrahedron(corners, cube, 2) == :surface {
+      expected.add("\n{2 * cube.x},{2 * cube.y},{2 * cube.z},2,surface")
+    }
+  }
+
+  input = corner_lines(corners) + tetrahedron_faces
+  on_machine(() => {
+    expect run_command("- --size 4 --refine 1 --show cubes", input: input) == printed(expected)
   })
 }
 

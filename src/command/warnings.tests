@@ -156,6 +156,66 @@ test "two later parts may cover a part between them" with scenarios {
   })
 }
 
+test "a run may have both warnings, and the layers show no covered part" with scenarios {
+  input = part("chip", box(3, 5).as_quads())
+    + part("resin", box(1, 7).as_quads())
+    + part("lead", brick(point(7, 1, 1), point(11, 5, 5)).as_quads())
+    + "v 0 0 0\n"
+  layers = printed("""
+    size 2: # surface, letters inside, . outside
+    x 0 to 12, from left to right
+    y 0 to 8, from bottom to top
+
+    z 0 to 2
+    ####..
+    ######
+    ######
+    ######
+
+    z 2 to 4
+    ####..
+    #BB###
+    #BB#C#
+    ######
+
+    z 4 to 6
+    ####..
+    #BB###
+    #BB###
+    ######
+
+    z 6 to 8
+    ####..
+    ####..
+    ####..
+    ####..
+
+    part A: chip
+    size  inside  surface  min volume  max volume
+    4          0        8           0         512
+    2          0        0           0           0
+
+    part B: resin
+    size  inside  surface  min volume  max volume
+    4          0        8           0         512
+    2          8       56          64         512
+
+    part C: lead
+    size  inside  surface  min volume  max volume
+    4          0        8           0         512
+    2          1       26           8         216
+
+    all parts
+    size  inside  surface  min volume  max volume
+    4          0       12           0         768
+    2          9       73          72         656
+    """)
+  on_machine(() => {
+    expect run_command("- --parts --size 4 --refine 1", input: input)
+      == warned(layers, ["no face uses corner 25", "later parts cover all of part chip"])
+  })
+}
+
 // These boxes are nearly concentric, so one often covers another, or all but an end of it.
 data Nested { radius: reference.Reach, shift: reference.Small }
 
