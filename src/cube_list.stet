@@ -4,8 +4,8 @@ import io
 import ./rows { Kind }
 import ./scale { Scale }
 import ./solid { true_kind }
-import ./space { Cube, Side }
-import ./voxels { Voxels }
+import ./space { Cube, Side, has_no_repeats }
+import ./voxels { Voxels, is_newly_inside }
 
 // Lists the inside cubes, largest first, and then the surface cubes that remain after refining.
 pub fn write(take voxels: Voxels, refinements: Size, scale: Scale, add: fn([u8]) fails io.Error) {
@@ -13,7 +13,7 @@ pub fn write(take voxels: Voxels, refinements: Size, scale: Scale, add: fn([u8])
   claim before line(cube, side, kind, _) { kind == true_kind(voxels.triangles(), cube, side) }
   claim if succeeds {
     write_all(kind: :inside).calls.size == 1
-      and refine_and_write.calls.size == refinements
+      and write_newly_inside.calls.size == refinements
       and write_all(kind: :surface).calls.size == 1
   }
 
@@ -23,16 +23,18 @@ pub fn write(take voxels: Voxels, refinements: Size, scale: Scale, add: fn([u8])
     listed.is_halved(old voxels, if kind == :inside { 0 } else { refinements })
   }
 
-  claim before refine_and_write(coarse, _, _) {
-    coarse.is_halved(old voxels, refine_and_write.calls.size)
+  claim before write_newly_inside(coarse, fine, _, _) {
+    coarse.is_halved(old voxels, write_newly_inside.calls.size) and fine.is_halved(coarse, 1)
   }
 
   add("x,y,z,size,kind\n")
   write_all(voxels, :inside, scale, add)
   for done in 0..refinements {
-    invariant voxels.is_halved(old voxels, done), refine_and_write.calls.size == done
+    invariant voxels.is_halved(old voxels, done), write_newly_inside.calls.size == done
 
-    voxels = refine_and_write(voxels, scale, add)
+    finer = voxels.refined()
+    write_newly_inside(voxels, finer, scale, add)
+    voxels = finer
   }
 
   write_all(voxels, :surface, scale, add)
@@ -101,28 +103,66 @@ fn write_row(
   }
 }
 
-fn refine_and_write(voxels: Voxels, scale: Scale, add: fn([u8]) fails io.Error) -> Voxels {
-  claim if succeeds { result.is_halved(voxels, 1) }
+// Lists the inside cubes that came from splitting a surface cube. The others are listed already.
+fn write_newly_inside(coarse: Voxels, fine: Voxels, scale: Scale, add: fn([u8]) fails io.Error) {
+  proved require fine.is_halved(coarse, 1)
 
-  // Each part of a surface cube that's inside has a line, and those are all that the tally gains.
+  // Each of them has a line, and there are only as many lines as the tally gains.
   claim if succeeds {
-    line.calls.size == result.tally.inside - 8 * voxels.tally.inside
-  }
-
-  claim if succeeds {
-    every cube in result.rows.cubes(:inside) {
-      if voxels.rows.kind_of(space.parent_of(cube)) == :surface {
-        line(cube, result.tally.side, :inside) called
-      }
+    every cube: Cube {
+      if is_newly_inside(cube, coarse, fine) { line(cube, fine.tally.side, :inside) called }
     }
   }
 
-  (finer, inside) = voxels.refined()
-  for cube in inside.sorted_by(cube => (cube.z, cube.y, cube.x)) {
-    add(line(cube, finer.tally.side, :inside, scale))
+  claim if succeeds {
+    line.calls.size == fine.tally.inside - 8 * coarse.tally.inside
   }
 
-  finer
+  spec var listed: [Cube] = []
+  places = fine.rows.places()
+  for at, (y, z) in places {
+    invariant has_no_repeats(listed), line.calls.size == listed.size
+    invariant every cube in listed { line(cube, fine.tally.side, :inside) called }
+    invariant every cube: Cube {
+      listed.has(cube)
+        == (places[..at].has((cube.y, cube.z)) and is_newly_inside(cube, coarse, fine))
+    }
+
+    cubes = newly_inside(coarse, fine, y, z)
+    for cube in cubes { add(line(cube, fine.tally.side, :inside, scale)) }
+
+    prove not places[..at].has((y, z))
+    spec listed = listed + cubes
+  }
+
+  proof voxels.newly_inside_are_the_gain(coarse, fine, listed)
+}
+
+// Returns those of one row, in order.
+fn newly_inside(coarse: Voxels, fine: Voxels, y: Int, z: Int) -> List<Cube> {
+  claim has_no_repeats(result)
+  claim every cube: Cube {
+    result.has(cube) == (cube.y == y and cube.z == z and is_newly_inside(cube, coarse, fine))
+  }
+
+  parents = coarse.rows.touched.get((y.floor_div(2), z.floor_div(2))) else return []
+  row = fine.rows.touched.get((y, z)) else return []
+  var cubes = List<Cube>()
+  for at, parent in parents.surface {
+    invariant has_no_repeats(cubes)
+    invariant every cube: Cube {
+      cubes.has(cube)
+        == (cube.y == y
+          and cube.z == z
+          and row.kind_of(cube.x) == :inside
+          and parents.surface[..at].has(cube.x.floor_div(2)))
+    }
+
+    if row.kind(2 * parent) == :inside { cubes.push(Cube { x: 2 * parent, y, z }) }
+    if row.kind(2 * parent + 1) == :inside { cubes.push(Cube { x: 2 * parent + 1, y, z }) }
+  }
+
+  cubes
 }
 
 spec fn is_row_listed(voxels: Voxels, y: Int, z: Int, kind: Kind) -> Bool {

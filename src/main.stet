@@ -74,7 +74,7 @@ fn refine(take voxels: Voxels, refinements: Size) -> (Voxels, List<Tally>) {
 
   var tallies: List<Tally> = [voxels.tally]
   for _ in 0..refinements {
-    voxels = voxels.refined().0
+    voxels = voxels.refined()
     tallies.push(voxels.tally)
   }
 

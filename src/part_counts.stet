@@ -3,7 +3,7 @@ import ./assembly { Part }
 import ./fill { SpecFill, true_fill }
 import ./rows { Kind }
 import ./space { Cube, has_no_repeats, parent_of }
-import ./voxels { Tally, parts_of, same_cubes_same_count }
+import ./voxels { Tally, same_cubes_same_count, splitting_tightens }
 
 // How a cube counts in one part's table, or in that of all parts if `owner` is none.
 pub spec fn counted_as(fill: SpecFill, owner: Int?) -> Kind {
@@ -160,25 +160,4 @@ proof fn only_surface_changes(parts: [Part], owner: Int?, cube: Cube, side: Int)
   claim whole == :surface or true_kind(parts, owner, cube, side) == whole
 
   fill.splitting_keeps_fill(parts, cube, side)
-}
-
-proof fn splitting_tightens(whole: [Cube], split: [Cube], inside: [Cube], surface: [Cube]) {
-  require has_no_repeats(whole),
-    has_no_repeats(split),
-    has_no_repeats(inside),
-    has_no_repeats(surface)
-  require every cube in whole { cube.is_in_range() }, every cube in split { cube.is_in_range() }
-  require every cube: Cube { inside.has(cube) or not whole.has(parent_of(cube)) }
-  require every cube in inside {
-    not surface.has(cube) and (whole.has(parent_of(cube)) or split.has(parent_of(cube)))
-  }
-
-  require every cube in surface { split.has(parent_of(cube)) }
-  claim inside.size >= 8 * whole.size
-  claim inside.size + surface.size <= 8 * (whole.size + split.size)
-
-  voxels.parts_are_listed_once(whole)
-  voxels.parts_are_listed_once(split)
-  pigeonhole(parts_of(whole), cube => cube, inside)
-  pigeonhole(inside + surface, cube => cube, parts_of(whole) + parts_of(split))
 }

@@ -264,7 +264,7 @@ pub fn Rows.kind(self, cube: Cube) -> Kind {
 
 // Returns the y and z of each row that the surface touches, ordered by z and then y.
 pub fn Rows.places(self) -> List<(Int, Int)> {
-  claim is_permutation(result, @touched.keys())
+  claim is_permutation(result, @touched.keys()), result.all_distinct(place => place)
   claim @count_in(result, :inside) == @cubes(:inside).size
   claim @count_in(result, :surface) == @cubes(:surface).size
 

@@ -57,8 +57,14 @@ pub spec fn is_tally_of(tally: Tally, triangles: [Triangle]) -> Bool {
 pub fn Voxels.new(take model: Model, side: Side) -> Voxels {
   claim result.tally.side == side and result.triangles() == old model.triangles
 
+  Voxels.of_shared(Frozen.of(model), side)
+}
+
+fn Voxels.of_shared(take model: Frozen<Model>, side: Side) -> Voxels {
+  claim result.tally.side == side and result.triangles() == old model.triangles
+
   rows = Rows(model.triangles, side)
-  Voxels { tally: Tally(rows, side), rows, model: Frozen.of(model) }
+  Voxels { tally: Tally(rows, side), rows, model }
 }
 
 fn Tally.new(rows: Rows, side: Side) -> Tally {
@@ -75,36 +81,20 @@ fn Tally.new(rows: Rows, side: Side) -> Tally {
   tally
 }
 
-// Halves the cube size by splitting just the surface cubes. Also returns those of their parts that
-// turn out to be inside.
-pub fn Voxels.refined(self) -> (Voxels, List<Cube>) {
+// Halves the cube size. Only the surface cubes' children can change their kind, but all the rows
+// are built afresh, since remembering which triangles touch each cube would take too much memory.
+pub fn Voxels.refined(self) -> Voxels {
   require @tally.side % 2 == 0
-  claim 2 * result.0.tally.side == @tally.side and result.0.triangles() == @triangles()
+  claim 2 * result.tally.side == @tally.side and result.triangles() == @triangles()
 
   // Halving the cube size never loosens the volume bounds.
-  claim result.0.tally.tightens(@tally)
-  claim result.0.tally.lower_bound() >= @tally.lower_bound()
-  claim result.0.tally.upper_bound() <= @tally.upper_bound()
+  claim result.tally.tightens(@tally)
+  claim result.tally.lower_bound() >= @tally.lower_bound()
+  claim result.tally.upper_bound() <= @tally.upper_bound()
 
-  // Each part of a surface cube that's inside is returned once, and is added to the tally.
-  claim has_no_repeats(result.1), result.0.tally.inside == 8 * @tally.inside + result.1.size
-  claim every cube: Cube {
-    result.1.has(cube)
-      == (@rows.kind_of(parent_of(cube)) == :surface and result.0.rows.kind_of(cube) == :inside)
-  }
-
-  // Each triangle's patch is found again, since keeping them all would take too much memory.
-  rows = Rows(@model.triangles, @tally.side / 2)
-  proof solid_is_in_range(self, :surface)
-  (inside, outside_count) = settle_parts(@rows, rows)
-  proof parts_make_up_the_count(self, rows, @tally.side / 2)
-  tally = Tally {
-    side: @tally.side / 2,
-    inside: 8 * @tally.inside + inside.size,
-    surface: 8 * @tally.surface - inside.size - outside_count,
-  }
-
-  (Voxels { tally, rows, model: @model }, inside)
+  finer = Voxels.of_shared(@model, @tally.side / 2)
+  proof halving_tightens(self, finer)
+  finer
 }
 
 // Refining gives the same answer as starting with the smaller cubes.
@@ -125,7 +115,7 @@ pub proof fn halving_never_loosens(coarse: Voxels, fine: Voxels) {
     <= fine.tally.upper_bound()
     <= coarse.tally.upper_bound()
 
-  parts_make_up_the_count(coarse, fine.rows, fine.tally.side)
+  halving_tightens(coarse, fine)
 }
 
 // A fresh run at half the size may work in finer steps, and that changes no cube and no count.
@@ -150,49 +140,23 @@ pub proof fn finer_steps_change_nothing(plain: Voxels, scaled: Voxels, factor: I
   same_cubes_same_count(plain.rows.cubes(:surface), scaled.rows.cubes(:surface))
 }
 
-// Looks at the eight parts of each coarse surface cube. Returns those that are inside, and how many
-// are outside.
-fn settle_parts(coarse: Rows, fine: Rows) -> (List<Cube>, Int) {
-  proved require every cube in coarse.cubes(:surface) { cube.is_in_range() }
-  claim are_settled(coarse.cubes(:surface), fine, result.0, result.1)
-
-  var inside = List<Cube>(), outside_count = 0
-  spec var rows_done = 0
-  for (y, z), row in coarse.touched {
-    invariant 0 <= rows_done <= coarse.touched.size,
-      _rest.entry_list() == coarse.touched.entry_list()[rows_done..]
-    invariant are_settled(coarse.first_cubes(rows_done, :surface), fine, inside, outside_count)
-
-    spec earlier = coarse.first_cubes(rows_done, :surface)
-    spec in_row = row.cubes(Cube { x: 0, y, z }, :surface)
-    proof surface_is_listed(row)
-    for at, x in row.surface {
-      invariant are_settled(earlier + in_row[..at], fine, inside, outside_count)
-
-      prove coarse.cubes(:surface).has(Cube { x, y, z }), in_row[at] == Cube { x, y, z }
-      proof one_more_cube(earlier, in_row, at)
-      settle_cube(Cube { x, y, z }, fine, edit inside, edit outside_count)
-    }
-
-    spec rows_done += 1
-  }
-
-  (inside, outside_count)
+// An inside cube that came from splitting a surface cube.
+pub spec fn is_newly_inside(cube: Cube, coarse: Voxels, fine: Voxels) -> Bool {
+  coarse.rows.kind_of(parent_of(cube)) == :surface and fine.rows.kind_of(cube) == :inside
 }
 
-fn settle_cube(cube: Cube, fine: Rows, edit inside: List<Cube>, edit outside_count: Int) {
-  proved require cube.is_in_range()
-  claim inside == old inside + cube.parts().filter(part => fine.kind_of(part) == :inside)
-  claim outside_count
-    == old outside_count + cube.parts().filter(part => fine.kind_of(part) == :outside).size
+// Those are all that the tally gains when the size is halved.
+pub proof fn newly_inside_are_the_gain(coarse: Voxels, fine: Voxels, cubes: [Cube]) {
+  require coarse.triangles() == fine.triangles(), coarse.tally.side == 2 * fine.tally.side
+  require has_no_repeats(cubes)
+  require every cube: Cube { cubes.has(cube) == is_newly_inside(cube, coarse, fine) }
+  claim fine.tally.inside == 8 * coarse.tally.inside + cubes.size
 
-  for part in cube.children() {
-    match fine.kind(part) {
-      :inside => inside.push(part)
-      :outside => outside_count += 1
-      :surface => {}
-    }
-  }
+  whole = coarse.rows.cubes(:inside)
+  only_surface_changes(coarse, fine)
+  solid_is_in_range(coarse, :inside)
+  parts_are_listed_once(whole)
+  same_cubes_same_count(fine.rows.cubes(:inside), parts_of(whole) + cubes)
 }
 
 // The smallest block that holds all the surface cubes. Everything beyond it is outside.

@@ -57,7 +57,7 @@ test "refining gives what starting with the smaller cubes does" (
   model = Model(stretched(reference.triangles_of(tetrahedra), [3; 3]))
   var voxels = Voxels(model, 4 * side)
   for smaller in [2 * side, side] {
-    voxels = voxels.refined().0
+    voxels = voxels.refined()
     direct = Voxels(model, smaller)
     expect voxels.tally == direct.tally
     expect voxels.rows == direct.rows
@@ -88,7 +88,7 @@ test "a huge solid that's within a step of the grid has the right cubes" (seed: 
   model = Model(List.filled_by(4, at => reference.face_opposite(corners, at)))
   cubes = reference.cubes_around(Cube { x: 0, y: 0, z: 0 }, space.max_coordinate / side + 1)
   kinds = cubes.map(cube => reference.kind_in_tetrahedron(corners, cube, side))
-  for voxels in [Voxels(model, side), Voxels(model, 2 * side).refined().0] {
+  for voxels in [Voxels(model, side), Voxels(model, 2 * side).refined()] {
     expect cubes.map(cube => voxels.rows.kind(cube)) == kinds
     expect voxels.tally.inside == kinds.count(kind => kind == :inside)
     expect voxels.tally.surface == kinds.count(kind => kind == :surface)
@@ -138,6 +138,5 @@ test "however a model is cut into triangles, memory follows the cubes and the tr
   model = Model(triangles)
   expected = Voxels(Model(whole), 50)
   limits = tasks.Limits { memory: memory_for(expected, model.triangles.size) }
-  expect tasks.isolated(limits: limits, () => Voxels(model, 100).refined().0.tally)
-    == expected.tally
+  expect tasks.isolated(limits: limits, () => Voxels(model, 100).refined().tally) == expected.tally
 }

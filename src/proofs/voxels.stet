@@ -12,18 +12,9 @@ proof fn surface_is_in_range(voxels: Voxels, cube: Cube) {
   }
 }
 
-pub spec fn parts_of(cubes: [Cube]) -> [Cube] { cubes.flat_map(cube => cube.parts()) }
+spec fn parts_of(cubes: [Cube]) -> [Cube] { cubes.flat_map(cube => cube.parts()) }
 
-spec fn settled(surface: [Cube], fine: Rows, kind: Kind) -> [Cube] {
-  parts_of(surface).filter(part => fine.kind_of(part) == kind)
-}
-
-spec fn are_settled(surface: [Cube], fine: Rows, inside: [Cube], outside_count: Int) -> Bool {
-  inside == settled(surface, fine, :inside)
-    and outside_count == settled(surface, fine, :outside).size
-}
-
-pub proof fn parts_are_listed_once(cubes: [Cube]) {
+proof fn parts_are_listed_once(cubes: [Cube]) {
   require has_no_repeats(cubes), every cube in cubes { cube.is_in_range() }
   claim has_no_repeats(parts_of(cubes)), parts_of(cubes).size == 8 * cubes.size
   claim every part: Cube { parts_of(cubes).has(part) == cubes.has(parent_of(part)) }
@@ -43,20 +34,6 @@ proof fn solid_is_in_range(voxels: Voxels, kind: Kind) {
   }
 }
 
-proof fn parts_of_kind(voxels: Voxels, kind: Kind) {
-  spec parts = parts_of(voxels.rows.cubes(kind))
-
-  require kind != :outside
-
-  claim has_no_repeats(parts), parts.size == 8 * voxels.rows.cubes(kind).size
-  claim every part: Cube {
-    parts.has(part) == (voxels.rows.kind_of(parent_of(part)) == kind)
-  }
-
-  solid_is_in_range(voxels, kind)
-  parts_are_listed_once(voxels.rows.cubes(kind))
-}
-
 pub proof fn same_cubes_same_count(one: [Cube], other: [Cube]) {
   require has_no_repeats(one),
     has_no_repeats(other),
@@ -67,61 +44,52 @@ pub proof fn same_cubes_same_count(one: [Cube], other: [Cube]) {
   pigeonhole(other, cube => cube, one)
 }
 
-// Only the parts of surface cubes can change their kind. So counting those is as good as counting
-// all the finer cubes afresh.
-proof fn parts_make_up_the_count(coarse: Voxels, fine: Rows, side: Side) {
-  spec surface = coarse.rows.cubes(:surface)
-  spec inside = settled(surface, fine, :inside)
-
-  require coarse.tally.side == 2 * side
-  require every cube: Cube {
-    fine.kind_of(cube) == true_kind(coarse.triangles(), cube, side)
-  }
-
-  claim fine.cubes(:inside).size == 8 * coarse.tally.inside + inside.size
-  claim fine.cubes(:surface).size
-    == 8 * coarse.tally.surface - inside.size - settled(surface, fine, :outside).size
-  claim has_no_repeats(inside),
-    every cube: Cube {
-      inside.has(cube)
-        == (coarse.rows.kind_of(parent_of(cube)) == :surface and fine.kind_of(cube) == :inside)
-    }
-
-  prove every part: Cube {
-    coarse.rows.kind_of(parent_of(part)) == :surface
-      or fine.kind_of(part) == coarse.rows.kind_of(parent_of(part))
+proof fn only_surface_changes(coarse: Voxels, fine: Voxels) {
+  require coarse.triangles() == fine.triangles(), coarse.tally.side == 2 * fine.tally.side
+  claim every cube: Cube {
+    coarse.rows.kind_of(parent_of(cube)) == :surface
+      or fine.rows.kind_of(cube) == coarse.rows.kind_of(parent_of(cube))
   } by {
-    solid.parts_keep_their_kind(coarse.triangles(), part, side)
+    solid.parts_keep_their_kind(coarse.triangles(), cube, fine.tally.side)
+  }
+}
+
+// `whole` and `split` are the inside and surface cubes of one size, and the others those of half
+// it.
+pub proof fn splitting_tightens(whole: [Cube], split: [Cube], inside: [Cube], surface: [Cube]) {
+  require has_no_repeats(whole),
+    has_no_repeats(split),
+    has_no_repeats(inside),
+    has_no_repeats(surface)
+  require every cube in whole { cube.is_in_range() }, every cube in split { cube.is_in_range() }
+  require every cube: Cube { inside.has(cube) or not whole.has(parent_of(cube)) }
+  require every cube in inside {
+    not surface.has(cube) and (whole.has(parent_of(cube)) or split.has(parent_of(cube)))
   }
 
-  whole = coarse.rows.cubes(:inside)
-  split = coarse.rows.cubes(:surface)
-  parts_of_kind(coarse, :inside)
-  parts_of_kind(coarse, :surface)
+  require every cube in surface { split.has(parent_of(cube)) }
+  claim inside.size >= 8 * whole.size
+  claim inside.size + surface.size <= 8 * (whole.size + split.size)
 
-  // For each kind, both lists have the same cubes, and neither has any twice.
-  choosing_repeats_none(parts_of(split), fine, :inside)
-  choosing_repeats_none(parts_of(split), fine, :surface)
-  same_cubes_same_count(fine.cubes(:inside), parts_of(whole) + settled(split, fine, :inside))
-  same_cubes_same_count(fine.cubes(:surface), settled(split, fine, :surface))
-  each_has_one_kind(parts_of(split), fine)
+  parts_are_listed_once(whole)
+  parts_are_listed_once(split)
+  pigeonhole(parts_of(whole), cube => cube, inside)
+  pigeonhole(inside + surface, cube => cube, parts_of(whole) + parts_of(split))
 }
 
-proof fn choosing_repeats_none(cubes: [Cube], rows: Rows, kind: Kind) {
-  require has_no_repeats(cubes)
-  claim has_no_repeats(cubes.filter(cube => rows.kind_of(cube) == kind))
-}
+proof fn halving_tightens(coarse: Voxels, fine: Voxels) {
+  require coarse.triangles() == fine.triangles(), coarse.tally.side == 2 * fine.tally.side
+  claim fine.tally.tightens(coarse.tally)
 
-proof fn each_has_one_kind(cubes: [Cube], rows: Rows) {
-  claim cubes.size
-    == cubes.count(cube => rows.kind_of(cube) == :inside)
-      + cubes.count(cube => rows.kind_of(cube) == :surface)
-      + cubes.count(cube => rows.kind_of(cube) == :outside)
-}
-
-proof fn one_more_cube(earlier: [Cube], cubes: [Cube], at: Int) {
-  require 0 <= at < cubes.size
-  claim parts_of(earlier + cubes[..at + 1]) == parts_of(earlier + cubes[..at]) + cubes[at].parts()
+  only_surface_changes(coarse, fine)
+  solid_is_in_range(coarse, :inside)
+  solid_is_in_range(coarse, :surface)
+  splitting_tightens(
+    coarse.rows.cubes(:inside),
+    coarse.rows.cubes(:surface),
+    fine.rows.cubes(:inside),
+    fine.rows.cubes(:surface),
+  )
 }
 
 proof fn block_holds_inside_too(voxels: Voxels, block: Block) {
