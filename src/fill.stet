@@ -86,7 +86,7 @@ pub proof fn splitting_keeps_fill(parts: [Part], cube: Cube, side: Int) {
 
   last = parts.last() else return
   splitting_keeps_fill(parts[..parts.size - 1], cube, side)
-  solid.parts_keep_their_kind(last.model.triangles, cube, side)
+  solid.children_keep_their_kind(last.model.triangles, cube, side)
 }
 
 pub spec fn are_scaled(scaled: [Part], parts: [Part], factor: Int) -> Bool {

@@ -161,7 +161,7 @@ test "a core that fills a hollow with the same triangles is refused" {
 
 // Draws tetrahedra and lone triangles, each listed up to four times. They have few points to choose
 // from, so they often share corners or faces, or have no area.
-fn drawn_parts(edit rng: Rng) -> List<Triangle> {
+fn drawn_triangles(edit rng: Rng) -> List<Triangle> {
   var triangles = List<Triangle>()
   for _ in 0..=rng.below(6) {
     corners = List.filled_by(4, _ => Corner { x: rng.below(4), y: rng.below(3), z: rng.below(2) })
@@ -186,7 +186,7 @@ fn shuffle_faces_and_corners(edit triangles: List<Triangle>, edit rng: Rng) {
 test "a closed model is refused just if it has a doubled piece, in any order" (seed: u64) {
   var rng = random.new(seed)
   for _ in 0..10 {
-    var triangles = drawn_parts(edit rng)
+    var triangles = drawn_triangles(edit rng)
     is_doubled = reference.first_doubled(triangles) is not none
     for _ in 0..3 {
       expect_judged_rightly(triangles)

@@ -7,8 +7,8 @@ import ./space { Cube, Point, Side, Triangle, max_coordinate }
 // The triangle passes by the cube's lowest corner, or by one of the edges that start there.
 pub data NearMiss { triangle: Triangle, cube: Cube, side: Side }
 
-// The part of the triangle that passes by.
-type Part = corner | edge | face
+// The feature of the triangle that passes by.
+type Feature = corner | edge | face
 
 fn between(edit rng: Rng, low: Int, high: Int) -> Int { low + rng.below(high - low + 1) }
 
@@ -17,12 +17,12 @@ fn length_up_to(edit rng: Rng, longest: Int) -> Int {
   between(edit rng, if rng.below(2) == 0 { max(longest - 3, 0) } else { 0 }, longest)
 }
 
-// Returns one coordinate of all three corners, which puts that part of the triangle at `target`.
-fn coordinates_through(edit rng: Rng, target: Int, part: Part) -> [Int; 3] {
+// Returns one coordinate of all three corners, which puts that feature of the triangle at `target`.
+fn coordinates_through(edit rng: Rng, target: Int, feature: Feature) -> [Int; 3] {
   room = max_coordinate - 1 - target.abs()
   sign = 2 * rng.below(2) - 1
   (out, back) = (sign * length_up_to(edit rng, room), sign * length_up_to(edit rng, room))
-  match part {
+  match feature {
     :corner => [target, target + out, target - back]
     :edge => [target + out, target - out, target - back]
     :face => [target + out, target - back, target - out + back]
@@ -35,7 +35,7 @@ pub fn drawn(seed: u64, min_side: Side, max_side: Side) -> List<NearMiss> {
   var rng = random.new(seed)
   side = between(edit rng, min_side, max_side)
   reach = (max_coordinate - 1) / side
-  part = Part.all[rng.below(3)]
+  feature = Feature.all[rng.below(3)]
 
   // The axis of the cube's edge, or 3 for its corner.
   edge_axis = rng.below(4)
@@ -44,7 +44,7 @@ pub fn drawn(seed: u64, min_side: Side, max_side: Side) -> List<NearMiss> {
     indexes[axis] = between(edit rng, -reach, reach)
     offset = if axis == edge_axis { rng.below(side) } else { 0 }
     target = min(indexes[axis] * side + offset, max_coordinate - 1)
-    axes[axis] = coordinates_through(edit rng, target, part)
+    axes[axis] = coordinates_through(edit rng, target, feature)
   }
 
   [xs, ys, zs] = axes

@@ -134,7 +134,7 @@ fn ray_hits(triangle: Triangle, cube: Cube, side: Int) -> Bool {
   c = from_middle(triangle.c, cube, side)
   facing = determinant(a, b, c).sign()
   [determinant(ray, b, c), determinant(a, ray, c), determinant(a, b, ray)].all(
-    part => part * facing > 0
+    share => share * facing > 0
   )
 }
 
@@ -193,14 +193,14 @@ pub fn nudged_line_hits(triangle: Triangle, y: Int, z: Int) -> Bool {
   corners = [triangle.a, triangle.b, triangle.c]
   ys = corners.map(corner => Integer.from_int(corner.y - y).mul(zoom).sub(one))
   zs = corners.map(corner => Integer.from_int(corner.z - z).mul(zoom).mul(zoom).sub(one))
-  var whole = Integer.from_int(0), parts = Integer.from_int(0)
+  var whole = Integer.from_int(0), around = Integer.from_int(0)
   for at in 0..3 {
     area = ys[at].mul(zs[(at + 1) % 3]).sub(zs[at].mul(ys[(at + 1) % 3]))
     whole = whole.add(area)
-    parts = parts.add(area.abs())
+    around = around.add(area.abs())
   }
 
-  not whole.is_zero() and parts == whole.abs()
+  not whole.is_zero() and around == whole.abs()
 }
 
 // Whether the triangle's plane cuts the cube's lowest edge along x, short of that edge's far end.
@@ -213,12 +213,12 @@ pub fn cuts_lowest_edge(triangle: Triangle, cube: Cube, side: Int) -> Bool {
 // The whole-number points of an edge, in order.
 fn points_along(from: Point, to: Point) -> List<Point> {
   (x, y, z) = (to.x - from.x, to.y - from.y, to.z - from.z)
-  parts = max(x.abs(), max(y.abs(), z.abs()))
+  steps = max(x.abs(), max(y.abs(), z.abs()))
   var points: List<Point> = [from]
-  for part in 1..=parts {
-    if [x, y, z].all(length => length * part % parts == 0) {
+  for step in 1..=steps {
+    if [x, y, z].all(length => length * step % steps == 0) {
       points.push(
-        point(from.x + x * part / parts, from.y + y * part / parts, from.z + z * part / parts)
+        point(from.x + x * step / steps, from.y + y * step / steps, from.z + z * step / steps)
       )
     }
   }

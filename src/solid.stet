@@ -37,21 +37,21 @@ pub proof fn inside_never_meets_outside(triangles: [Triangle], cube: Cube, next:
   untouched_cubes_are_alike(triangles, cube, next, side, lowest_corner(next, side))
 }
 
-// All eight parts of an inside cube are inside, and those of an outside cube are outside.
-pub proof fn parts_keep_their_kind(triangles: [Triangle], part: Cube, side: Int) {
-  spec whole = true_kind(triangles, parent_of(part), 2 * side)
+// All eight children of an inside cube are inside, and those of an outside cube are outside.
+pub proof fn children_keep_their_kind(triangles: [Triangle], child: Cube, side: Int) {
+  spec whole = true_kind(triangles, parent_of(child), 2 * side)
 
   require side > 0, is_closed(triangles)
 
-  claim whole == :surface or true_kind(triangles, part, side) == whole
+  claim whole == :surface or true_kind(triangles, child, side) == whole
 
-  parent = parent_of(part)
+  parent = parent_of(child)
   if is_touched(triangles, parent, 2 * side) { return }
-  prove every triangle in triangles { not touches(triangle, part, side) } by {
-    patch.parent_is_touched(triangle, part, side)
+  prove every triangle in triangles { not touches(triangle, child, side) } by {
+    patch.parent_is_touched(triangle, child, side)
   }
 
-  untouched_cubes_are_alike(triangles, parent, parent, 2 * side, lowest_corner(part, side))
+  untouched_cubes_are_alike(triangles, parent, parent, 2 * side, lowest_corner(child, side))
 }
 
 // Every row leaves a closed model as often as it enters.

@@ -60,7 +60,7 @@ pub fn Cube.lowest_corner(self, side: Side) -> Vector {
 
 // The eight cubes of half the side that make up this one.
 pub fn Cube.children(self) -> [Cube; 8] {
-  claim if @is_in_range() { result == @parts() }
+  claim if @is_in_range() { result == @exact_children() }
   claim has_no_repeats(result), every cube: Cube { result.has(cube) == (parent_of(cube) == self) }
 
   (x, y, z) = (2 * @x, 2 * @y, 2 * @z)
@@ -76,8 +76,9 @@ pub fn Cube.children(self) -> [Cube; 8] {
   ]
 }
 
-// The same, for proofs. No cube of a solid is out of range, where its parts' places might overflow.
-pub spec fn Cube.parts(self) -> [Cube] {
+// The same, for proofs. No cube of a solid is out of range, where its children's places might
+// overflow.
+pub spec fn Cube.exact_children(self) -> [Cube] {
   opaque
 
   claim has_no_repeats(result)
@@ -86,10 +87,10 @@ pub spec fn Cube.parts(self) -> [Cube] {
   }
 
   if not @is_in_range() { return [] }
-  [@part(0), @part(1), @part(2), @part(3), @part(4), @part(5), @part(6), @part(7)]
+  [@child(0), @child(1), @child(2), @child(3), @child(4), @child(5), @child(6), @child(7)]
 }
 
-spec fn Cube.part(self, at: Int) -> Cube {
+spec fn Cube.child(self, at: Int) -> Cube {
   require @is_in_range(), 0 <= at < 8
 
   Cube { x: 2 * @x + at % 2, y: 2 * @y + at / 2 % 2, z: 2 * @z + at / 4 }

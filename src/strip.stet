@@ -275,7 +275,7 @@ pub proof fn rays_differ_by_hanging_ends(corners: Corners, width: Int) {
   turning_changes_nothing(corners, width)
   turning_changes_nothing(once, width)
 
-  // If the plane parts the corners, turn the triangle so that the lone one is a.
+  // If the plane splits the corners, turn the triangle so that the lone one is a.
   alone = if corners.a_is_alone() { corners } else if once.a_is_alone() { once } else { twice }
   if alone.a_is_alone() {
     when_a_is_alone(alone, width)

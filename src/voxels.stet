@@ -10,7 +10,7 @@ part proofs/voxels
 // How many cubes of one size are inside and on the surface.
 pub data Tally { side: Side, inside: Int, surface: Int }
 
-// All of an inside cube is in the model, and any part of a surface cube may be.
+// All of an inside cube is in the model, and any amount of a surface cube may be.
 pub fn Tally.lower_bound(self) -> i128 {
   claim result == @inside * @side * @side * @side
 
@@ -155,8 +155,8 @@ pub proof fn newly_inside_are_the_gain(coarse: Voxels, fine: Voxels, cubes: [Cub
   whole = coarse.rows.cubes(:inside)
   only_surface_changes(coarse, fine)
   solid_is_in_range(coarse, :inside)
-  parts_are_listed_once(whole)
-  same_cubes_same_count(fine.rows.cubes(:inside), parts_of(whole) + cubes)
+  children_are_listed_once(whole)
+  same_cubes_same_count(fine.rows.cubes(:inside), children_of(whole) + cubes)
 }
 
 // The smallest block that holds all the surface cubes. Everything beyond it is outside.

@@ -17,7 +17,7 @@ proof fn cuts_keep_edges(face: Quad, joint: Joint) {
     == outline + 2 * ends(b, d, joint)
 }
 
-spec fn largest_part(v: SpecVector) -> Int { max(v.x.abs(), max(v.y.abs(), v.z.abs())) }
+spec fn largest_component(v: SpecVector) -> Int { max(v.x.abs(), max(v.y.abs(), v.z.abs())) }
 
 // Both are zero, or their signs are opposite.
 spec fn oppose(u: Int, v: Int) -> Bool { (u > 0) == (v < 0) and (u < 0) == (v > 0) }
@@ -29,36 +29,37 @@ proof fn sign_follows(u: Int, v: Int, product: Int, square: Int) {
   claim if product < 0 { oppose(u, v) } else { agree(u, v) }
 }
 
-proof fn parts_follow_direction(u: SpecVector, v: SpecVector) {
+proof fn components_follow_direction(u: SpecVector, v: SpecVector) {
   require are_in_line(u, v)
   claim if u.dot(v) < 0 {
-    largest_part(u) > 0 and oppose(u.x, v.x) and oppose(u.y, v.y) and oppose(u.z, v.z)
+    largest_component(u) > 0 and oppose(u.x, v.x) and oppose(u.y, v.y) and oppose(u.z, v.z)
   } else {
     agree(u.x, v.x) and agree(u.y, v.y) and agree(u.z, v.z)
   }
 
-  if largest_part(u) > 0 {
+  if largest_component(u) > 0 {
     sign_follows(u.x, v.x, u.dot(v), u.dot(u))
     sign_follows(u.y, v.y, u.dot(v), u.dot(u))
     sign_follows(u.z, v.z, u.dot(v), u.dot(u))
   }
 }
 
-// The two triangles of either cut add up to the face. Those of a cut that's inside it are each a
-// part of it, but one that's outside takes a triangle away from a larger one.
+// The two triangles of either cut add up to the face. Those of a cut that's inside it are each
+// within it, but one that's outside takes a triangle away from a larger one.
 proof fn opposed_are_larger(p: SpecVector, q: SpecVector, r: SpecVector, s: SpecVector) {
   require p.x + q.x == r.x + s.x, p.y + q.y == r.y + s.y, p.z + q.z == r.z + s.z
   require are_in_line(p, q), are_in_line(r, s)
   claim if p.dot(q) < 0 <= r.dot(s) {
-    max(largest_part(p), largest_part(q)) > max(largest_part(r), largest_part(s))
+    max(largest_component(p), largest_component(q))
+      > max(largest_component(r), largest_component(s))
   }
 
-  parts_follow_direction(p, q)
-  parts_follow_direction(r, s)
+  components_follow_direction(p, q)
+  components_follow_direction(r, s)
 }
 
 proof fn size_follows_facing(a: Point, b: Point, c: Point) {
-  claim size(Triangle { a, b, c }) == largest_part(facing(a, b, c))
+  claim size(Triangle { a, b, c }) == largest_component(facing(a, b, c))
 
   normal = Triangle { a, b, c }.normal()
   prove facing(a, b, c) == SpecVector { x: normal.x, y: normal.y, z: normal.z }
@@ -166,9 +167,9 @@ proof fn opposed_share_an_axis(p: SpecVector, q: SpecVector, r: SpecVector, s: S
   require are_in_line(p, q), are_in_line(r, s), are_in_line(p, r)
   claim split_along_an_axis(p, q, r, s) == (p.dot(q) < 0 and r.dot(s) < 0)
 
-  parts_follow_direction(p, q)
-  parts_follow_direction(r, s)
-  prove if largest_part(r) > 0 {
+  components_follow_direction(p, q)
+  components_follow_direction(r, s)
+  prove if largest_component(r) > 0 {
     (p.x == 0 or r.x != 0) and (p.y == 0 or r.y != 0) and (p.z == 0 or r.z != 0)
   }
 }

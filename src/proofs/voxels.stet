@@ -12,16 +12,16 @@ proof fn surface_is_in_range(voxels: Voxels, cube: Cube) {
   }
 }
 
-spec fn parts_of(cubes: [Cube]) -> [Cube] { cubes.flat_map(cube => cube.parts()) }
+spec fn children_of(cubes: [Cube]) -> [Cube] { cubes.flat_map(cube => cube.exact_children()) }
 
-proof fn parts_are_listed_once(cubes: [Cube]) {
+proof fn children_are_listed_once(cubes: [Cube]) {
   require has_no_repeats(cubes), every cube in cubes { cube.is_in_range() }
-  claim has_no_repeats(parts_of(cubes)), parts_of(cubes).size == 8 * cubes.size
-  claim every part: Cube { parts_of(cubes).has(part) == cubes.has(parent_of(part)) }
+  claim has_no_repeats(children_of(cubes)), children_of(cubes).size == 8 * cubes.size
+  claim every child: Cube { children_of(cubes).has(child) == cubes.has(parent_of(child)) }
 
   if cubes.last() is some(last) {
-    parts_are_listed_once(cubes[..cubes.size - 1])
-    prove parts_of(cubes) == parts_of(cubes[..cubes.size - 1]) + last.children()
+    children_are_listed_once(cubes[..cubes.size - 1])
+    prove children_of(cubes) == children_of(cubes[..cubes.size - 1]) + last.children()
   }
 }
 
@@ -50,7 +50,7 @@ proof fn only_surface_changes(coarse: Voxels, fine: Voxels) {
     coarse.rows.kind_of(parent_of(cube)) == :surface
       or fine.rows.kind_of(cube) == coarse.rows.kind_of(parent_of(cube))
   } by {
-    solid.parts_keep_their_kind(coarse.triangles(), cube, fine.tally.side)
+    solid.children_keep_their_kind(coarse.triangles(), cube, fine.tally.side)
   }
 }
 
@@ -71,10 +71,10 @@ pub proof fn splitting_tightens(whole: [Cube], split: [Cube], inside: [Cube], su
   claim inside.size >= 8 * whole.size
   claim inside.size + surface.size <= 8 * (whole.size + split.size)
 
-  parts_are_listed_once(whole)
-  parts_are_listed_once(split)
-  pigeonhole(parts_of(whole), cube => cube, inside)
-  pigeonhole(inside + surface, cube => cube, parts_of(whole) + parts_of(split))
+  children_are_listed_once(whole)
+  children_are_listed_once(split)
+  pigeonhole(children_of(whole), cube => cube, inside)
+  pigeonhole(inside + surface, cube => cube, children_of(whole) + children_of(split))
 }
 
 proof fn halving_tightens(coarse: Voxels, fine: Voxels) {
