@@ -71,7 +71,7 @@ fn apply(edit triangles: List<Triangle>, at: Size, change: Change) {
   }
 }
 
-fn are_in_line(a: Point, b: Point, c: Point) -> Bool {
+fn lie_on_one_line(a: Point, b: Point, c: Point) -> Bool {
   Triangle { a, b, c }.normal() == space.Vector { x: 0, y: 0, z: 0 }
 }
 
@@ -82,7 +82,7 @@ fn expect_judged_rightly(triangles: [Triangle]) {
     expect_accepted_unless_doubled(triangles)
   } else {
     :gap(corner, line_through) = refusal_of(triangles) else panic("there's a gap")
-    expect open.any(((from, to)) => from == corner and are_in_line(from, to, line_through))
+    expect open.any(((from, to)) => from == corner and lie_on_one_line(from, to, line_through))
     expect corner != line_through
   }
 }

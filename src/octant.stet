@@ -182,7 +182,7 @@ proof fn normal_separates(
 
   // The triangle's plane misses the tip, since the three points in it span a volume.
   height = normal.dot(a)
-  if height == 0 { stays_flat(u, v, w, a, b, c) }
+  if height == 0 { points_span_no_volume(u, v, w, a, b, c) }
   level_with_corners(normal, u, a, b, c)
   level_with_corners(normal, v, a, b, c)
   level_with_corners(normal, w, a, b, c)
@@ -201,7 +201,7 @@ proof fn level_with_corners(
 }
 
 // If the corners span no volume with the origin, nor do any three points.
-proof fn stays_flat(
+proof fn points_span_no_volume(
   u: Weights,
   v: Weights,
   w: Weights,
@@ -210,10 +210,12 @@ proof fn stays_flat(
   c: SpecVector,
 ) {
   require a.cross(b).dot(c) == 0
-  claim is_flat(place(u, a, b, c), place(v, a, b, c), place(w, a, b, c))
+  claim span_no_volume(place(u, a, b, c), place(v, a, b, c), place(w, a, b, c))
 }
 
-spec fn is_flat(p: SpecVector, q: SpecVector, r: SpecVector) -> Bool { p.cross(q).dot(r) == 0 }
+spec fn span_no_volume(p: SpecVector, q: SpecVector, r: SpecVector) -> Bool {
+  p.cross(q).dot(r) == 0
+}
 
 // A point of the smaller triangle u, v, w, as a point of the whole one.
 spec fn nested(inner: Weights, u: Weights, v: Weights, w: Weights) -> Weights {

@@ -127,7 +127,7 @@ fn write_newly_inside(
     stretches = fine.stretches(y, z)
     for at, stretch in stretches {
       invariant every cube: Cube {
-        if cube.y == y and cube.z == z and walls.is_covered(stretches[..at], cube.x) {
+        if cube.y == y and cube.z == z and walls.stretches_have(stretches[..at], cube.x) {
           is_listed_if_new(coarse, fine, cube)
         }
       }

@@ -133,11 +133,11 @@ pub spec fn PartVoxels.has_stretch(self, stretch: Stretch, y: Int, z: Int) -> Bo
 
 // The stretches are right, and the rest of the row is outside.
 pub spec fn PartVoxels.is_row(self, stretches: [Stretch], y: Int, z: Int) -> Bool {
-  walls.are_in_line(stretches)
+  walls.are_end_to_end(stretches)
     and (every stretch in stretches { @has_stretch(stretch, y, z) })
     and every cube: Cube {
       if cube.y == y and cube.z == z {
-        walls.is_covered(stretches, cube.x) or @fill_of(cube) == empty_fill()
+        walls.stretches_have(stretches, cube.x) or @fill_of(cube) == empty_fill()
       }
     }
 }
@@ -183,7 +183,7 @@ pub fn PartVoxels.draw(self, first: Cube, last_x: Int) -> List<u8> {
   stretches = @stretches(first.y, first.z)
   for done, stretch in stretches {
     invariant every at, symbol in symbols {
-      if walls.is_covered(stretches[..done], first.x + at) {
+      if walls.stretches_have(stretches[..done], first.x + at) {
         @fill_of(Cube { ..first, x: first.x + at }).is_drawn_as(symbol)
       } else {
         symbol == '.'

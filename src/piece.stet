@@ -107,8 +107,8 @@ fn faces_of(triangles: [Triangle]) -> List<Face?> {
     a = number(edit numbers, triangle.a)
     b = number(edit numbers, triangle.b)
     c = number(edit numbers, triangle.c)
-    is_flat = triangle.normal() == Vector { x: 0, y: 0, z: 0 }
-    faces.push(if is_flat { none } else { Face(a, b, c) })
+    has_no_area = triangle.normal() == Vector { x: 0, y: 0, z: 0 }
+    faces.push(if has_no_area { none } else { Face(a, b, c) })
     prove is_numbered(faces[at], triangle, numbers) by { area_follows_normal(triangle) }
     prove every done in 0..at { is_numbered(faces[done], triangles[done], numbers) } by {
       stays_numbered(faces[done], triangles[done], before, numbers)

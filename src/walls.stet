@@ -20,12 +20,12 @@ pub type Walls { walls: List<Wall> = [] }
 pub data Stretch { start: Int, end: Int, fill: Fill }
 
 // None is empty, and each starts where the one before it ends.
-pub spec fn are_in_line(stretches: [Stretch]) -> Bool {
+pub spec fn are_end_to_end(stretches: [Stretch]) -> Bool {
   (every stretch in stretches { stretch.start < stretch.end })
     and every at in 1..stretches.size { stretches[at - 1].end == stretches[at].start }
 }
 
-pub spec fn is_covered(stretches: [Stretch], x: Int) -> Bool {
+pub spec fn stretches_have(stretches: [Stretch], x: Int) -> Bool {
   any stretch in stretches { stretch.start <= x < stretch.end }
 }
 
@@ -63,12 +63,12 @@ pub fn Walls.add(edit self, part: u32, row: Row) {
 // Cuts the row wherever a wall starts or ends, and then paints the parts over each other. The
 // stretches are in order, and all that's beyond them is outside.
 pub fn Walls.stretches(self) -> List<Stretch> {
-  claim are_in_line(result)
+  claim are_end_to_end(result)
   claim every stretch in result {
     every x in stretch.start..stretch.end { @fill_of(x) == stretch.fill.exact() }
   }
 
-  claim every x: Int { is_covered(result, x) or @fill_of(x) == empty_fill() }
+  claim every x: Int { stretches_have(result, x) or @fill_of(x) == empty_fill() }
 
   cuts = @cuts()
   var fills = List.filled(cuts.size, Fill {})
@@ -123,13 +123,13 @@ fn paint(edit fills: [Fill], cuts: [Int], start: Int, end: Int, part: Int, kind:
 
 // Returns the range of the stretches that end after `start` and start before `end`.
 pub fn find_between(stretches: [Stretch], start: Int, end: Int) -> (Size, Size) {
-  proved require are_in_line(stretches)
+  proved require are_end_to_end(stretches)
   claim result.1 <= stretches.size
   claim every at, stretch in stretches {
     (result.0 <= at < result.1) == (start < stretch.end and stretch.start < end)
   }
 
-  proof line_is_in_order(stretches)
+  proof stretches_are_in_order(stretches)
   (
     stretches.partition_point(stretch => stretch.end <= start),
     stretches.partition_point(stretch => stretch.start < end),

@@ -61,9 +61,9 @@ test "a doubled piece is reported ahead of a size that's too fine for its corner
 }
 
 test "a triangle with no area may be listed twice" with scenarios {
-  flat = Triangle { a: point(21, 1, 1), b: point(23, 1, 1), c: point(25, 1, 1) }
+  no_area = Triangle { a: point(21, 1, 1), b: point(23, 1, 1), c: point(25, 1, 1) }
   on_machine(() => {
-    expect run_volume(reference.box(1, 9) + [flat, flat]) == printed("""
+    expect run_volume(reference.box(1, 9) + [no_area, no_area]) == printed("""
       size  inside  surface  min volume  max volume
       2         27      101         216        1024
       """)

@@ -91,7 +91,7 @@ spec fn cubes_of(stretches: [Stretch], in_row: Cube) -> [Cube] {
 proof fn row_is_listed_once(stretches: [Stretch], in_row: Cube) {
   spec cubes = cubes_of(stretches, in_row)
 
-  require walls.are_in_line(stretches)
+  require walls.are_end_to_end(stretches)
 
   claim space.has_no_repeats(cubes)
   claim every cube in cubes {
@@ -100,7 +100,7 @@ proof fn row_is_listed_once(stretches: [Stretch], in_row: Cube) {
 
   claim every cube: Cube {
     cubes.has(cube)
-      == (cube.y == in_row.y and cube.z == in_row.z and walls.is_covered(stretches, cube.x))
+      == (cube.y == in_row.y and cube.z == in_row.z and walls.stretches_have(stretches, cube.x))
   }
 
   last = stretches.last() else return

@@ -88,20 +88,20 @@ proof fn empty_beyond_walls(walls: [Wall], x: Int) {
   if walls.size > 0 { empty_beyond_walls(walls[..walls.size - 1], x) }
 }
 
-proof fn line_is_in_order(stretches: [Stretch]) {
-  require are_in_line(stretches)
+proof fn stretches_are_in_order(stretches: [Stretch]) {
+  require are_end_to_end(stretches)
   claim every at, stretch in stretches {
     every earlier in 0..at { stretches[earlier].end <= stretch.start }
   }
 
-  if stretches.size > 0 { line_is_in_order(stretches[..stretches.size - 1]) }
+  if stretches.size > 0 { stretches_are_in_order(stretches[..stretches.size - 1]) }
 }
 
 proof fn line_has_no_gaps(stretches: [Stretch], x: Int) {
-  require are_in_line(stretches),
+  require are_end_to_end(stretches),
     stretches.size > 0,
     stretches[0].start <= x < stretches[stretches.size - 1].end
-  claim is_covered(stretches, x)
+  claim stretches_have(stretches, x)
 
   if x < stretches[stretches.size - 1].start {
     line_has_no_gaps(stretches[..stretches.size - 1], x)
@@ -116,7 +116,7 @@ proof fn cuts_make_stretches(walls: [Wall], cuts: [Int], stretches: [Stretch]) {
       and stretch.fill.exact() == fill_at(walls, cuts[at])
   }
 
-  claim are_in_line(stretches)
+  claim are_end_to_end(stretches)
   claim every stretch in stretches {
     every x in stretch.start..stretch.end { fill_at(walls, x) == stretch.fill.exact() }
   } by {
@@ -124,7 +124,7 @@ proof fn cuts_make_stretches(walls: [Wall], cuts: [Int], stretches: [Stretch]) {
   }
 
   claim every x: Int {
-    is_covered(stretches, x) or fill_at(walls, x) == empty_fill()
+    stretches_have(stretches, x) or fill_at(walls, x) == empty_fill()
   } by {
     if cuts.size > 0 and cuts[0] <= x < cuts[cuts.size - 1] {
       line_has_no_gaps(stretches, x)
