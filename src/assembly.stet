@@ -2,7 +2,7 @@
 import ./closed { is_closed }
 import ./fill
 import ./model { BadModel, Model }
-import ./obj { Name }
+import ./obj { Faces, Name }
 import ./piece { has_doubled_piece }
 import ./scale { Scale }
 import ./space { Triangle }
@@ -23,7 +23,7 @@ spec fn is_sound(triangles: [Triangle]) -> Bool {
 }
 
 // Each part is checked alone, so different parts may overlap, share faces or be exact copies.
-pub fn Assembly.new(take listed: Map<Name, List<Triangle>>) -> Assembly {
+pub fn Assembly.new(take listed: Faces) -> Assembly {
   spec entries = (old listed).entry_list()
   claim succeeds == (entries.size > 0 and every entry in entries { is_sound(entry.value) })
   claim if succeeds {

@@ -46,19 +46,12 @@ Warning is Shown {
   }
 }
 
-fn parse(file: cli.FileOrDash, splits_parts: Bool, edit warnings: List<Warning>) -> obj.Parser {
-  var parser = obj.Parser(splits_parts)
-  io.reader_or_stdin(file.path()).each_line(system.no_limit, text => parser.add_lines(text))
+fn read_faces(options: Options, edit warnings: List<Warning>) -> obj.Faces {
+  var parser = obj.Parser(reads_names: options.parts)
+  io.reader_or_stdin(options.model.path())
+    .each_line(system.no_limit, text => parser.add_lines(text))
   if parser.first_unused_corner() is some(number) { warnings.push(:unused_corner(number)) }
-  parser
-}
-
-fn read_model(file: cli.FileOrDash, edit warnings: List<Warning>) -> Model {
-  Model(parse(file, splits_parts: false, edit warnings).triangles)
-}
-
-fn read_assembly(file: cli.FileOrDash, edit warnings: List<Warning>) -> Assembly {
-  Assembly(parse(file, splits_parts: true, edit warnings).into_parts())
+  parser.into_faces()
 }
 
 // Returns the finest voxels, and the tally at each size on the way to them.
@@ -83,7 +76,8 @@ fn refine(take voxels: Voxels, refinements: Size) -> (Voxels, List<Tally>) {
 
 fn convert(options: Options, edit warnings: List<Warning>, add: fn([u8]) fails io.Error) {
   scale = options.size.with_room_to_halve(options.refine)
-  voxels = Voxels(read_model(options.model, edit warnings).in_steps(scale), scale.side)
+  voxels =
+    Voxels(Model(obj.all_triangles(read_faces(options, edit warnings))).in_steps(scale), scale.side)
   match options.show {
     :layers => {
       (finest, tallies) = refine(voxels, options.refine)
@@ -123,7 +117,7 @@ fn refine_parts(take voxels: PartVoxels, refinements: Size) -> (PartVoxels, List
 
 fn convert_parts(options: Options, edit warnings: List<Warning>, add: fn([u8]) fails io.Error) {
   scale = options.size.with_room_to_halve(options.refine)
-  assembly = Frozen.of(read_assembly(options.model, edit warnings).in_steps(scale))
+  assembly = Frozen.of(Assembly(read_faces(options, edit warnings)).in_steps(scale))
   voxels = PartVoxels(assembly, scale.side)
   covered = match options.show {
     :layers | :volume => {

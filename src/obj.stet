@@ -19,7 +19,7 @@ pub BadLine is Shown {
 }
 
 // These say nothing about the solid's shape. Any other keyword might, so it's refused.
-const ignored_keywords: List<Text> = ["vt", "vn", "g", "o", "s", "l", "p", "mtllib", "usemtl"]
+const ignored_keywords: List<Text> = ["vt", "vn", "g", "s", "l", "p", "mtllib", "usemtl"]
 
 // A part's name is kept as bytes, so that two names in another encoding are never taken for one.
 // It's printed as it is, so it has no control character for a terminal to act on.
@@ -27,31 +27,33 @@ pub type Name = List<u8> where it.all(byte => byte >= 32 and byte != 127)
 
 const unnamed: Name = copy "unnamed".bytes
 
+// The triangles of each part that has any, in the order of the parts' first faces.
+pub type Faces = Map<Name, List<Triangle>>
+
 pub type Parser {
-  splits_parts: Bool,
+  reads_names: Bool,
   corners: List<Point> = [],
-  is_used: List<Bool> = [],                     // for each corner, whether a face has named it
-  pub readonly triangles: List<Triangle> = [],  // those that haven't been moved to `parts`
-  name: Name = unnamed,                         // the part that they're in
-  parts: Map<Name, List<Triangle>> = Map(),
+  is_used: List<Bool> = [],  // for each corner, whether a face has named it
+  faces: Faces = Map(),
+  name: Name = unnamed,   // the part that the next face is in
+  position: Int? = none,  // where that is in `faces`, so that it isn't looked up for every face
   line_number: Int = 0,
 }
 
-// Unless it splits the file into parts, it ignores their names and leaves all in `triangles`.
-pub fn Parser.new(splits_parts: Bool = false) -> Parser { Parser { splits_parts } }
+// Unless it reads names, every face is in the part `unnamed`.
+pub fn Parser.new(reads_names: Bool = false) -> Parser { Parser { reads_names } }
 
-// Returns the triangles of each part that has any, in the order of the parts' first faces.
-pub fn Parser.into_parts(take self) -> Map<Name, List<Triangle>> {
-  @store_triangles()
-  @parts
-}
+pub fn Parser.into_faces(take self) -> Faces { @faces }
 
 // Returns the number of the first corner that no face has named, counting from 1.
 pub fn Parser.first_unused_corner(self) -> Int? { @is_used.find(false).map(index => index + 1) }
 
-fn Parser.store_triangles(edit self) {
-  if @triangles.is_empty() { return }
-  @parts.get_or_insert(@name, []).append(replace(edit @triangles, []))
+// Returns the triangles as one list, whichever parts they're in.
+pub fn all_triangles(take faces: Faces) -> List<Triangle> {
+  var all = List<Triangle>()
+  for _, triangles in take faces { all.append(triangles) }
+
+  all
 }
 
 // Takes the text up to an LF or a CR LF. That may be many lines, since a lone CR ends one too.
@@ -61,23 +63,11 @@ pub fn Parser.add_lines(edit self, text: [u8]) {
 
 fn Parser.add_line(edit self, line: [u8]) {
   @line_number += 1
-  @add_statement(words_before_comment(line)) catch problem {
-    fail BadLine { number: @line_number, problem }
-  }
+  @add_statement(line) catch problem { fail BadLine { number: @line_number, problem } }
 }
 
-// A name may have a # in it, so after `o` only one that's a word by itself starts a comment.
-fn words_before_comment(line: [u8]) -> List<[u8]> {
-  if line.words().first() is some(keyword) and keyword == "o" {
-    var words = line.words().list()
-    if words.find_where(word => word == "#") is some(at) { words.truncate(at) }
-    return words
-  }
-
-  line.cut('#').0.words().list()
-}
-
-fn Parser.add_statement(edit self, words: [[u8]]) {
+fn Parser.add_statement(edit self, line: [u8]) {
+  words = line.cut('#').0.words().list()
   keyword = words.first() else return
   if keyword == "v" {
     // Some programs write a weight or a color after the position.
@@ -86,9 +76,10 @@ fn Parser.add_statement(edit self, words: [[u8]]) {
     @is_used.push(false)
   } else if keyword == "f" {
     @add_face(words[1..])
-  } else if keyword == "o" and @splits_parts {
-    @store_triangles()
-    @name = part_name(words[1..])
+  } else if keyword == "o" {
+    if not @reads_names { return }
+    @name = part_name(line)
+    @position = none
   } else if not ignored_keywords.any(ignored => keyword == ignored.bytes) {
     fail Problem.unknown_keyword
   }
@@ -98,20 +89,30 @@ fn Parser.add_face(edit self, corners: [[u8]]) {
   match corners {
     [a, b, c] => {
       face = Triangle { a: @use_corner(a), b: @use_corner(b), c: @use_corner(c) }
-      @triangles.push(face)
+      @add_triangles([face])
     }
     [a, b, c, d] => {
       face = Quad { a: @use_corner(a), b: @use_corner(b), c: @use_corner(c), d: @use_corner(d) }
       triangles = face.triangles() else fail Problem.crossed_edges
-      @triangles.extend(triangles)
+      @add_triangles(triangles)
     }
     else => fail Problem.corner_count
   }
 }
 
-fn part_name(words: [[u8]]) -> Name {
-  if words.is_empty() { return unnamed }
-  Name.of(words.join(" ")) else fail Problem.control_in_name
+fn Parser.add_triangles(edit self, triangles: [Triangle]) {
+  position = @position else @faces.position_or_insert(@name, [])
+  @position = position
+  @faces.value_at(position).extend(triangles)
+}
+
+// A name may have a # in it, so only one that's joined to the `o`, or is a word by itself, starts a
+// comment.
+fn part_name(line: [u8]) -> Name {
+  words = line.words().list()
+  end = words.find_where(word => word == "#") else words.size
+  if words[0] != "o" or end == 1 { return unnamed }
+  Name.of(words[1..end].join(" ")) else fail Problem.control_in_name
 }
 
 // Most programs write 3 as 3.000000, so a fraction of zeros is allowed.

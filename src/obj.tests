@@ -3,7 +3,7 @@ import ./reference { point }
 fn parse(text: [u8]) -> List<Triangle> {
   var parser = Parser()
   for line in text.split('\n') { parser.add_lines(line) }
-  parser.triangles
+  all_triangles(parser.into_faces())
 }
 
 const exported = """
@@ -74,10 +74,10 @@ test "a damaged file is read or refused, and never causes a panic" (position: u1
 
 // Returns each part's name, and the x of each of its faces' first corners.
 fn parts_in(statements: [u8]) -> List<(Name, List<Int>)> {
-  var parser = Parser(splits_parts: true)
+  var parser = Parser(reads_names: true)
   for x in 1..=9 { parser.add_lines("v {x} 0 0") }
   for line in statements.split('\n') { parser.add_lines(line) }
-  parser.into_parts().map((name, faces) => (name, faces.map(face => Int(face.a.x))))
+  parser.into_faces().map((name, faces) => (name, faces.map(face => Int(face.a.x))))
 }
 
 fn named(name: [u8], xs: List<Int>) -> (Name, List<Int>) { (copy name, xs) }

@@ -1,10 +1,10 @@
 import ./assembly { Assembly }
-import ./obj { Name }
+import ./obj { Faces, Name }
 import ./reference { Shapes }
 import ./scale { scale_of }
 import ./space { Triangle }
 
-fn list_of(parts: Map<Name, List<Triangle>>, side: Int, refinements: Size) -> List<u8> {
+fn list_of(parts: Faces, side: Int, refinements: Size) -> List<u8> {
   var output = List<u8>()
   voxels = PartVoxels(Frozen.of(Assembly(parts)), side)
   _ = write(voxels, refinements, scale_of("{side}"), bytes => output.extend(bytes))

@@ -1,7 +1,7 @@
 // Slow, plain answers for the tests to compare with. They use other methods than the program does,
 // and call none of its code.
 import big { Integer }
-import ./obj { Name }
+import ./obj { Faces, Name }
 import ./rows { Kind }
 import ./space { Cube, Point, Triangle }
 
@@ -380,7 +380,7 @@ pub fn Shape.triangles(self) -> List<Triangle> {
 }
 
 // Names the parts by their positions.
-pub fn numbered(parts: [List<Triangle>]) -> Map<Name, List<Triangle>> {
+pub fn numbered(parts: [List<Triangle>]) -> Faces {
   Map.of_pairs(List.filled_by(parts.size, at => (Name(copy "{at}".bytes), copy parts[at])))
 }
 
