@@ -2,15 +2,15 @@
 import cli
 import io
 import system
-import ./assembly { Assembly }
+import ./assembly
 import ./cube_list
-import ./model { Model }
+import ./grid { Grid, refine }
+import ./model
 import ./obj
 import ./part_list
-import ./part_voxels { PartVoxels, Tallies }
+import ./part_voxels { Tallies }
 import ./report
 import ./scale { Scale }
-import ./voxels { Tally, Voxels, is_tally_of }
 
 // Converts a closed triangle model into inside, outside and surface cubes, and bounds its volume.
 data Options {
@@ -46,90 +46,43 @@ Warning is Shown {
   }
 }
 
-fn read_faces(options: Options, edit warnings: List<Warning>) -> obj.Faces {
-  var parser = obj.Parser(reads_names: options.parts)
-  io.reader_or_stdin(options.model.path())
-    .each_line(system.no_limit, text => parser.add_lines(text))
+fn parse(file: cli.FileOrDash, reads_names: Bool) -> obj.Parser {
+  var parser = obj.Parser(reads_names)
+  io.reader_or_stdin(file.path()).each_line(system.no_limit, text => parser.add_lines(text))
+  parser
+}
+
+// Writes the output, and returns the warnings that are to follow it.
+fn convert(options: Options, add: fn([u8]) fails io.Error) -> List<Warning> {
+  scale = options.size.with_room_to_halve(options.refine)
+  parser = parse(options.model, reads_names: options.parts)
+  var warnings = List<Warning>()
   if parser.first_unused_corner() is some(number) { warnings.push(:unused_corner(number)) }
-  parser.into_faces()
-}
-
-// Returns the finest voxels, and the tally at each size on the way to them.
-fn refine(take voxels: Voxels, refinements: Size) -> (Voxels, List<Tally>) {
-  claim result.0.triangles() == voxels.triangles(), result.1.size == refinements + 1
-  claim result.1[0] == voxels.tally, result.1[refinements] == result.0.tally
-
-  // Each line of the table is the tally of this model's cubes, at that line's size.
-  claim every tally in result.1 { is_tally_of(tally, voxels.triangles()) }
-
-  // No line of the table is looser than the one above it.
-  claim every at in 1..result.1.size { result.1[at].tightens(result.1[at - 1]) }
-
-  var tallies: List<Tally> = [voxels.tally]
-  for _ in 0..refinements {
-    voxels = voxels.refined()
-    tallies.push(voxels.tally)
-  }
-
-  (voxels, tallies)
-}
-
-fn convert(options: Options, edit warnings: List<Warning>, add: fn([u8]) fails io.Error) {
-  scale = options.size.with_room_to_halve(options.refine)
-  voxels =
-    Voxels(Model(obj.all_triangles(read_faces(options, edit warnings))).in_steps(scale), scale.side)
-  match options.show {
-    :layers => {
-      (finest, tallies) = refine(voxels, options.refine)
-      report.write_layers(finest, scale, add)
-      add(report.volume_table(tallies, scale))
-    }
-    :volume => add(report.volume_table(refine(voxels, options.refine).1, scale))
-    :cubes => cube_list.write(voxels, options.refine, scale, add)
-  }
-}
-
-// Returns the finest voxels, and the tallies at each size on the way to them.
-fn refine_parts(take voxels: PartVoxels, refinements: Size) -> (PartVoxels, List<Tallies>) {
-  spec parts = (old voxels).assembly.parts
-  claim result.0.assembly.parts == parts, result.1.size == refinements + 1
-  claim result.1[0].all.side == voxels.side, result.1[refinements].all.side == result.0.side
-
-  // Each line of every table has the assembly's true counts, at that line's size.
-  claim every tallies in result.1 { tallies.are_true(parts, tallies.all.side) }
-
-  // No line of any table is looser than the one above it.
-  claim every at in 1..result.1.size { result.1[at].tighten(result.1[at - 1]) }
-
-  var sizes: List<Tallies> = [voxels.tallies()]
-  for done in 0..refinements {
-    invariant voxels.assembly.parts == parts,
-      sizes.size == done + 1,
-      sizes[done].all.side == voxels.side
-
-    voxels = voxels.refined()
-    sizes.push(voxels.tallies())
-    proof part_voxels.halving_tightens(sizes[done], sizes[done + 1], parts, voxels.side)
-  }
-
-  (voxels, sizes)
-}
-
-fn convert_parts(options: Options, edit warnings: List<Warning>, add: fn([u8]) fails io.Error) {
-  scale = options.size.with_room_to_halve(options.refine)
-  assembly = Frozen.of(Assembly(read_faces(options, edit warnings)).in_steps(scale))
-  voxels = PartVoxels(assembly, scale.side)
+  grid = Grid(parser.into_faces(), has_parts: options.parts, scale)
   covered = match options.show {
     :layers | :volume => {
-      (finest, sizes) = refine_parts(voxels, options.refine)
-      if options.show == :layers { report.write_part_layers(finest, scale, add) }
-      add(report.part_tables(finest.assembly.parts, sizes, scale))
-      sizes[options.refine].parts_with_no_cubes()
+      (finest, sizes) = refine(grid, options.refine)
+      if options.show == :layers { report.write_layers(finest, scale, add) }
+      add(report.tables(finest, sizes, scale))
+      covered_parts(finest, sizes[options.refine])
     }
-    :cubes => part_list.write(voxels, options.refine, scale, add).tallies().parts_with_no_cubes()
+    :cubes => match take grid {
+      :plain(voxels) => {
+        cube_list.write(voxels, options.refine, scale, add)
+        []
+      }
+      :in_parts(voxels) => {
+        finest = Grid.in_parts(part_list.write(voxels, options.refine, scale, add))
+        covered_parts(finest, finest.tallies())
+      }
+    }
   }
 
-  for at in covered { warnings.push(:covered_part(assembly.parts[at].name)) }
+  warnings + covered
+}
+
+fn covered_parts(grid: Grid, tallies: Tallies) -> List<Warning> {
+  tallies.parts_with_no_cubes().map(at => Warning.covered_part(grid.parts()[at].name))
 }
 
 fn main() -> u8 {
@@ -138,13 +91,7 @@ fn main() -> u8 {
 
   options = cli.read<Options>("voxels") catch e { return cli.report(e) }
   var warnings = List<Warning>()
-  io.with_stdout(add => {
-    if options.parts {
-      convert_parts(options, edit warnings, add)
-    } else {
-      convert(options, edit warnings, add)
-    }
-  }) catch e {
+  io.with_stdout(add => warnings.append(convert(options, add))) catch e {
     return match e {
       obj.BadLine(line) => refuse(1, "{line}")
       model.BadModel(reason) => refuse(1, "{reason}")

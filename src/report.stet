@@ -1,16 +1,15 @@
-// Turns voxels into the text that the command prints.
+// Turns a grid into the tables and the layers that the command prints.
 import io
 import unicode
-import ./assembly { Part }
 import ./fill
-import ./part_voxels { PartVoxels, Tallies }
-import ./rows
+import ./grid { Grid }
+import ./part_voxels { Tallies }
 import ./scale { Scale }
 import ./space { Block, Cube }
-import ./voxels { Tally, Voxels }
+import ./voxels { Tally }
 
 // A table with a line for each cube size.
-pub fn volume_table(tallies: [Tally], scale: Scale) -> Text {
+fn volume_table(tallies: [Tally], scale: Scale) -> Text {
   var lines: List<List<Text>> = [["size", "inside", "surface", "min volume", "max volume"]]
   for tally in tallies {
     lines.push([
@@ -25,34 +24,40 @@ pub fn volume_table(tallies: [Tally], scale: Scale) -> Text {
   unicode.format_table(lines, [:left, :right, :right, :right, :right])
 }
 
-// A table for each part, and then one that counts each cube once.
-pub fn part_tables(parts: [Part], sizes: [Tallies], scale: Scale) -> List<u8> {
+// A table for each part, if there are any, and then one that counts each cube once.
+pub fn tables(grid: Grid, sizes: [Tallies], scale: Scale) -> List<u8> {
   var text = List<u8>()
-  for at, part in parts {
+  for at, part in grid.parts() {
     table = volume_table(sizes.map(tallies => tallies.by_part[at]), scale)
     text.append(concat(["part {Char(fill.letter(at))}: ", part.name, "\n{table}\n"]))
   }
 
-  text.extend("all parts\n{volume_table(sizes.map(tallies => tallies.all), scale)}")
+  if grid is :in_parts(_) { text.extend("all parts\n") }
+  text.extend(volume_table(sizes.map(tallies => tallies.all), scale))
   text
 }
 
 // Draws each layer as it's seen from above, starting with the lowest. A blank line follows each.
-pub fn write_layers(voxels: Voxels, scale: Scale, add: fn([u8]) fails io.Error) {
+pub fn write_layers(grid: Grid, scale: Scale, add: fn([u8]) fails io.Error) {
   // Every cube that's counted in the tally is in a row that's drawn.
   claim if succeeds {
-    every cube: Cube { voxels.rows.kind_of(cube) == :outside or is_drawn(cube) }
+    every cube: Cube { grid.kind_of(cube) == :outside or is_drawn(cube) }
   }
 
-  Block { first, last } = voxels.block()
-  side = voxels.tally.side
-  add(legend("o", Block { first, last }, side, scale))
+  Block { first, last } = grid.block()
+  side = grid.side()
+  inside = match grid {
+    :plain(_) => "o"
+    :in_parts(_) => "letters"
+  }
+
+  add(legend(inside, Block { first, last }, side, scale))
   for z in first.z..last.z + 1 {
     add("z {span_text(z, z, side, scale)}\n")
     for y in reverse first.y..last.y + 1 {
       invariant are_drawn_before(Block { first, last }, y, z)
 
-      add(voxels.rows.draw(Cube { x: first.x, y, z }, last.x))
+      add(grid.draw(Cube { x: first.x, y, z }, last.x))
       add("\n")
     }
 
@@ -61,7 +66,7 @@ pub fn write_layers(voxels: Voxels, scale: Scale, add: fn([u8]) fails io.Error) 
 }
 
 spec fn is_drawn(cube: Cube) -> Bool {
-  any rows.Rows.draw(_, first, last_x) returned _ {
+  any Grid.draw(_, first, last_x) returned _ {
     first.y == cube.y and first.z == cube.z and first.x <= cube.x <= last_x
   }
 }
@@ -69,41 +74,6 @@ spec fn is_drawn(cube: Cube) -> Bool {
 spec fn are_drawn_before(block: Block, y: Int, z: Int) -> Bool {
   every cube: Cube {
     if block.has(cube) and (cube.z < z or (cube.z == z and cube.y >= y)) { is_drawn(cube) }
-  }
-}
-
-// The same for an assembly.
-pub fn write_part_layers(voxels: PartVoxels, scale: Scale, add: fn([u8]) fails io.Error) {
-  claim if succeeds {
-    every cube: Cube {
-      voxels.fill_of(cube).kind == :outside or is_drawn_by_part(cube)
-    }
-  }
-
-  Block { first, last } = voxels.block()
-  add(legend("letters", Block { first, last }, voxels.side, scale))
-  for z in first.z..last.z + 1 {
-    add("z {span_text(z, z, voxels.side, scale)}\n")
-    for y in reverse first.y..last.y + 1 {
-      invariant are_drawn_by_part_before(Block { first, last }, y, z)
-
-      add(voxels.draw(Cube { x: first.x, y, z }, last.x))
-      add("\n")
-    }
-
-    add("\n")
-  }
-}
-
-spec fn is_drawn_by_part(cube: Cube) -> Bool {
-  any PartVoxels.draw(_, first, last_x) returned _ {
-    first.y == cube.y and first.z == cube.z and first.x <= cube.x <= last_x
-  }
-}
-
-spec fn are_drawn_by_part_before(block: Block, y: Int, z: Int) -> Bool {
-  every cube: Cube {
-    if block.has(cube) and (cube.z < z or (cube.z == z and cube.y >= y)) { is_drawn_by_part(cube) }
   }
 }
 

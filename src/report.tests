@@ -2,41 +2,40 @@ import ./part_voxels { voxels_of }
 import ./reference { Shapes, SmallSide, point }
 import ./scale { scale_of }
 
-fn layers_of(voxels: PartVoxels) -> Text {
+fn layers_of(grid: Grid) -> Text {
   var output = List<u8>()
-  write_part_layers(voxels, scale_of("{voxels.side}"), bytes => output.extend(bytes))
+  write_layers(grid, scale_of("{grid.side()}"), bytes => output.extend(bytes))
   output.utf8_lossy()
 }
 
 test "every part after the 26th has the letter o" {
   parts =
     List.filled_by(28, at => reference.brick(point(6 * at + 1, 1, 1), point(6 * at + 5, 5, 5)))
-  voxels = voxels_of(parts, 2)
+  grid = Grid.in_parts(voxels_of(parts, 2))
   letters = "ABCDEFGHIJKLMNOPQRSTUVWXYZoo".char_list()
-  expect layers_of(voxels).lines().has(letters.map(letter => "#{letter}#").join(""))
+  expect layers_of(grid).lines().has(letters.map(letter => "#{letter}#").join(""))
 
-  tables = part_tables(voxels.assembly.parts, [voxels.tallies()], scale_of("2")).utf8_lossy()
-  expect tables.lines().filter(line => line.starts_with("part ")).join(";")
+  printed = tables(grid, [grid.tallies()], scale_of("2")).utf8_lossy()
+  expect printed.lines().filter(line => line.starts_with("part ")).join(";")
     == List.filled_by(28, at => "part {letters[at]}: {at}").join(";")
 }
 
 test "each table has its own column widths" {
-  voxels = voxels_of([reference.box(1, 2), reference.box(10_000, 20_000)], 10_000)
-  expect part_tables(voxels.assembly.parts, [voxels.tallies()], scale_of("10000")).utf8_lossy()
-    == """
-      part A: 0
-      size   inside  surface  min volume     max volume
-      10000       0        1           0  1000000000000
+  grid = Grid.in_parts(voxels_of([reference.box(1, 2), reference.box(10_000, 20_000)], 10_000))
+  expect tables(grid, [grid.tallies()], scale_of("10000")).utf8_lossy() == """
+    part A: 0
+    size   inside  surface  min volume     max volume
+    10000       0        1           0  1000000000000
 
-      part B: 1
-      size   inside  surface  min volume      max volume
-      10000       0       27           0  27000000000000
+    part B: 1
+    size   inside  surface  min volume      max volume
+    10000       0       27           0  27000000000000
 
-      all parts
-      size   inside  surface  min volume      max volume
-      10000       0       27           0  27000000000000
+    all parts
+    size   inside  surface  min volume      max volume
+    10000       0       27           0  27000000000000
 
-      """
+    """
 }
 
 test "an assembly's layers match the reference, in the smallest block that holds its surface" (
@@ -70,5 +69,5 @@ test "an assembly's layers match the reference, in the smallest block that holds
     expected.add("\n")
   }
 
-  expect layers_of(voxels_of(parts, side)) == expected
+  expect layers_of(:in_parts(voxels_of(parts, side))) == expected
 }

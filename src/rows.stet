@@ -281,16 +281,20 @@ pub spec fn Rows.count_in(self, places: [(Int, Int)], kind: Kind) -> Int {
   places.sum(place => if @touched.get(place) is some(row) { row.xs(kind).size } else { 0 })
 }
 
+pub spec fn is_drawn_as(kind: Kind, symbol: u8) -> Bool {
+  symbol == match kind {
+    :outside => '.'
+    :inside => 'o'
+    :surface => '#'
+  }
+}
+
 // Returns the symbols of the cubes in one row, from `first` to the one whose x is `last_x`. That
 // has to include all of the row's surface cubes.
 pub fn Rows.draw(self, first: Cube, last_x: Int) -> List<u8> {
   claim result.size == last_x - first.x + 1
   claim every at, symbol in result {
-    symbol == match @kind_of(Cube { ..first, x: first.x + at }) {
-      :outside => '.'
-      :inside => 'o'
-      :surface => '#'
-    }
+    is_drawn_as(@kind_of(Cube { ..first, x: first.x + at }), symbol)
   }
 
   var symbols = List.filled(last_x - first.x + 1, Kind.outside.symbol)

@@ -118,6 +118,25 @@ pub proof fn halving_never_loosens(coarse: Voxels, fine: Voxels) {
   halving_tightens(coarse, fine)
 }
 
+// The same holds for any two true tallies of a model.
+pub proof fn true_tallies_tighten(coarse: Tally, fine: Tally, triangles: [Triangle]) {
+  require is_tally_of(coarse, triangles), is_tally_of(fine, triangles), coarse.side == 2 * fine.side
+  claim fine.tightens(coarse)
+
+  prove every large: Voxels {
+    every small: Voxels {
+      if large.triangles() == triangles
+          and small.triangles() == triangles
+          and large.tally == coarse
+          and small.tally == fine {
+        fine.tightens(coarse)
+      }
+    }
+  } by {
+    halving_tightens(large, small)
+  }
+}
+
 // A fresh run at half the size may work in finer steps, and that changes no cube and no count.
 pub proof fn finer_steps_change_nothing(plain: Voxels, scaled: Voxels, factor: Int) {
   require solid.is_scaled(scaled.triangles(), plain.triangles(), factor)
