@@ -1,16 +1,35 @@
-// Writes the solid as a CSV list of cubes. Refining leaves inside cubes whole, so the list has
-// large cubes deep in the model and small ones near its surface, and no two of them overlap.
+// Writes a grid as a CSV list of cubes. Refining leaves inside cubes whole, so the list has large
+// cubes deep in the solid and small ones near its surface, and no two of them overlap.
 import io
+import ./grid { Grid }
+import ./part_list
+import ./plain_list
 import ./rows { Kind }
 import ./scale { Scale }
 import ./solid { true_kind }
-import ./space { Cube, Side, has_no_repeats }
-import ./voxels { Voxels, is_newly_inside }
 
 // Lists the inside cubes, largest first, and then the surface cubes that remain after refining.
-pub fn write(take voxels: Voxels, refinements: Size, scale: Scale, add: fn([u8]) fails io.Error) {
-  // Each line gives its cube's true kind.
-  claim before line(cube, side, kind, _) { kind == true_kind(voxels.triangles(), cube, side) }
+// Returns the finest grid.
+pub fn write(
+  take grid: Grid,
+  refinements: Size,
+  scale: Scale,
+  add: fn([u8]) fails io.Error,
+) -> Grid {
+  spec first = old grid
+  claim if succeeds { result.is_halved(first, refinements) }
+
+  // Each line gives its cube's true kind, and in an assembly, a part that the cube belongs to.
+  claim before plain_list.write_line(cube, side, kind, _, _) {
+    first is :plain(voxels) and kind == true_kind(voxels.triangles(), cube, side)
+  }
+
+  claim before part_list.write_line(listed, cube, kind, part, _, _) {
+    first is :in_parts(voxels)
+      and listed.assembly.parts == voxels.assembly.parts
+      and part_list.belongs(listed, cube, kind, part)
+  }
+
   claim if succeeds {
     write_all(kind: :inside).calls.size == 1
       and write_newly_inside.calls.size == refinements
@@ -20,166 +39,60 @@ pub fn write(take voxels: Voxels, refinements: Size, scale: Scale, add: fn([u8])
   // The first inside cubes are of the first size, each size is split in turn, and the surface cubes
   // are of the last.
   claim before write_all(listed, kind, _, _) {
-    listed.is_halved(old voxels, if kind == :inside { 0 } else { refinements })
+    listed.is_halved(first, if kind == :inside { 0 } else { refinements })
   }
 
   claim before write_newly_inside(coarse, fine, _, _) {
-    coarse.is_halved(old voxels, write_newly_inside.calls.size) and fine.is_halved(coarse, 1)
+    coarse.is_halved(first, write_newly_inside.calls.size) and fine.is_halved(coarse, 1)
   }
 
-  add("x,y,z,size,kind\n")
-  write_all(voxels, :inside, scale, add)
+  add(match grid {
+    :plain(_) => "x,y,z,size,kind\n"
+    :in_parts(_) => "x,y,z,size,kind,part\n"
+  })
+
+  write_all(grid, :inside, scale, add)
   for done in 0..refinements {
-    invariant voxels.is_halved(old voxels, done), write_newly_inside.calls.size == done
+    invariant grid.is_halved(first, done), write_newly_inside.calls.size == done
 
-    finer = voxels.refined()
-    write_newly_inside(voxels, finer, scale, add)
-    voxels = finer
+    finer = grid.refined()
+    write_newly_inside(grid, finer, scale, add)
+    grid = finer
   }
 
-  write_all(voxels, :surface, scale, add)
+  write_all(grid, :surface, scale, add)
+  grid
 }
 
-fn write_all(voxels: Voxels, kind: Kind, scale: Scale, add: fn([u8]) fails io.Error) {
+fn write_all(grid: Grid, kind: Kind, scale: Scale, add: fn([u8]) fails io.Error) {
   require kind != :outside
-
-  // Each cube of this kind has a line, and there are only as many lines as the tally says. So none
-  // is listed twice.
   claim if succeeds {
-    every cube in voxels.rows.cubes(kind) { line(cube, voxels.tally.side, kind) called }
-  }
-
-  claim if succeeds {
-    line.calls.size == if kind == :inside { voxels.tally.inside } else { voxels.tally.surface }
-  }
-
-  places = voxels.rows.places()
-  for at, (y, z) in places {
-    invariant line.calls.size == voxels.rows.count_in(places[..at], kind)
-    invariant every done in 0..at { is_row_listed(voxels, places[done].0, places[done].1, kind) }
-
-    write_row(voxels, y, z, kind, scale, add)
-  }
-}
-
-fn write_row(
-  voxels: Voxels,
-  y: Int,
-  z: Int,
-  kind: Kind,
-  scale: Scale,
-  add: fn([u8]) fails io.Error,
-) {
-  require kind != :outside
-  claim if succeeds { is_row_listed(voxels, y, z, kind) }
-  claim if succeeds { line.calls.size == voxels.rows.count_in([(y, z)], kind) }
-
-  side = voxels.tally.side
-  row = voxels.rows.touched[(y, z)]
-  if kind == :surface {
-    proof rows.surface_is_listed(row)
-    for at, x in row.surface {
-      invariant every done in 0..at { line(Cube { x: row.surface[done], y, z }, side, kind) called }
-
-      add(line(Cube { x, y, z }, side, kind, scale))
-    }
-  } else {
-    runs = row.inside_runs()
-    for at, run in runs {
-      invariant every done: Int {
-        if rows.runs_have(runs[..at], done) { line(Cube { x: done, y, z }, side, kind) called }
-      }
-
-      for x in run.start..run.end {
-        invariant every done in run.start..x { line(Cube { x: done, y, z }, side, kind) called }
-
-        add(line(Cube { x, y, z }, side, kind, scale))
-      }
+    match grid {
+      :plain(voxels) => plain_list.are_all_listed(voxels, kind)
+      :in_parts(voxels) => part_list.are_all_listed(voxels, kind)
     }
   }
 
-  prove every x: Int {
-    if row.kind_of(x) == kind { line(Cube { x, y, z }, side, kind) called }
+  match grid {
+    :plain(voxels) => plain_list.write_all(voxels, kind, scale, add)
+    :in_parts(voxels) => part_list.write_all(voxels, kind, scale, add)
   }
 }
 
 // Lists the inside cubes that came from splitting a surface cube. The others are listed already.
-fn write_newly_inside(coarse: Voxels, fine: Voxels, scale: Scale, add: fn([u8]) fails io.Error) {
+fn write_newly_inside(coarse: Grid, fine: Grid, scale: Scale, add: fn([u8]) fails io.Error) {
   proved require fine.is_halved(coarse, 1)
-
-  // Each of them has a line, and there are only as many lines as the tally gains.
   claim if succeeds {
-    every cube: Cube {
-      if is_newly_inside(cube, coarse, fine) { line(cube, fine.tally.side, :inside) called }
+    match (coarse, fine) {
+      (:plain(large), :plain(small)) => plain_list.are_new_ones_listed(large, small)
+      (:in_parts(large), :in_parts(small)) => part_list.are_new_ones_listed(large, small)
+      else => false
     }
   }
 
-  claim if succeeds {
-    line.calls.size == fine.tally.inside - 8 * coarse.tally.inside
+  match (coarse, fine) {
+    (:plain(large), :plain(small)) => plain_list.write_newly_inside(large, small, scale, add)
+    (:in_parts(large), :in_parts(small)) => part_list.write_newly_inside(large, small, scale, add)
+    else => panic("refining keeps a grid's case")
   }
-
-  spec var listed: [Cube] = []
-  places = fine.rows.places()
-  for at, (y, z) in places {
-    invariant has_no_repeats(listed), line.calls.size == listed.size
-    invariant every cube in listed { line(cube, fine.tally.side, :inside) called }
-    invariant every cube: Cube {
-      listed.has(cube)
-        == (places[..at].has((cube.y, cube.z)) and is_newly_inside(cube, coarse, fine))
-    }
-
-    cubes = newly_inside(coarse, fine, y, z)
-    for cube in cubes { add(line(cube, fine.tally.side, :inside, scale)) }
-
-    prove not places[..at].has((y, z))
-    spec listed = listed + cubes
-  }
-
-  proof voxels.newly_inside_are_the_gain(coarse, fine, listed)
-}
-
-// Returns those of one row, in order.
-fn newly_inside(coarse: Voxels, fine: Voxels, y: Int, z: Int) -> List<Cube> {
-  claim has_no_repeats(result)
-  claim every cube: Cube {
-    result.has(cube) == (cube.y == y and cube.z == z and is_newly_inside(cube, coarse, fine))
-  }
-
-  parents = coarse.rows.touched.get((y.floor_div(2), z.floor_div(2))) else return []
-  row = fine.rows.touched.get((y, z)) else return []
-  var cubes = List<Cube>()
-  for at, parent in parents.surface {
-    invariant has_no_repeats(cubes)
-    invariant every cube: Cube {
-      cubes.has(cube)
-        == (cube.y == y
-          and cube.z == z
-          and row.kind_of(cube.x) == :inside
-          and parents.surface[..at].has(cube.x.floor_div(2)))
-    }
-
-    if row.kind(2 * parent) == :inside { cubes.push(Cube { x: 2 * parent, y, z }) }
-    if row.kind(2 * parent + 1) == :inside { cubes.push(Cube { x: 2 * parent + 1, y, z }) }
-  }
-
-  cubes
-}
-
-spec fn is_row_listed(voxels: Voxels, y: Int, z: Int, kind: Kind) -> Bool {
-  every cube: Cube {
-    if cube.y == y and cube.z == z and voxels.rows.kind_of(cube) == kind {
-      line(cube, voxels.tally.side, kind) called
-    }
-  }
-}
-
-fn line(cube: Cube, side: Side, kind: Kind, scale: Scale) -> Text {
-  cells(cube, side, kind, scale, ending: "\n")
-}
-
-pub fn cells(cube: Cube, side: Side, kind: Kind, scale: Scale, ending: Str) -> Text {
-  x = scale.length_text(cube.x * side)
-  y = scale.length_text(cube.y * side)
-  z = scale.length_text(cube.z * side)
-  "{x},{y},{z},{scale.length_text(side)},{kind.name}{ending}"
 }

@@ -7,7 +7,6 @@ import ./cube_list
 import ./grid { Grid, refine }
 import ./model
 import ./obj
-import ./part_list
 import ./part_voxels { Tallies }
 import ./report
 import ./scale { Scale }
@@ -66,15 +65,9 @@ fn convert(options: Options, add: fn([u8]) fails io.Error) -> List<Warning> {
       add(report.tables(finest, sizes, scale))
       covered_parts(finest, sizes[options.refine])
     }
-    :cubes => match take grid {
-      :plain(voxels) => {
-        cube_list.write(voxels, options.refine, scale, add)
-        []
-      }
-      :in_parts(voxels) => {
-        finest = Grid.in_parts(part_list.write(voxels, options.refine, scale, add))
-        covered_parts(finest, finest.tallies())
-      }
+    :cubes => {
+      finest = cube_list.write(grid, options.refine, scale, add)
+      covered_parts(finest, finest.tallies())
     }
   }
 

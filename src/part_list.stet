@@ -1,59 +1,14 @@
-// Writes an assembly as a CSV list of cubes, with a line for each part that a cube belongs to.
+// The lines of an assembly's list, which has one for each part that a cube belongs to.
+// cube_list.stet takes the steps.
 import io
-import ./cube_list
 import ./part_voxels { PartVoxels }
+import ./report
 import ./rows { Kind }
 import ./scale { Scale }
 import ./space { Cube, parent_of }
 import ./walls { Stretch }
 
-// Lists the inside cubes, largest first, and then the surface cubes that remain after refining.
-// Returns the finest voxels.
-pub fn write(
-  take voxels: PartVoxels,
-  refinements: Size,
-  scale: Scale,
-  add: fn([u8]) fails io.Error,
-) -> PartVoxels {
-  spec parts = (old voxels).assembly.parts
-  claim if succeeds { result.is_halved(old voxels, refinements) }
-
-  // Each line gives its cube's true kind, and a part that the cube belongs to.
-  claim before write_line(listed, cube, kind, part, _, _) {
-    listed.assembly.parts == parts and belongs(listed, cube, kind, part)
-  }
-
-  claim if succeeds {
-    write_all(kind: :inside).calls.size == 1
-      and write_newly_inside.calls.size == refinements
-      and write_all(kind: :surface).calls.size == 1
-  }
-
-  // The first inside cubes are of the first size, each size is split in turn, and the surface cubes
-  // are of the last.
-  claim before write_all(listed, kind, _, _) {
-    listed.is_halved(old voxels, if kind == :inside { 0 } else { refinements })
-  }
-
-  claim before write_newly_inside(coarse, fine, _, _) {
-    coarse.is_halved(old voxels, write_newly_inside.calls.size) and fine.is_halved(coarse, 1)
-  }
-
-  add("x,y,z,size,kind,part\n")
-  write_all(voxels, :inside, scale, add)
-  for done in 0..refinements {
-    invariant voxels.is_halved(old voxels, done), write_newly_inside.calls.size == done
-
-    finer = voxels.refined()
-    write_newly_inside(voxels, finer, scale, add)
-    voxels = finer
-  }
-
-  write_all(voxels, :surface, scale, add)
-  voxels
-}
-
-spec fn belongs(voxels: PartVoxels, cube: Cube, kind: Kind, part: Int) -> Bool {
+pub spec fn belongs(voxels: PartVoxels, cube: Cube, kind: Kind, part: Int) -> Bool {
   voxels.fill_of(cube).kind == kind and voxels.fill_of(cube).parts.has(part)
 }
 
@@ -76,13 +31,15 @@ spec fn is_stretch_listed(voxels: PartVoxels, stretch: Stretch, y: Int, z: Int) 
   }
 }
 
-fn write_all(voxels: PartVoxels, kind: Kind, scale: Scale, add: fn([u8]) fails io.Error) {
-  require kind != :outside
-  claim if succeeds {
-    every cube: Cube {
-      if voxels.fill_of(cube).kind == kind { is_listed(voxels, cube) }
-    }
+pub spec fn are_all_listed(voxels: PartVoxels, kind: Kind) -> Bool {
+  every cube: Cube {
+    if voxels.fill_of(cube).kind == kind { is_listed(voxels, cube) }
   }
+}
+
+pub fn write_all(voxels: PartVoxels, kind: Kind, scale: Scale, add: fn([u8]) fails io.Error) {
+  require kind != :outside
+  claim if succeeds { are_all_listed(voxels, kind) }
 
   places = voxels.places()
   for row, (y, z) in places {
@@ -99,8 +56,18 @@ fn write_all(voxels: PartVoxels, kind: Kind, scale: Scale, add: fn([u8]) fails i
   }
 }
 
-// Lists the inside cubes that came from splitting a surface cube. The others are listed already.
-fn write_newly_inside(
+spec fn is_listed_if_new(coarse: PartVoxels, fine: PartVoxels, cube: Cube) -> Bool {
+  fine.fill_of(cube).kind != :inside
+    or coarse.fill_of(parent_of(cube)).kind != :surface
+    or is_listed(fine, cube)
+}
+
+// Each inside cube that came from splitting a surface cube is listed.
+pub spec fn are_new_ones_listed(coarse: PartVoxels, fine: PartVoxels) -> Bool {
+  every cube: Cube { is_listed_if_new(coarse, fine, cube) }
+}
+
+pub fn write_newly_inside(
   coarse: PartVoxels,
   fine: PartVoxels,
   scale: Scale,
@@ -113,9 +80,7 @@ fn write_newly_inside(
       and coarse.fill_of(parent_of(cube)).kind == :surface
   }
 
-  claim if succeeds {
-    every cube: Cube { is_listed_if_new(coarse, fine, cube) }
-  }
+  claim if succeeds { are_new_ones_listed(coarse, fine) }
 
   places = fine.places()
   for row, (y, z) in places {
@@ -186,12 +151,6 @@ fn write_new_cubes(
   }
 }
 
-spec fn is_listed_if_new(coarse: PartVoxels, fine: PartVoxels, cube: Cube) -> Bool {
-  fine.fill_of(cube).kind != :inside
-    or coarse.fill_of(parent_of(cube)).kind != :surface
-    or is_listed(fine, cube)
-}
-
 fn write_stretch(
   voxels: PartVoxels,
   stretch: Stretch,
@@ -222,7 +181,8 @@ fn write_line(
   scale: Scale,
   add: fn([u8]) fails io.Error,
 ) {
-  add(cube_list.cells(cube, voxels.side, kind, scale, ending: ","))
+  add(report.cube_cells(cube, voxels.side, kind, scale))
+  add(",")
   name = voxels.assembly.parts[part].name
   if name.has(',') or name.has('"') {
     add(concat(["\"", name.replace("\"", "\"\""), "\""]))

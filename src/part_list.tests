@@ -1,4 +1,5 @@
 import ./assembly { Assembly }
+import ./cube_list
 import ./obj { Faces, Name }
 import ./reference { Shapes }
 import ./scale { scale_of }
@@ -7,7 +8,12 @@ import ./space { Triangle }
 fn list_of(parts: Faces, side: Int, refinements: Size) -> List<u8> {
   var output = List<u8>()
   voxels = PartVoxels(Frozen.of(Assembly(parts)), side)
-  _ = write(voxels, refinements, scale_of("{side}"), bytes => output.extend(bytes))
+  _ = cube_list.write(
+    :in_parts(voxels),
+    refinements,
+    scale_of("{side}"),
+    bytes => output.extend(bytes),
+  )
   output
 }
 

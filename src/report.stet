@@ -1,11 +1,12 @@
-// Turns a grid into the tables and the layers that the command prints.
+// Turns a grid into the text that the command prints.
 import io
 import unicode
 import ./fill
 import ./grid { Grid }
 import ./part_voxels { Tallies }
+import ./rows { Kind }
 import ./scale { Scale }
-import ./space { Block, Cube }
+import ./space { Block, Cube, Side }
 import ./voxels { Tally }
 
 // A table with a line for each cube size.
@@ -86,4 +87,12 @@ fn legend(inside: Str, block: Block, side: Int, scale: Scale) -> Text {
 
 fn span_text(first: Int, last: Int, side: Int, scale: Scale) -> Text {
   "{scale.length_text(first * side)} to {scale.length_text((last + 1) * side)}"
+}
+
+// The cells that start a line of the list: x, y, z, size and kind.
+pub fn cube_cells(cube: Cube, side: Side, kind: Kind, scale: Scale) -> Text {
+  x = scale.length_text(cube.x * side)
+  y = scale.length_text(cube.y * side)
+  z = scale.length_text(cube.z * side)
+  "{x},{y},{z},{scale.length_text(side)},{kind.name}"
 }

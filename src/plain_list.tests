@@ -1,3 +1,4 @@
+import ./cube_list
 import ./model { Model }
 import ./reference { SoundTetrahedra }
 import ./scale { scale_of }
@@ -10,7 +11,12 @@ fn number(text: Str) -> Int { text.to_int() else panic("these sizes are whole nu
 // Lists cubes of size 4, refined twice.
 fn listed(triangles: [Triangle]) -> List<Listed> {
   var output = List<u8>()
-  write(Voxels(Model(triangles), 4), 2, scale_of("4"), bytes => output.extend(bytes))
+  _ = cube_list.write(
+    :plain(Voxels(Model(triangles), 4)),
+    2,
+    scale_of("4"),
+    bytes => output.extend(bytes),
+  )
   output.utf8_lossy().lines()[1..].map(line => {
     [x, y, z, size, name] = line.split(',').list() else panic("a line has five cells")
     kind = Kind.from_name(name) else panic("that's a kind")
