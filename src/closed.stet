@@ -1,5 +1,5 @@
 // What the claims mean by a closed model.
-import ./convex { SpecVector }
+import ./convex { SpecVector, way }
 import ./space { Point, Triangle }
 
 part proofs/closed
@@ -23,8 +23,7 @@ pub spec fn edges_of(triangle: Triangle) -> [Edge] {
 }
 
 pub spec fn Edge.joint(self) -> Joint {
-  corner = SpecVector.of_point(@from)
-  Joint { corner, line: corner.to(SpecVector.of_point(@to)) }
+  Joint { corner: SpecVector.of_point(@from), line: way(@from, @to) }
 }
 
 // They may point opposite ways, but neither is zero.

@@ -1,6 +1,6 @@
 // Geometry that only proofs use. A triangle has every point between any two of its points, so if it
 // has points on both sides of a plane, it has one on that plane.
-import ./space { Cube, Point, Triangle, Weights, meets_at, touches }
+import ./space { Cube, Point, Triangle, Vector, Weights, meets_at, touches }
 
 // How far a triangle's three corners are above some plane, in any unit.
 pub spec data Heights { a: Int, b: Int, c: Int }
@@ -129,6 +129,10 @@ pub spec fn SpecVector.of_point(point: Point) -> SpecVector {
   SpecVector { x: point.x, y: point.y, z: point.z }
 }
 
+pub spec fn exact(vector: Vector) -> SpecVector {
+  SpecVector { x: vector.x, y: vector.y, z: vector.z }
+}
+
 pub spec fn SpecVector.to(self, end: SpecVector) -> SpecVector {
   SpecVector { x: end.x - @x, y: end.y - @y, z: end.z - @z }
 }
@@ -148,3 +152,10 @@ pub spec fn SpecVector.cross(self, other: SpecVector) -> SpecVector {
 pub spec fn SpecVector.times(self, factor: Int) -> SpecVector {
   SpecVector { x: @x * factor, y: @y * factor, z: @z * factor }
 }
+
+pub spec fn way(from: Point, to: Point) -> SpecVector {
+  SpecVector.of_point(from).to(SpecVector.of_point(to))
+}
+
+// At right angles to the triangle with these corners, and zero if it has no area.
+pub spec fn facing(a: Point, b: Point, c: Point) -> SpecVector { way(a, b).cross(way(a, c)) }

@@ -14,14 +14,9 @@ pub const nudge = 10 * space.max_coordinate
 // Whether this point of the triangle is on the nudged line through y and z.
 pub spec fn is_on_line(weights: Weights, triangle: Triangle, y: Int, z: Int) -> Bool {
   Triangle { a, b, c } = triangle
-  total = weights.a + weights.b + weights.c
-  weights.a >= 0
-    and weights.b >= 0
-    and weights.c >= 0
-    and total > 0
-    and (weights.a * a.y + weights.b * b.y + weights.c * c.y) * nudge == (y * nudge + 1) * total
-    and (weights.a * a.z + weights.b * b.z + weights.c * c.z) * nudge * nudge
-      == (z * nudge * nudge + 1) * total
+  weights.is_point()
+    and weights.mix(a.y, b.y, c.y) * nudge == (y * nudge + 1) * weights.total()
+    and weights.mix(a.z, b.z, c.z) * nudge * nudge == (z * nudge * nudge + 1) * weights.total()
 }
 
 pub spec fn meets_line(triangle: Triangle, y: Int, z: Int) -> Bool {

@@ -31,8 +31,8 @@ data EdgeEnd { corner: Point, direction: (Int, Int, Int) }
 fn line_direction(from: Point, to: Point) -> (Int, Int, Int) {
   require from != to
   claim never panics
-  claim is_reduced(exact(result))
-  claim are_parallel(SpecVector.of_point(from).to(SpecVector.of_point(to)), exact(result))
+  claim is_reduced(as_vector(result))
+  claim are_parallel(convex.way(from, to), as_vector(result))
 
   (x, y, z) = (to.x - from.x, to.y - from.y, to.z - from.z)
   steps = x.gcd(y).gcd(z)

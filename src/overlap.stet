@@ -1,7 +1,7 @@
 // The exact test of whether a triangle touches a cube. By the separating axis theorem, they're
 // apart just if their shadows are apart along one of 13 directions: the cube's three edges, the
 // triangle's normal, and the nine directions at right angles to an edge of each.
-import ./convex { Heights, SpecVector }
+import ./convex { Heights, SpecVector, exact }
 import ./octant
 import ./space { Cube, Side, Triangle, Vector, Weights, meets_at, touches }
 

@@ -1,16 +1,14 @@
 // Finds a piece of a model whose faces are all listed twice. Its edges pair up even around a hole,
 // and its crossings cancel, so it would pass for closed and have nothing inside.
 import graph { UnionFind }
-import ./convex { SpecVector }
+import ./convex { SpecVector, facing }
 import ./space { Point, Triangle, Vector }
 
 part proofs/piece
 
 pub spec fn has_area(triangle: Triangle) -> Bool {
   opaque
-  a = SpecVector.of_point(triangle.a)
-  normal = a.to(SpecVector.of_point(triangle.b)).cross(a.to(SpecVector.of_point(triangle.c)))
-  normal != SpecVector { x: 0, y: 0, z: 0 }
+  facing(triangle.a, triangle.b, triangle.c) != SpecVector { x: 0, y: 0, z: 0 }
 }
 
 // They have the same three corners, in any order.

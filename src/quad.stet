@@ -1,6 +1,6 @@
 // Cuts a face with four corners into triangles.
 import ./closed { Edge, Joint, count_at, ends_at }
-import ./convex { SpecVector }
+import ./convex { SpecVector, exact, facing, way }
 import ./piece { are_copies }
 import ./space { Point, Triangle }
 
@@ -36,10 +36,6 @@ spec fn Shares.meet(self, a: Point, b: Point, c: Point, d: Point) -> Bool {
 spec fn edges_cross(a: Point, b: Point, c: Point, d: Point) -> Bool {
   opaque
   not are_in_line(way(a, b), way(c, d)) and any shares: Shares { shares.meet(a, b, c, d) }
-}
-
-spec fn way(from: Point, to: Point) -> SpecVector {
-  SpecVector.of_point(from).to(SpecVector.of_point(to))
 }
 
 spec fn are_in_line(u: SpecVector, v: SpecVector) -> Bool {
@@ -139,11 +135,6 @@ pub proof fn listing_is_ignored(a: Point, b: Point, c: Point, d: Point) {
   claim are_same_cut(Quad { a, b, c, d }.triangles(), Quad { a, b: d, c, d: b }.triangles())
 
   turns_ignore_listing(a, b, c, d)
-}
-
-spec fn facing(a: Point, b: Point, c: Point) -> SpecVector {
-  start = SpecVector.of_point(a)
-  start.to(SpecVector.of_point(b)).cross(start.to(SpecVector.of_point(c)))
 }
 
 // Six times the signed volume between four points.

@@ -161,17 +161,11 @@ pub spec fn Weights.mix(self, a: Int, b: Int, c: Int) -> Int { @a * a + @b * b +
 
 // Whether the weighted average of a, b and c is in the grid's cell at `index`, or on its border.
 pub spec fn is_in_cell(weights: Weights, a: Int, b: Int, c: Int, index: Int, side: Int) -> Bool {
-  total = weights.a + weights.b + weights.c
-  index * side * total
-    <= weights.a * a + weights.b * b + weights.c * c
-    <= (index + 1) * side * total
+  index * side * weights.total() <= weights.mix(a, b, c) <= (index + 1) * side * weights.total()
 }
 
 pub spec fn meets_at(weights: Weights, triangle: Triangle, cube: Cube, side: Int) -> Bool {
-  weights.a >= 0
-    and weights.b >= 0
-    and weights.c >= 0
-    and weights.a + weights.b + weights.c > 0
+  weights.is_point()
     and is_in_cell(weights, triangle.a.x, triangle.b.x, triangle.c.x, cube.x, side)
     and is_in_cell(weights, triangle.a.y, triangle.b.y, triangle.c.y, cube.y, side)
     and is_in_cell(weights, triangle.a.z, triangle.b.z, triangle.c.z, cube.z, side)
@@ -183,11 +177,8 @@ pub spec fn touches(triangle: Triangle, cube: Cube, side: Int) -> Bool {
 }
 
 pub proof fn average_is_between(weights: Weights, a: Int, b: Int, c: Int, low: Int, high: Int) {
-  require weights.a >= 0, weights.b >= 0, weights.c >= 0
-  require low <= a <= high, low <= b <= high, low <= c <= high
-
-  spec total = weights.a + weights.b + weights.c
-  claim low * total <= weights.a * a + weights.b * b + weights.c * c <= high * total
+  require weights.is_point(), low <= a <= high, low <= b <= high, low <= c <= high
+  claim low * weights.total() <= weights.mix(a, b, c) <= high * weights.total()
 }
 
 pub proof fn cancel_factor(a: Int, b: Int, factor: Int) {
@@ -205,12 +196,11 @@ proof fn cell_is_between(
   first: Int,
   last: Int,
 ) {
-  require weights.a >= 0, weights.b >= 0, weights.c >= 0, weights.a + weights.b + weights.c > 0
-  require side > 0, is_in_cell(weights, a, b, c, index, side)
+  require weights.is_point(), side > 0, is_in_cell(weights, a, b, c, index, side)
   require first * side < min(a, min(b, c)), max(a, max(b, c)) < (last + 1) * side
   claim first <= index <= last
 
-  total = weights.a + weights.b + weights.c
+  total = weights.total()
   low = min(a, min(b, c))
   high = max(a, max(b, c))
 

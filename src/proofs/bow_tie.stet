@@ -1,5 +1,79 @@
-// Why the test for a bow tie finds just the faces that have two edges that cross.
+// Why the test for a bow tie doesn't depend on how a face is listed, and finds just the faces that
+// have no diagonal inside them, which are those with two edges that cross.
 part of quad
+
+// p and q are opposed, and so are r and s.
+spec fn split_evenly(p: Int, q: Int, r: Int, s: Int) -> Bool {
+  p != 0 and r != 0 and oppose(p, q) and oppose(r, s)
+}
+
+spec fn split_along_an_axis(p: SpecVector, q: SpecVector, r: SpecVector, s: SpecVector) -> Bool {
+  opaque
+  split_evenly(p.x, q.x, r.x, s.x)
+    or split_evenly(p.y, q.y, r.y, s.y)
+    or split_evenly(p.z, q.z, r.z, s.z)
+}
+
+// What the code tests for a bow tie, in exact numbers.
+spec fn Quad.turns_both_ways(self) -> Bool {
+  opaque
+  Quad { a, b, c, d } = self
+  @is_flat()
+    and split_along_an_axis(facing(a, b, c), facing(a, c, d), facing(a, b, d), facing(b, c, d))
+}
+
+proof fn normals_follow_facing(a: Point, b: Point, c: Point, d: Point) {
+  spec p = Triangle { a, b, c }.normal()
+  spec q = Triangle { a, b: c, c: d }.normal()
+  spec r = Triangle { a, b, c: d }.normal()
+  spec s = Triangle { a: b, b: c, c: d }.normal()
+
+  claim Quad { a, b, c, d }.turns_both_ways()
+    == (p.dot(a.to(d)) == 0 and split_along_an_axis(exact(p), exact(q), exact(r), exact(s)))
+
+  prove exact(p) == facing(a, b, c), exact(q) == facing(a, c, d)
+  prove exact(r) == facing(a, b, d), exact(s) == facing(b, c, d)
+}
+
+proof fn turns_ignore_listing(a: Point, b: Point, c: Point, d: Point) {
+  claim Quad { a: b, b: c, c: d, d: a }.turns_both_ways() == Quad { a, b, c, d }.turns_both_ways()
+  claim Quad { a, b: d, c, d: b }.turns_both_ways() == Quad { a, b, c, d }.turns_both_ways()
+
+  (p, q, r, s) = (facing(a, b, c), facing(a, c, d), facing(a, b, d), facing(b, c, d))
+  prove volume(b, c, d, a) == -volume(a, b, c, d), volume(a, d, c, b) == -volume(a, b, c, d)
+  prove facing(b, d, a) == r, facing(b, c, a) == p, facing(c, d, a) == q
+
+  // Going the other way round turns all four triangles over.
+  prove facing(a, d, c) == q.times(-1), facing(a, c, b) == p.times(-1)
+  prove facing(a, d, b) == r.times(-1), facing(d, c, b) == s.times(-1)
+  split_ignores_order(p, q, r, s)
+}
+
+proof fn split_ignores_order(p: SpecVector, q: SpecVector, r: SpecVector, s: SpecVector) {
+  claim split_along_an_axis(s, r, p, q) == split_along_an_axis(p, q, r, s)
+  claim split_along_an_axis(q.times(-1), p.times(-1), r.times(-1), s.times(-1))
+    == split_along_an_axis(p, q, r, s)
+}
+
+proof fn opposed_share_an_axis(p: SpecVector, q: SpecVector, r: SpecVector, s: SpecVector) {
+  require are_in_line(p, q), are_in_line(r, s), are_in_line(p, r)
+  claim split_along_an_axis(p, q, r, s) == (p.dot(q) < 0 and r.dot(s) < 0)
+
+  components_follow_direction(p, q)
+  components_follow_direction(r, s)
+  prove if largest_component(r) > 0 {
+    (p.x == 0 or r.x != 0) and (p.y == 0 or r.y != 0) and (p.z == 0 or r.z != 0)
+  }
+}
+
+proof fn bow_tie_has_no_diagonal(a: Point, b: Point, c: Point, d: Point) {
+  require Quad { a, b, c, d }.is_flat()
+  claim Quad { a, b, c, d }.turns_both_ways() == (is_outside(a, c, b, d) and is_outside(b, d, a, c))
+
+  flat_faces_one_way(a, b, c, d)
+  outside_means_opposed(a, b, c, d)
+  opposed_share_an_axis(facing(a, b, c), facing(a, c, d), facing(a, b, d), facing(b, c, d))
+}
 
 // In a shadow, c and d are on opposite sides of the line from a to b, and a and b are on opposite
 // sides of that from c to d. The arguments are the triangles abc, acd, abd and bcd.
@@ -30,6 +104,18 @@ spec fn balance(a: Point, b: Point, c: Point, d: Point, p: Int, q: Int, r: Int, 
     and s * a.z - q * b.z == p * d.z - r * c.z
 }
 
+proof fn flat_ways_balance(u: SpecVector, v: SpecVector, w: SpecVector) {
+  spec p = u.cross(v)
+  spec q = v.cross(w)
+  spec r = u.cross(w)
+
+  require p.dot(w) == 0
+
+  claim w.times(p.x) == u.times(q.x).to(v.times(r.x))
+  claim w.times(p.y) == u.times(q.y).to(v.times(r.y))
+  claim w.times(p.z) == u.times(q.z).to(v.times(r.z))
+}
+
 proof fn flat_face_balances(a: Point, b: Point, c: Point, d: Point) {
   spec p = facing(a, b, c)
   spec q = facing(a, c, d)
@@ -41,6 +127,9 @@ proof fn flat_face_balances(a: Point, b: Point, c: Point, d: Point) {
   claim balance(a, b, c, d, p.x, q.x, r.x, s.x)
   claim balance(a, b, c, d, p.y, q.y, r.y, s.y)
   claim balance(a, b, c, d, p.z, q.z, r.z, s.z)
+
+  // That's Cramer's rule for the three ways from a.
+  flat_ways_balance(way(a, b), way(a, c), way(a, d))
 }
 
 proof fn straddling_meets(a: Point, b: Point, c: Point, d: Point, p: Int, q: Int, r: Int, s: Int) {

@@ -2,10 +2,14 @@
 // three turns are the weights of the point where they meet.
 part of crossing
 
-// Twice the signed area of the edge and the nudged line, as seen along x, times the nudge squared.
+// Twice the signed area of the edge and the line through y and z, as seen along x.
+spec fn area_about(from: Point, to: Point, y: Int, z: Int) -> Int {
+  (to.y - from.y) * (z - from.z) - (to.z - from.z) * (y - from.y)
+}
+
+// The same for the nudged line, times the nudge squared.
 spec fn nudged_turn(from: Point, to: Point, y: Int, z: Int) -> Int {
-  area = (to.y - from.y) * (z - from.z) - (to.z - from.z) * (y - from.y)
-  area * nudge * nudge - (to.z - from.z) * nudge + (to.y - from.y)
+  area_about(from, to, y, z) * nudge * nudge - (to.z - from.z) * nudge + (to.y - from.y)
 }
 
 spec fn turns_about(triangle: Triangle, y: Int, z: Int) -> Weights {
@@ -27,8 +31,8 @@ proof fn turn_follows_weight(weights: Weights, triangle: Triangle, y: Int, z: In
   require is_on_line(weights, triangle, y, z)
 
   spec turns = turns_about(triangle, y, z)
-  spec total = weights.a + weights.b + weights.c
-  spec area = turns.a + turns.b + turns.c
+  spec total = weights.total()
+  spec area = turns.total()
   claim turns.a * total == weights.a * area
   claim turns.b * total == weights.b * area
   claim turns.c * total == weights.c * area
@@ -53,8 +57,8 @@ proof fn point_on_line_is_enclosed(weights: Weights, triangle: Triangle, y: Int,
   Triangle { a, b, c } = triangle
   turn_follows_weight(weights, triangle, y, z)
   turns = turns_about(triangle, y, z)
-  total = weights.a + weights.b + weights.c
-  area = turns.a + turns.b + turns.c
+  total = weights.total()
+  area = turns.total()
 
   // No turn has the opposite sign to the area.
   same_signs(turns.a, total, weights.a, area)
@@ -90,11 +94,6 @@ proof fn enclosed_means_crossed(triangle: Triangle, y: Int, z: Int) {
       prove is_on_line(Weights { a: -turns.a, b: -turns.b, c: -turns.c }, triangle, y, z)
     }
   }
-}
-
-// The same as `nudged_turn`, for the line before it's nudged.
-spec fn area_about(from: Point, to: Point, y: Int, z: Int) -> Int {
-  (to.y - from.y) * (z - from.z) - (to.z - from.z) * (y - from.y)
 }
 
 spec fn areas_about(triangle: Triangle, y: Int, z: Int) -> Weights {

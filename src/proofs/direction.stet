@@ -9,7 +9,7 @@ spec fn is_reduced(direction: SpecVector) -> Bool {
     and any factors: SpecVector { factors.dot(direction) == 1 }
 }
 
-spec fn exact(direction: (Int, Int, Int)) -> SpecVector {
+spec fn as_vector(direction: (Int, Int, Int)) -> SpecVector {
   SpecVector { x: direction.0, y: direction.1, z: direction.2 }
 }
 

@@ -56,10 +56,10 @@ proof fn shared_point_joins_shadows(
 
   Triangle { a, b, c } = triangle
   direction = shadow.direction
-  total = weights.a + weights.b + weights.c
-  x = weights.a * a.x + weights.b * b.x + weights.c * c.x
-  y = weights.a * a.y + weights.b * b.y + weights.c * c.y
-  z = weights.a * a.z + weights.b * b.z + weights.c * c.z
+  total = weights.total()
+  x = weights.mix(a.x, b.x, c.x)
+  y = weights.mix(a.y, b.y, c.y)
+  z = weights.mix(a.z, b.z, c.z)
   shared = along(direction, x, y, z)
 
   cell_casts_shadow(direction.x, cube.x, side, x, total)
@@ -76,7 +76,7 @@ proof fn shared_point_joins_shadows(
   at_c = along(direction, c.x, c.y, c.z)
 
   // Its shadow is the same average of the corners' shadows.
-  prove shared == weights.a * at_a + weights.b * at_b + weights.c * at_c
+  prove shared == weights.mix(at_a, at_b, at_c)
 
   // The shared point is in the triangle's shadow as well as the cube's.
   space.average_is_between(weights, at_a, at_b, at_c, shadow.low, shadow.high)

@@ -30,7 +30,7 @@ spec fn covers_children(cubes: [Cube], triangle: Triangle, side: Int, parents: [
 }
 
 proof fn parent_cell_holds(weights: Weights, a: Int, b: Int, c: Int, index: Int, side: Int) {
-  require side > 0, weights.a + weights.b + weights.c > 0, is_in_cell(weights, a, b, c, index, side)
+  require side > 0, weights.total() > 0, is_in_cell(weights, a, b, c, index, side)
   claim is_in_cell(weights, a, b, c, index.floor_div(2), 2 * side)
 }
 

@@ -1,4 +1,4 @@
-// The steps behind quad.stet's claims.
+// Why cutting a face keeps its edges, and why a diagonal that's outside it is never chosen.
 part of quad
 
 // Both triangles have the diagonal as an edge, and an edge with no length has no ends.
@@ -61,8 +61,7 @@ proof fn opposed_are_larger(p: SpecVector, q: SpecVector, r: SpecVector, s: Spec
 proof fn size_follows_facing(a: Point, b: Point, c: Point) {
   claim size(Triangle { a, b, c }) == largest_component(facing(a, b, c))
 
-  normal = Triangle { a, b, c }.normal()
-  prove facing(a, b, c) == SpecVector { x: normal.x, y: normal.y, z: normal.z }
+  prove facing(a, b, c) == exact(Triangle { a, b, c }.normal())
 }
 
 proof fn flat_faces_one_way(a: Point, b: Point, c: Point, d: Point) {
@@ -70,11 +69,9 @@ proof fn flat_faces_one_way(a: Point, b: Point, c: Point, d: Point) {
   claim are_in_line(facing(a, b, c), facing(a, c, d)), are_in_line(facing(a, b, d), facing(b, c, d))
   claim are_in_line(facing(a, b, c), facing(a, b, d))
 
-  (at_a, at_b) = (SpecVector.of_point(a), SpecVector.of_point(b))
-  (at_c, at_d) = (SpecVector.of_point(c), SpecVector.of_point(d))
-  prove facing(a, b, c).cross(facing(a, c, d)) == at_a.to(at_c).times(volume(a, b, c, d))
-  prove facing(a, b, d).cross(facing(b, c, d)) == at_b.to(at_d).times(volume(a, b, c, d))
-  prove facing(a, b, c).cross(facing(a, b, d)) == at_a.to(at_b).times(volume(a, b, c, d))
+  prove facing(a, b, c).cross(facing(a, c, d)) == way(a, c).times(volume(a, b, c, d))
+  prove facing(a, b, d).cross(facing(b, c, d)) == way(b, d).times(volume(a, b, c, d))
+  prove facing(a, b, c).cross(facing(a, b, d)) == way(a, b).times(volume(a, b, c, d))
 }
 
 // For each diagonal, being outside means that its two triangles face opposite ways.
@@ -106,79 +103,4 @@ proof fn outside_is_larger(a: Point, b: Point, c: Point, d: Point) {
   size_follows_facing(a, c, d)
   size_follows_facing(a, b, d)
   size_follows_facing(b, c, d)
-}
-
-// p and q are opposed, and so are r and s.
-spec fn split_evenly(p: Int, q: Int, r: Int, s: Int) -> Bool {
-  p != 0 and r != 0 and oppose(p, q) and oppose(r, s)
-}
-
-spec fn split_along_an_axis(p: SpecVector, q: SpecVector, r: SpecVector, s: SpecVector) -> Bool {
-  opaque
-  split_evenly(p.x, q.x, r.x, s.x)
-    or split_evenly(p.y, q.y, r.y, s.y)
-    or split_evenly(p.z, q.z, r.z, s.z)
-}
-
-// What the code tests for a bow tie, in exact numbers.
-spec fn Quad.turns_both_ways(self) -> Bool {
-  opaque
-  Quad { a, b, c, d } = self
-  @is_flat()
-    and split_along_an_axis(facing(a, b, c), facing(a, c, d), facing(a, b, d), facing(b, c, d))
-}
-
-spec fn exact(v: space.Vector) -> SpecVector { SpecVector { x: v.x, y: v.y, z: v.z } }
-
-proof fn normals_follow_facing(a: Point, b: Point, c: Point, d: Point) {
-  spec p = Triangle { a, b, c }.normal()
-  spec q = Triangle { a, b: c, c: d }.normal()
-  spec r = Triangle { a, b, c: d }.normal()
-  spec s = Triangle { a: b, b: c, c: d }.normal()
-
-  claim Quad { a, b, c, d }.turns_both_ways()
-    == (p.dot(a.to(d)) == 0 and split_along_an_axis(exact(p), exact(q), exact(r), exact(s)))
-
-  prove exact(p) == facing(a, b, c), exact(q) == facing(a, c, d)
-  prove exact(r) == facing(a, b, d), exact(s) == facing(b, c, d)
-}
-
-proof fn turns_ignore_listing(a: Point, b: Point, c: Point, d: Point) {
-  claim Quad { a: b, b: c, c: d, d: a }.turns_both_ways() == Quad { a, b, c, d }.turns_both_ways()
-  claim Quad { a, b: d, c, d: b }.turns_both_ways() == Quad { a, b, c, d }.turns_both_ways()
-
-  (p, q, r, s) = (facing(a, b, c), facing(a, c, d), facing(a, b, d), facing(b, c, d))
-  prove volume(b, c, d, a) == -volume(a, b, c, d), volume(a, d, c, b) == -volume(a, b, c, d)
-  prove facing(b, d, a) == r, facing(b, c, a) == p, facing(c, d, a) == q
-
-  // Going the other way round turns all four triangles over.
-  prove facing(a, d, c) == q.times(-1), facing(a, c, b) == p.times(-1)
-  prove facing(a, d, b) == r.times(-1), facing(d, c, b) == s.times(-1)
-  split_ignores_order(p, q, r, s)
-}
-
-proof fn split_ignores_order(p: SpecVector, q: SpecVector, r: SpecVector, s: SpecVector) {
-  claim split_along_an_axis(s, r, p, q) == split_along_an_axis(p, q, r, s)
-  claim split_along_an_axis(q.times(-1), p.times(-1), r.times(-1), s.times(-1))
-    == split_along_an_axis(p, q, r, s)
-}
-
-proof fn opposed_share_an_axis(p: SpecVector, q: SpecVector, r: SpecVector, s: SpecVector) {
-  require are_in_line(p, q), are_in_line(r, s), are_in_line(p, r)
-  claim split_along_an_axis(p, q, r, s) == (p.dot(q) < 0 and r.dot(s) < 0)
-
-  components_follow_direction(p, q)
-  components_follow_direction(r, s)
-  prove if largest_component(r) > 0 {
-    (p.x == 0 or r.x != 0) and (p.y == 0 or r.y != 0) and (p.z == 0 or r.z != 0)
-  }
-}
-
-proof fn bow_tie_has_no_diagonal(a: Point, b: Point, c: Point, d: Point) {
-  require Quad { a, b, c, d }.is_flat()
-  claim Quad { a, b, c, d }.turns_both_ways() == (is_outside(a, c, b, d) and is_outside(b, d, a, c))
-
-  flat_faces_one_way(a, b, c, d)
-  outside_means_opposed(a, b, c, d)
-  opposed_share_an_axis(facing(a, b, c), facing(a, c, d), facing(a, b, d), facing(b, c, d))
 }

@@ -3,8 +3,6 @@
 // so it has one between them that's in all eight.
 part of overlap
 
-spec fn exact(vector: Vector) -> SpecVector { SpecVector { x: vector.x, y: vector.y, z: vector.z } }
-
 spec fn needed_directions(triangle: Triangle) -> [SpecVector] {
   Triangle { a, b, c } = triangle
   octant.directions(SpecVector.of_point(a), SpecVector.of_point(b), SpecVector.of_point(c))
@@ -262,10 +260,6 @@ proof fn meeting_shadows_mean_touching(
 
   not_under = in_four_octants(shadows, triangle, cube, side, false)
   not_over = in_four_octants(shadows, triangle, cube, side, true)
-  prove meets_at(
-    into_cell(not_under, not_over, convex.zs(triangle), cube.z, side),
-    triangle,
-    cube,
-    side,
-  )
+  point = into_cell(not_under, not_over, convex.zs(triangle), cube.z, side)
+  convex.point_in_cube_touches(point, triangle, cube, side)
 }

@@ -72,6 +72,15 @@ proof fn point_is_on_both_lines(move: Move, triangle: Triangle, point: Weights) 
   claim corners.is_in_band(point, move.width(), move.width())
     == crossing.is_on_line(point, triangle, move.end().y, move.end().z)
   claim corners.xs() == convex.xs(triangle).above(move.end().x)
+
+  Triangle { a, b, c } = triangle
+  off_y = point.mix(a.y, b.y, c.y) * nudge - (move.end().y * nudge + 1) * point.total()
+  off_z =
+    point.mix(a.z, b.z, c.z) * nudge * nudge - (move.end().z * nudge * nudge + 1) * point.total()
+
+  // The strip's two axes say how far the point is from the nudged line, in one order or the other.
+  prove corners.ys().above(move.width()).at(point) == if move.is_along_z { off_z } else { off_y }
+  prove corners.zs().at(point) == if move.is_along_z { off_y } else { off_z }
 }
 
 proof fn ray_is_nudged_line(move: Move, triangle: Triangle) {
