@@ -133,9 +133,8 @@ fn ray_hits(triangle: Triangle, cube: Cube, side: Int) -> Bool {
   b = from_middle(triangle.b, cube, side)
   c = from_middle(triangle.c, cube, side)
   facing = determinant(a, b, c).sign()
-  [determinant(ray, b, c), determinant(a, ray, c), determinant(a, b, ray)].all(
-    share => share * facing > 0
-  )
+  shares = [determinant(ray, b, c), determinant(a, ray, c), determinant(a, b, ray)]
+  shares.all(share => share * facing > 0)
 }
 
 pub fn kind(triangles: [Triangle], cube: Cube, side: Int) -> Kind {

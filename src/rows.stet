@@ -255,13 +255,6 @@ pub spec fn Rows.cubes(self, kind: Kind) -> [Cube] {
   @first_cubes(@touched.size, kind)
 }
 
-pub fn Rows.kind(self, cube: Cube) -> Kind {
-  claim result == @kind_of(cube)
-
-  row = @touched.get((cube.y, cube.z)) else return :outside
-  row.kind(cube.x)
-}
-
 // Returns the y and z of each row that the surface touches, ordered by z and then y.
 pub fn Rows.places(self) -> List<(Int, Int)> {
   claim is_permutation(result, @touched.keys()), result.all_distinct(place => place)

@@ -1,10 +1,16 @@
 import ./reference { SmallSide, Tetrahedra }
 import ./space { Side, Triangle }
 
+// The program goes a row at a time, so only tests look up a single cube.
+pub fn kind_in(rows: Rows, cube: Cube) -> Kind {
+  row = rows.touched.get((cube.y, cube.z)) else return :outside
+  row.kind(cube.x)
+}
+
 fn expect_reference_kinds(triangles: [Triangle], side: Side) {
   rows = Rows(triangles, side)
   for cube in reference.nearby_cubes(side) {
-    expect rows.kind(cube) == reference.kind(triangles, cube, side)
+    expect kind_in(rows, cube) == reference.kind(triangles, cube, side)
   }
 }
 

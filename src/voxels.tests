@@ -2,6 +2,7 @@ import random
 import tasks
 import ./near_miss
 import ./reference { SmallSide, SoundCorners, SoundTetrahedra, point, shifted, stretched }
+import ./rows { kind_in }
 import ./space { Point }
 
 fn tally_of(triangles: [Triangle], side: Side) -> Tally { Voxels(Model(triangles), side).tally }
@@ -89,7 +90,7 @@ test "a huge solid that's within a step of the grid has the right cubes" (seed: 
   cubes = reference.cubes_around(Cube { x: 0, y: 0, z: 0 }, space.max_coordinate / side + 1)
   kinds = cubes.map(cube => reference.kind_in_tetrahedron(corners, cube, side))
   for voxels in [Voxels(model, side), Voxels(model, 2 * side).refined()] {
-    expect cubes.map(cube => voxels.rows.kind(cube)) == kinds
+    expect cubes.map(cube => kind_in(voxels.rows, cube)) == kinds
     expect voxels.tally.inside == kinds.count(kind => kind == :inside)
     expect voxels.tally.surface == kinds.count(kind => kind == :surface)
   }
