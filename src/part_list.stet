@@ -181,8 +181,9 @@ fn write_line(
   scale: Scale,
   add: fn([u8]) fails io.Error,
 ) {
-  add(report.cube_cells(cube, voxels.side, kind, scale))
-  add(",")
+  var cells = report.cube_cells(cube, voxels.side, kind, scale)
+  cells.push(',')
+  add(cells)
   name = voxels.assembly.parts[part].name
   if name.has(',') or name.has('"') {
     add(concat(["\"", name.replace("\"", "\"\""), "\""]))

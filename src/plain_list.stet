@@ -151,6 +151,7 @@ fn newly_inside(coarse: Voxels, fine: Voxels, y: Int, z: Int) -> List<Cube> {
 }
 
 fn write_line(cube: Cube, side: Side, kind: Kind, scale: Scale, add: fn([u8]) fails io.Error) {
-  add(report.cube_cells(cube, side, kind, scale))
-  add("\n")
+  var line = report.cube_cells(cube, side, kind, scale)
+  line.push('\n')
+  add(line)
 }
