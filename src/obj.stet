@@ -43,7 +43,14 @@ pub type Parser {
 // Unless it reads names, every face is in the part `unnamed`.
 pub fn Parser.new(reads_names: Bool = false) -> Parser { Parser { reads_names } }
 
-pub fn Parser.into_faces(take self) -> Faces { @faces }
+pub fn Parser.into_faces(take self) -> Faces {
+  // The spare room of many lists adds up, but a lone one isn't worth copying.
+  if @faces.size > 1 {
+    for _, edit triangles in @faces { triangles.shrink_to_fit() }
+  }
+
+  @faces
+}
 
 // Returns the number of the first corner that no face has named, counting from 1.
 pub fn Parser.first_unused_corner(self) -> Int? { @is_used.find(false).map(index => index + 1) }
