@@ -55,13 +55,7 @@ fn write_row(
   row = voxels.rows.touched[(y, z)]
   if kind == :surface {
     proof rows.surface_is_listed(row)
-    for at, x in row.surface {
-      invariant every done in 0..at {
-        write_line(Cube { x: row.surface[done], y, z }, side, kind) called
-      }
-
-      write_line(Cube { x, y, z }, side, kind, scale, add)
-    }
+    for x in row.surface { write_line(Cube { x, y, z }, side, kind, scale, add) }
   } else {
     runs = row.inside_runs()
     for at, run in runs {
@@ -71,13 +65,7 @@ fn write_row(
         }
       }
 
-      for x in run.start..run.end {
-        invariant every done in run.start..x {
-          write_line(Cube { x: done, y, z }, side, kind) called
-        }
-
-        write_line(Cube { x, y, z }, side, kind, scale, add)
-      }
+      for x in run.start..run.end { write_line(Cube { x, y, z }, side, kind, scale, add) }
     }
   }
 

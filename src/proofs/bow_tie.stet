@@ -191,6 +191,8 @@ proof fn crossing_straddles(a: Point, b: Point, c: Point, d: Point) {
     if shares.meet(a, b, c, d) { volume(a, b, c, d) == 0 and first_edges_straddle(a, b, c, d) }
   } by {
     meeting_weighs_facings(shares, a, b, c, d)
+
+    // The same holds in the shadow along each axis.
     weighed_straddle(shares, p.x, q.x, r.x, s.x)
     weighed_straddle(shares, p.y, q.y, r.y, s.y)
     weighed_straddle(shares, p.z, q.z, r.z, s.z)

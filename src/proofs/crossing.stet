@@ -181,11 +181,6 @@ proof fn scaling_keeps_turn(
   claim nudged_turn(scaled_from, scaled_to, y * factor, z * factor).sign()
     == nudged_turn(from, to, y, z).sign()
 
-  prove area_about(scaled_from, scaled_to, y * factor, z * factor)
-    == area_about(from, to, y, z) * factor * factor
-  prove area_about(scaled_from, scaled_to, y * factor, z * factor).sign()
-    == area_about(from, to, y, z).sign()
-
   // A tie goes by which way the edge runs, and scaling keeps that too.
   prove (scaled_to.y - scaled_from.y).sign() == (to.y - from.y).sign()
   prove (scaled_to.z - scaled_from.z).sign() == (to.z - from.z).sign()

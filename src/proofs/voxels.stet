@@ -82,6 +82,8 @@ proof fn halving_tightens(coarse: Voxels, fine: Voxels) {
   claim fine.tally.tightens(coarse.tally)
 
   only_surface_changes(coarse, fine)
+
+  // Cubes of both kinds are in range, so each has eight children.
   solid_is_in_range(coarse, :inside)
   solid_is_in_range(coarse, :surface)
   splitting_tightens(
