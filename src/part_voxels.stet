@@ -33,7 +33,7 @@ spec fn fill_in(touched: Map<(Int, Int), Walls>, cube: Cube) -> SpecFill {
   if touched.get((cube.y, cube.z)) is some(row) { row.fill_of(cube.x) } else { empty_fill() }
 }
 
-// A cube counts for each part that it belongs to, and once in `all`.
+// A cube counts for each part that it belongs to, and once in `all`. A plain model only has `all`.
 pub data Tallies { by_part: List<Tally>, all: Tally }
 
 // Returns their positions, in order.

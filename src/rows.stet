@@ -218,7 +218,7 @@ pub spec fn Rows.kind_of(self, cube: Cube) -> Kind {
   kind_by(is_marked(@touched, cube), count_before(@touched, cube))
 }
 
-pub spec fn Row.cubes(self, in_row: Cube, kind: Kind) -> [Cube] {
+spec fn Row.cubes(self, in_row: Cube, kind: Kind) -> [Cube] {
   opaque
 
   claim has_no_repeats(result), result.size == @xs(kind).size
@@ -234,7 +234,7 @@ pub spec fn Row.cubes(self, in_row: Cube, kind: Kind) -> [Cube] {
 }
 
 // The cubes of this kind in the first `count` rows of the map.
-pub spec fn Rows.first_cubes(self, count: Int, kind: Kind) -> [Cube] {
+spec fn Rows.first_cubes(self, count: Int, kind: Kind) -> [Cube] {
   require 0 <= count <= @touched.size
 
   if count == 0 { return [] }
