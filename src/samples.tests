@@ -1,5 +1,4 @@
 // The solids that the tests of the command share, and ways to write them in an OBJ file.
-import arrays
 import ./reference { point }
 import ./space { Point, Triangle }
 
@@ -10,8 +9,8 @@ pub fn corner_lines(corners: [Point]) -> Text {
   corners.map(at => "v {at.x} {at.y} {at.z}\n").join("")
 }
 
-pub fn face_lines(faces: [[Int; 4]]) -> Text {
-  faces.map(([a, b, c, d]) => "f {a} {b} {c} {d}\n").join("")
+pub fn face_lines(faces: [[Int; 4]], offset: Int = 0) -> Text {
+  faces.map(face => "f {face.map(number => "{number + offset}").join(" ")}\n").join("")
 }
 
 // The bottom, the top, and then the sides, of a solid whose last four corners are over its first.
@@ -26,8 +25,7 @@ pub const prism_faces = [
 
 // Each of its faces has four corners. They're counted back from the last, unless `first` is 1.
 pub fn prism(corners: [Point], first: Int = -8) -> Text {
-  faces = prism_faces.map(face => arrays.map(face, number => number + 8 + first))
-  corner_lines(corners) + face_lines(faces)
+  corner_lines(corners) + face_lines(prism_faces, offset: first + 8)
 }
 
 // The box between two opposite corners.
