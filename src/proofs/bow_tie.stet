@@ -35,12 +35,17 @@ proof fn normals_follow_facing(a: Point, b: Point, c: Point, d: Point) {
   prove exact(r) == facing(a, b, d), exact(s) == facing(b, c, d)
 }
 
+// Starting at the next corner, or going the other way round, only changes the volume's sign.
+proof fn relisting_negates_volume(a: Point, b: Point, c: Point, d: Point) {
+  claim volume(b, c, d, a) == -volume(a, b, c, d), volume(a, d, c, b) == -volume(a, b, c, d)
+}
+
 proof fn turns_ignore_listing(a: Point, b: Point, c: Point, d: Point) {
   claim Quad { a: b, b: c, c: d, d: a }.turns_both_ways() == Quad { a, b, c, d }.turns_both_ways()
   claim Quad { a, b: d, c, d: b }.turns_both_ways() == Quad { a, b, c, d }.turns_both_ways()
 
   (p, q, r, s) = (facing(a, b, c), facing(a, c, d), facing(a, b, d), facing(b, c, d))
-  prove volume(b, c, d, a) == -volume(a, b, c, d), volume(a, d, c, b) == -volume(a, b, c, d)
+  relisting_negates_volume(a, b, c, d)
   prove facing(b, d, a) == r, facing(b, c, a) == p, facing(c, d, a) == q
 
   // Going the other way round turns all four triangles over.
@@ -203,7 +208,7 @@ proof fn crossing_turns_both_ways(a: Point, b: Point, c: Point, d: Point) {
   claim Quad { a, b, c, d }.turns_both_ways()
     == (edges_cross(a, b, c, d) or edges_cross(b, c, d, a))
 
-  prove volume(b, c, d, a) == -volume(a, b, c, d)
+  relisting_negates_volume(a, b, c, d)
   prove facing(b, d, a) == facing(a, b, d), facing(b, c, a) == facing(a, b, c)
   prove facing(c, d, a) == facing(a, c, d)
   prove split_along_an_axis(facing(a, b, c), facing(a, c, d), facing(a, b, d), facing(b, c, d))

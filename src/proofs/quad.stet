@@ -83,6 +83,10 @@ proof fn outside_means_opposed(a: Point, b: Point, c: Point, d: Point) {
   prove facing(a, c, b) == p.times(-1), facing(b, d, a) == r, facing(b, d, c) == s.times(-1)
 }
 
+proof fn cuts_add_up(a: Point, b: Point, c: Point, d: Point) {
+  claim facing(a, b, c).to(facing(a, b, d)) == facing(b, c, d).to(facing(a, c, d))
+}
+
 proof fn outside_is_larger(a: Point, b: Point, c: Point, d: Point) {
   spec from_a = max(size(Triangle { a, b, c }), size(Triangle { a, b: c, c: d }))
   spec from_b = max(size(Triangle { a, b, c: d }), size(Triangle { a: b, b: c, c: d }))
@@ -95,6 +99,7 @@ proof fn outside_is_larger(a: Point, b: Point, c: Point, d: Point) {
   (p, q, r, s) = (facing(a, b, c), facing(a, c, d), facing(a, b, d), facing(b, c, d))
   outside_means_opposed(a, b, c, d)
   flat_faces_one_way(a, b, c, d)
+  cuts_add_up(a, b, c, d)
   opposed_are_larger(p, q, r, s)
   opposed_are_larger(r, s, p, q)
 
